@@ -1,0 +1,62 @@
+// The record of a run: every message that was sent, and what became of it. A message can only be
+// delivered through here, so the claims below hold whatever the rest of the relay decides.
+import ./message { Content, Message, MessageId, Word }
+
+// A queued message is free to go, and is waiting for its receiver to take it.
+pub type Fate = queued | delivered
+
+pub data Entry { content: Frozen<Content>, fate: Fate }
+
+pub type Ledger {
+  pub readonly entries: Map<MessageId, Entry> = Map(),  // in the order that they were sent
+  sent_counts: Map<Word, Size> = Map(),
+}
+  claim every id, _ in @entries { id.number <= (@sent_counts.get(id.sender) else 0) }
+  claim every _, count in @sent_counts { count <= @entries.size }
+
+  // No message is forgotten or altered, and what became of it is never rewritten.
+  claim every method {
+    every id, was in old @entries {
+      @entries.get(id) is some(now)
+        and now.content == was.content
+        and (is_held(was.fate) or now.fate == was.fate)
+    }
+  }
+
+pub fn is_held(fate: Fate) -> Bool {
+  match fate {
+    :queued => true
+    :delivered => false
+  }
+}
+
+pub fn Ledger.new() -> Ledger { Ledger {} }
+
+pub fn Ledger.fate(self, id: MessageId) -> Fate? { @entries.get(id)?.fate }
+
+pub fn Ledger.send(edit self, sender: Word, content: Frozen<Content>) -> MessageId {
+  claim result.sender == sender and not (old @entries).has(result)
+  claim @entries.get(result) is some(entry) and entry.content == content and is_held(entry.fate)
+
+  number = (@sent_counts.get(sender) else 0) + 1
+  id = MessageId { sender, number }
+  @entries[id] = Entry { content, fate: :queued }
+  @sent_counts[sender] = number
+  id
+}
+
+// Returns the message if it may be handed to this receiver now, and records that it was.
+pub fn Ledger.deliver(edit self, id: MessageId, receiver: Word) -> Message? {
+  claim if result is some(delivered) {
+    delivered.id == id
+      and delivered.content.receiver == receiver
+      and (old self).fate(id) == :queued
+      and @fate(id) == :delivered
+      and delivered.content == @entries[id].content
+  }
+
+  edit entry = @entries.get(id) else return none
+  if entry.fate is not :queued or entry.content.receiver != receiver { return none }
+  entry.fate = :delivered
+  Message { id, content: entry.content }
+}

@@ -1,0 +1,96 @@
+// These tests run the real main on a simulated network and clock, so a wait takes no time and a
+// race can be repeated. Each node's connection is named after it.
+import tasks
+import server/scenarios { checkpoint, close, send_sigterm, wait, write_bytes }
+
+fn with_relay(scenario: fn()) {
+  scenarios.run(main, settings: ["--listen", "127.0.0.1:8090"], scenario)
+}
+
+// Writes on the named connection, which stays open, and returns what arrives within a second.
+fn say(connection: Str, text: Str) -> Text {
+  write_bytes(connection, text, 1s).bytes().utf8_lossy()
+}
+
+fn hear(connection: Str) -> Text { say(connection, "") }
+
+fn dial_in(names: [Str]) {
+  for name in names { expect say(name, "node {name}\n") == "ok\n" }
+}
+
+test "a message reaches its receiver, and nobody else" with scenarios {
+  with_relay(() => {
+    dial_in(["a", "b", "c"])
+    expect say("a", "send b vote term 2\nsend b beat\n") == "sent a:1\nsent a:2\n"
+    expect hear("b") == "message a:1 vote term 2\nmessage a:2 beat\n"
+    expect say("c", "ping\n") == "pong\n"
+    expect say("c", "send c timer\n") == "sent c:1\nmessage c:1 timer\n"
+  })
+}
+
+test "messages wait for a node that isn't connected, and come before its pong" with scenarios {
+  with_relay(() => {
+    dial_in(["a"])
+    expect say("a", "send b one\n") == "sent a:1\n"
+    expect say("b", "node b\nping\n") == "ok\nmessage a:1 one\npong\n"
+
+    close("b")
+    wait(1s)
+    expect say("a", "send b two\n") == "sent a:2\n"
+    expect say("b", "node b\n") == "ok\nmessage a:2 two\n"
+  })
+}
+
+test "a node that dials in again takes over from its old connection" with scenarios {
+  with_relay(() => {
+    dial_in(["a"])
+    expect say("a", "send b one\n") == "sent a:1\n"
+    expect say("new", "node a\nsend a two\n") == "ok\nsent a:2\nmessage a:2 two\n"
+
+    goodbye = write_bytes("a", "", 1s)
+    expect goodbye.bytes() == "error session_ended\n" and goodbye.is_closed()
+  })
+}
+
+test "a silent node stays connected" with scenarios {
+  with_relay(() => {
+    dial_in(["a"])
+    wait(2h)
+    expect say("a", "ping\n") == "pong\n"
+  })
+}
+
+test "a node's bad line closes its connection" with scenarios {
+  with_relay(() => {
+    for lines in ["send b x\n", "node *\n", "node a\nsend b\nping\n", "node a\nnode b\n"] {
+      reply = write_bytes("a", lines, 1s)
+      expect reply.bytes().utf8_lossy().trim_prefix("ok\n") == "error bad_line\n"
+        and reply.is_closed()
+      close("a")
+    }
+  })
+}
+
+test "nodes that send at once each have their messages delivered in order" with scenarios {
+  with_relay(() => {
+    senders = ["a", "b", "c"]
+    dial_in(["a", "b", "c", "z"])
+    _ = simulate(only: [], () => tasks.map(senders, name => say(name, "send z x\nsend z y\n")))
+    heard = hear("z").lines()
+    expect heard.size == 6
+    for name in senders {
+      from_sender = heard.filter(line => line.contains(" {name}:"))
+      expect from_sender == ["message {name}:1 x", "message {name}:2 y"]
+    }
+  })
+}
+
+test "a shutdown doesn't wait for an idle node" with scenarios {
+  with_relay(() => {
+    dial_in(["a"])
+    since = checkpoint()
+    send_sigterm()
+    expect since.exit_codes() == [0]
+    expect checkpoint().at - since.at < 1000
+  })
+}

@@ -1,0 +1,79 @@
+// A node's connection. Only its own task writes to it, so a slow node holds up nobody else.
+import server/config
+import server/listener
+import ./message { Content, Word, max_line_size, parse_content, parse_word }
+import ./relay { Hub, Refusal, Session, news_for }
+import ./wire
+
+const batch_size = 16 << 10
+
+// How much a node may write before it reads, without it and the relay waiting for each other.
+const max_unread_input = 8 << 20
+
+type Request = send(Content) | ping
+
+fn parse_greeting(line: [u8]) -> Word? { parse_word(try (try line.utf8()).strip_prefix("node ")) }
+
+fn parse_request(line: [u8]) -> Request? {
+  if line == "ping" { return :ping }
+  :send(try parse_content(try (try line.utf8()).strip_prefix("send ")))
+}
+
+pub fn handle_connection(edit connection: listener.Connection) {
+  connection.mark_idle()
+  name = parse_greeting(connection.read_line(256)) else return connection.send(wire.bad_line)
+  serve_node(edit connection, Hub.join(name)) catch Refusal(refusal) {
+    connection.send(wire.refusal_line(refusal))
+  }
+}
+
+fn serve_node(edit connection: listener.Connection, session: Session) {
+  write(edit connection, "ok\n")
+  connection.read_timeout = connection.idle_timeout
+  connection.idle_timeout = forever  // A node that is cut off may have nothing to say for long.
+  loop {
+    line = next_line(edit connection, session) else continue
+    match take (parse_request(line) else return connection.send(wire.bad_line)) {
+      :send(content) => write(edit connection, send(session, content))
+      :ping => {
+        while deliver_batch(edit connection, session) {}
+        write(edit connection, "pong\n")
+      }
+    }
+  }
+}
+
+// Delivers messages until the node's next line arrives. A line that is already here goes first, or
+// it would be recorded as influenced by messages that the node can't have seen.
+fn next_line(edit connection: listener.Connection, session: Session) -> List<u8>? {
+  if connection.buffered().has('\n') { return connection.read_line(max_line_size) }
+  _ = deliver_batch(edit connection, session)
+  connection.read_line_or(max_line_size, news_for(session.name), () => Hub.has_news(session))
+}
+
+// A batch is small, so that a slow node's backlog stays in the relay, and isn't yet delivered.
+// Returns whether there was anything to deliver.
+fn deliver_batch(edit connection: listener.Connection, session: Session) -> Bool {
+  var lines = ""
+  while lines.size < batch_size and Hub.next_delivery(session) is some(delivered) {
+    lines.add("message {delivered.id} {delivered.content.kind_and_body()}\n")
+  }
+
+  if lines.is_empty() { return false }
+  write(edit connection, lines)
+  true
+}
+
+fn send(session: Session, take content: Content) -> Text {
+  if not config.has_memory_for_growth(content.body.size) { return wire.refusal_line(:run_is_full) }
+  id = Hub.send(session, Frozen.of(content)) catch :run_is_full {
+    return wire.refusal_line(:run_is_full)
+  }
+
+  "sent {id}\n"
+}
+
+fn write(edit connection: listener.Connection, lines: Str) {
+  connection.send_while_reading(lines, max_unread_input)
+  connection.mark_idle()
+}

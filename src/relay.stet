@@ -1,0 +1,75 @@
+// The state that all connections share: which nodes are connected, and which message goes next.
+// It's edited in place, where a panic would end the process, so main.stet rules panics out.
+import tasks
+import ./ledger { Ledger }
+import ./message { Content, Message, MessageId, Word }
+
+const node_news = tasks.Notify.new()
+
+// How much one run may hold. Each message has a vector clock, whose size is the number of nodes.
+pub data Quota { nodes: Size = 128, messages: Size = 1_000_000, body_bytes: Size = 1 << 30 }
+
+// One connection's hold on a node's name, which lasts until another connection gives that name.
+pub data Session { name: Word, number: Int }
+
+pub type Refusal = too_many_nodes | run_is_full | session_ended
+
+pub shared port Hub = Relay { join, send, next_delivery, has_news }
+
+pub type Relay {
+  quota: Quota,
+  ledger: Ledger = Ledger.new(),
+  body_bytes: Size = 0,
+  queues: Map<Word, Deque<MessageId>> = Map(),  // by receiver
+  sessions: Map<Word, Int> = Map(),
+  session_count: Int = 0,
+}
+
+pub fn Relay.new(quota: Quota = Quota {}) -> Relay { Relay { quota } }
+
+// Woken when `has_news` may have become true for this node.
+pub fn news_for(name: Word) -> tasks.Notify { node_news.derive_from_text(name) }
+
+// The newer connection wins, since a node that was killed may never have closed its old one.
+pub fn Relay.join(edit self, name: Word) -> Session fails Refusal {
+  if @sessions.size >= @quota.nodes and not @sessions.has(name) { fail :too_many_nodes }
+  @session_count += 1
+  @sessions[name] = @session_count
+  news_for(name).wake_all()
+  Session { name, number: @session_count }
+}
+
+fn Relay.is_current(self, session: Session) -> Bool {
+  @sessions.get(session.name) == session.number
+}
+
+pub fn Relay.send(edit self, session: Session, content: Frozen<Content>) -> MessageId
+    fails Refusal {
+  if not @is_current(session) { fail :session_ended }
+  if @ledger.entries.size >= @quota.messages
+      or @body_bytes + content.body.size > @quota.body_bytes {
+    fail :run_is_full
+  }
+
+  @body_bytes += content.body.size
+  id = @ledger.send(session.name, content)
+  @queues.get_or_insert(content.receiver, Deque()).push_back(id)
+  news_for(content.receiver).wake_all()
+  id
+}
+
+// Whether this node's connection has a reason to call `next_delivery`.
+pub fn Relay.has_news(self, session: Session) -> Bool {
+  not @is_current(session) or (@queues.get(session.name) is some(queue) and not queue.is_empty())
+}
+
+// A message counts as delivered from this call on, so make it only when ready to write the message.
+pub fn Relay.next_delivery(edit self, session: Session) -> Message? fails Refusal {
+  if not @is_current(session) { fail :session_ended }
+  edit queue = @queues.get(session.name) else return none
+  while queue.pop_front() is some(id) {
+    if @ledger.deliver(id, session.name) is some(delivered) { return delivered }
+  }
+
+  none
+}

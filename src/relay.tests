@@ -1,0 +1,20 @@
+fn content_for(receiver: Word, body: Str = "") -> Frozen<Content> {
+  Frozen.of(Content { receiver, kind: "note", body })
+}
+
+test "a run takes as many nodes as its quota, and those may dial in again" {
+  var relay = Relay.new(Quota { nodes: 2 })
+  _ = relay.join("a")
+  _ = relay.join("b")
+  expect relay.join("c") fails :too_many_nodes
+  expect relay.join("a").name == "a"
+}
+
+test "a message that is over the quota is refused, and uses up no number" {
+  var relay = Relay.new(Quota { messages: 2, body_bytes: 5 })
+  a = relay.join("a")
+  expect relay.send(a, content_for("b", "123")).number == 1
+  expect relay.send(a, content_for("b", "456")) fails :run_is_full
+  expect relay.send(a, content_for("b", "45")).number == 2
+  expect relay.send(a, content_for("b")) fails :run_is_full
+}

@@ -3,9 +3,11 @@
 import ./message { Content, Message, MessageId, Word }
 
 // A queued message is free to go, and is waiting for its receiver to take it.
-pub type Fate = queued | delivered
+pub type Fate = queued | delivered | dropped(DropReason)
+pub type DropReason = reset
 
 pub data Entry { content: Frozen<Content>, fate: Fate }
+pub data Listed { message: Message, fate: Fate }
 
 pub type Ledger {
   pub readonly entries: Map<MessageId, Entry> = Map(),  // in the order that they were sent
@@ -26,7 +28,7 @@ pub type Ledger {
 pub fn is_held(fate: Fate) -> Bool {
   match fate {
     :queued => true
-    :delivered => false
+    :delivered | :dropped(_) => false
   }
 }
 
@@ -59,4 +61,29 @@ pub fn Ledger.deliver(edit self, id: MessageId, receiver: Word) -> Message? {
   if entry.fate is not :queued or entry.content.receiver != receiver { return none }
   entry.fate = :delivered
   Message { id, content: entry.content }
+}
+
+// Lists every message, in the order that they were sent.
+pub fn Ledger.list(self) -> List<Listed> {
+  claim result.size == @entries.size
+  claim every id, entry in @entries { result.has(listed(id, entry)) }
+
+  @entries.map((id, entry) => listed(id, entry))
+}
+
+pub fn Ledger.list_held(self) -> List<Listed> {
+  claim every id, entry in @entries {
+    if is_held(entry.fate) { result.has(listed(id, entry)) }
+  }
+
+  claim every item in result { is_held(item.fate) }
+
+  @list().filter(item => is_held(item.fate))
+}
+
+fn listed(id: MessageId, entry: Entry) -> Listed {
+  claim result.message.id == id and result.message.content == entry.content
+  claim result.fate == entry.fate
+
+  Listed { message: Message { id, content: entry.content }, fate: entry.fate }
 }

@@ -1,4 +1,4 @@
-// relay --listen HOST:PORT
+// relay --listen HOST:PORT --control HOST:PORT
 //
 // Passes messages among the nodes of a cluster under test. README.md describes the protocol.
 must only panic explicitly
@@ -7,28 +7,44 @@ import cli
 import net
 import tasks
 import server/listener
+import ./control
 import ./nodes
 import ./relay { Hub, Relay }
 import ./wire
 
 data Options is cli.Cli {
-  listen: net.Address,  // where nodes dial in
+  listen: net.Address,   // where nodes dial in
+  control: net.Address,  // where controllers dial in
 }
 
 const listener_options = listener.Options { shutdown_timeout: 4s }
 
 // The exit code is 2 for a bad option, and 1 for any other failure.
 fn main() {
-  Options { listen } = cli.read<Options>("relay")
+  options = cli.read<Options>("relay")
   with Hub = Relay.new() {
-    has_listened = listener.serve(
-      listen.host,
-      listen.port,
-      listener_options,
-      port => Console.line("listening for nodes on {listen.line_with_port(port)}"),
-      nodes.handle_connection,
-      wire.send_goodbye,
+    _ = tasks.all(
+      () => serve("nodes", options.listen, nodes.handle_connection),
+      () => serve("controllers", options.control, control.handle_connection),
     )
-    if not has_listened { tasks.quit(1) }
+
+    // Nothing is saved, so this is the last chance to list them.
+    for item in Hub.list_held() { Console.print(wire.listing_line(item).trim_end()) }
   }
+}
+
+fn serve(
+  clients: Literal,
+  address: net.Address,
+  handle: concurrent fn(edit listener.Connection) fails listener.EndReason,
+) {
+  has_listened = listener.serve(
+    address.host,
+    address.port,
+    listener_options,
+    port => Console.line("listening for {clients} on {address.line_with_port(port)}"),
+    handle,
+    wire.send_goodbye,
+  )
+  if not has_listened { tasks.quit(1) }
 }

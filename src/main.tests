@@ -1,10 +1,14 @@
 // These tests run the real main on a simulated network and clock, so a wait takes no time and a
 // race can be repeated. Each node's connection is named after it.
 import tasks
-import server/scenarios { checkpoint, close, send_sigterm, wait, write_bytes }
+import server/scenarios { checkpoint, close, connect_to, send_sigterm, wait, write_bytes }
 
 fn with_relay(scenario: fn()) {
-  scenarios.run(main, settings: ["--listen", "127.0.0.1:8090"], scenario)
+  settings: List<Text> = ["--listen", "127.0.0.1:8090", "--control", "127.0.0.1:9000"]
+  scenarios.run(main, settings: settings, () => {
+    connect_to("control", 9000)
+    scenario()
+  })
 }
 
 // Writes on the named connection, which stays open, and returns what arrives within a second.
@@ -13,6 +17,8 @@ fn say(connection: Str, text: Str) -> Text {
 }
 
 fn hear(connection: Str) -> Text { say(connection, "") }
+
+fn command(line: Str) -> Text { say("control", "{line}\n") }
 
 fn dial_in(names: [Str]) {
   for name in names { expect say(name, "node {name}\n") == "ok\n" }
@@ -85,9 +91,53 @@ test "nodes that send at once each have their messages delivered in order" with 
   })
 }
 
-test "a shutdown doesn't wait for an idle node" with scenarios {
+test "messages are listed in the order they were sent, with what became of each" with scenarios {
+  with_relay(() => {
+    dial_in(["a", "b"])
+    _ = say("a", "send c vote 1\nsend b beat\n")
+    expect command("messages")
+      == "message a:1 c vote held queued\nmessage a:2 b beat delivered\nok 2\n"
+    expect command("held") == "message a:1 c vote held queued\nok 1\n"
+  })
+}
+
+test "a controller can wait for a message that hasn't been sent yet" with scenarios {
   with_relay(() => {
     dial_in(["a"])
+    expect command("wait message a:1 60000") == ""
+    _ = say("a", "send b vote\n")
+    expect hear("control") == ""
+    _ = say("b", "node b\n")
+    expect hear("control") == "ok delivered\n"
+    expect command("wait message a:2 500") == "error timed_out\n"
+  })
+}
+
+test "a reset lists what it drops, disconnects the nodes and starts a new run" with scenarios {
+  with_relay(() => {
+    dial_in(["a"])
+    _ = say("a", "send b vote\n")
+    expect command("reset") == "message a:1 b vote dropped reset\nok 1\n"
+    expect hear("a") == "error session_ended\n"
+    expect command("messages") == "ok 0\n"
+    dial_in(["b"])
+    expect say("new", "node a\nsend c beat\n") == "ok\nsent a:1\n"
+  })
+}
+
+test "a node can't give commands, and a bad command ends a controller's script" with scenarios {
+  with_relay(() => {
+    expect say("a", "node a\nsend b vote\nreset\n") == "ok\nsent a:1\nerror bad_line\n"
+    reply = write_bytes("control", "hold everything\nreset\n", 1s)
+    expect reply.bytes() == "error bad_line\n" and reply.is_closed()
+    expect say("b", "node b\n") == "ok\nmessage a:1 vote\n"
+  })
+}
+
+test "a shutdown doesn't wait for an idle node or a waiting controller" with scenarios {
+  with_relay(() => {
+    dial_in(["a"])
+    expect command("wait message a:1 60000") == ""
     since = checkpoint()
     send_sigterm()
     expect since.exit_codes() == [0]

@@ -23,6 +23,17 @@ fn is_word(text: Str) -> Bool {
 
 pub fn parse_word(text: Str) -> Word? { Word.of(text) }
 
+// Reads `SENDER:NUMBER`.
+pub fn parse_id(text: Str) -> MessageId? {
+  (sender, digits) = text.cut(':')
+  MessageId { sender: try parse_word(sender), number: try parse_positive(try digits) }
+}
+
+pub fn parse_positive(text: Str) -> Size? {
+  number = try Size.of(try text.parse_digits(10))
+  if number > 0 { number } else { none }
+}
+
 // Reads `RECEIVER KIND BODY`, where the body is the rest of the line and may be left out.
 pub fn parse_content(text: Str) -> Content? {
   (receiver, rest) = text.cut(' ')
@@ -42,6 +53,8 @@ pub fn Content.kind_and_body(self) -> Text {
   if @body.is_empty() { "{@kind}" } else { "{@kind} {@body}" }
 }
 
+expect parse_id("a:12") == MessageId { sender: "a", number: 12 }
+expect parse_id(each("a", "a:", ":1", "a:0", "a:-1", "a:1:1", "a:99999999999999999999")) is none
 expect parse_content("b vote  term 2 ") == Content { receiver: "b", kind: "vote", body: " term 2 " }
 expect parse_content("b vote") == Content { receiver: "b", kind: "vote", body: "" }
 expect parse_content(each("", "b", "b ", " b vote", "* vote", "b:1 vote", "b vote x\r")) is none

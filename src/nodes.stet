@@ -29,7 +29,7 @@ pub fn handle_connection(edit connection: listener.Connection) {
 
 fn serve_node(edit connection: listener.Connection, session: Session) {
   write(edit connection, "ok\n")
-  connection.read_timeout = connection.idle_timeout
+  connection.read_timeout = wire.read_timeout
   connection.idle_timeout = forever  // A node that is cut off may have nothing to say for long.
   loop {
     line = next_line(edit connection, session) else continue

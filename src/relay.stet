@@ -1,20 +1,31 @@
 // The state that all connections share: which nodes are connected, and which message goes next.
 // It's edited in place, where a panic would end the process, so main.stet rules panics out.
 import tasks
-import ./ledger { Ledger }
+import ./ledger { Fate, Ledger, Listed }
 import ./message { Content, Message, MessageId, Word }
 
 const node_news = tasks.Notify.new()
+pub const run_changed = tasks.Notify.new()  // for controllers that are waiting
 
 // How much one run may hold. Each message has a vector clock, whose size is the number of nodes.
 pub data Quota { nodes: Size = 128, messages: Size = 1_000_000, body_bytes: Size = 1 << 30 }
 
-// One connection's hold on a node's name, which lasts until another connection gives that name.
+// One connection's hold on a node's name, which lasts until another connection gives that name
+// or the run is reset.
 pub data Session { name: Word, number: Int }
 
-pub type Refusal = too_many_nodes | run_is_full | session_ended
+pub type Refusal = too_many_nodes | run_is_full | session_ended | timed_out
 
-pub shared port Hub = Relay { join, send, next_delivery, has_news }
+pub shared port Hub = Relay {
+  join,
+  send,
+  next_delivery,
+  has_news,
+  fate,
+  list_messages,
+  list_held,
+  reset,
+}
 
 pub type Relay {
   quota: Quota,
@@ -68,8 +79,33 @@ pub fn Relay.next_delivery(edit self, session: Session) -> Message? fails Refusa
   if not @is_current(session) { fail :session_ended }
   edit queue = @queues.get(session.name) else return none
   while queue.pop_front() is some(id) {
-    if @ledger.deliver(id, session.name) is some(delivered) { return delivered }
+    if @ledger.deliver(id, session.name) is some(delivered) {
+      run_changed.wake_all()
+      return delivered
+    }
   }
 
   none
+}
+
+pub fn Relay.fate(self, id: MessageId) -> Fate? { @ledger.fate(id) }
+
+pub fn Relay.list_messages(self) -> List<Listed> { @ledger.list() }
+
+pub fn Relay.list_held(self) -> List<Listed> { @ledger.list_held() }
+
+// Forgets this run and disconnects its nodes. Returns the messages that it drops, since this is the
+// last chance to list them.
+pub fn Relay.reset(edit self) -> List<Listed> {
+  claim every item in (old @ledger).list_held() {
+    result.has(Listed { message: item.message, fate: :dropped(:reset) })
+  }
+
+  dropped =
+    @ledger.list_held().map(item => Listed { message: item.message, fate: :dropped(:reset) })
+  for name, _ in @sessions { news_for(name).wake_all() }
+
+  // Sessions go on counting, so that one from the old run can't pass for one from the new.
+  self = Relay { quota: @quota, session_count: @session_count }
+  dropped
 }

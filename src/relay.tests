@@ -18,3 +18,12 @@ test "a message that is over the quota is refused, and uses up no number" {
   expect relay.send(a, content_for("b", "45")).number == 2
   expect relay.send(a, content_for("b")) fails :run_is_full
 }
+
+test "a session from before a reset can't act in the new run" {
+  var relay = Relay.new()
+  before = relay.join("a")
+  _ = relay.reset()
+  _ = relay.join("a")
+  expect relay.send(before, content_for("a")) fails :session_ended
+  expect relay.next_delivery(before) fails :session_ended
+}

@@ -1,0 +1,30 @@
+// The commands that a controller may give, and how they are read from a line.
+import ./message { MessageId, parse_id }
+
+const max_wait_ms = 3_600_000
+
+pub type Command =
+  | list_messages
+  | list_held
+  | wait_for_message(id: MessageId, timeout: Duration)
+  | reset
+
+pub fn parse(line: [u8]) -> Command? {
+  match (try line.utf8()).words().list() {
+    ["messages"] => :list_messages
+    ["held"] => :list_held
+    ["wait", "message", id, ms] => :wait_for_message(try parse_id(id), try parse_timeout(ms))
+    ["reset"] => :reset
+    else => none
+  }
+}
+
+fn parse_timeout(text: Str) -> Duration? {
+  ms = try text.parse_digits(10)
+  if ms <= max_wait_ms { Duration.from_ms(Int(ms)) } else { none }
+}
+
+expect parse("wait message a:1 250")
+  == :wait_for_message(MessageId { sender: "a", number: 1 }, 250ms)
+
+expect parse(each("", "held x", "wait message a:1", "wait message a:1 3600001")) is none

@@ -1,0 +1,68 @@
+// A controller's connection. Each command is answered by any number of lines of data, and then one
+// line that begins with `ok` or `error`.
+import tasks
+import server/listener
+import ./commands { Command }
+import ./ledger { Listed, is_held }
+import ./relay { Hub, Refusal, run_changed }
+import ./wire
+
+const max_command_size = 16 << 10
+const chunk_size = 64 << 10
+
+pub fn handle_connection(edit connection: listener.Connection) {
+  loop {
+    connection.mark_idle()
+    line = connection.read_line(max_command_size)
+    command = commands.parse(line) else return connection.send(wire.bad_line)
+    connection.read_timeout = wire.read_timeout
+    connection.idle_timeout = forever  // A controller may be silent for as long as its test runs.
+    last_line = run(edit connection, command) catch Refusal(refusal) { wire.refusal_line(refusal) }
+    connection.send(last_line)
+  }
+}
+
+// Sends the reply's data, and returns its last line.
+fn run(edit connection: listener.Connection, command: Command) -> Text {
+  match command {
+    :list_messages => send_listing(edit connection, Hub.list_messages())
+    :list_held => send_listing(edit connection, Hub.list_held())
+    :wait_for_message(id, timeout) => {
+      wait_until(edit connection, timeout, () => Hub.fate(id) is some(fate) and not is_held(fate))
+      fate = Hub.fate(id) else fail Refusal.timed_out
+      if is_held(fate) { fail Refusal.timed_out }
+      "ok {wire.fate_text(fate)}\n"
+    }
+    :reset => send_listing(edit connection, Hub.reset())
+  }
+}
+
+fn send_listing(edit connection: listener.Connection, listing: [Listed]) -> Text {
+  send_lines(edit connection, listing, wire.listing_line)
+}
+
+fn send_lines<T>(edit connection: listener.Connection, items: [T], line_of: fn(T) -> Text) -> Text {
+  var lines = ""
+  for item in items {
+    lines.add(line_of(item))
+    if lines.size >= chunk_size { connection.send(replace(edit lines, "")) }
+  }
+
+  connection.send(lines)
+  "ok {items.size}\n"
+}
+
+// A controller that has closed its sending side, as `nc` does, still gets its answer. The wait is
+// in short parts, because a shutdown doesn't interrupt one.
+fn wait_until(
+  edit connection: listener.Connection,
+  timeout: Duration,
+  is_over: concurrent nonblocking fn() -> Bool,
+) {
+  connection.flush()
+  deadline = Clock.monotonic() + timeout
+  while not is_over() and Clock.monotonic() < deadline {
+    if listener.is_draining() or tasks.is_canceled() { fail listener.EndReason.draining }
+    _ = connection.wait_for(run_changed, min(deadline - Clock.monotonic(), 250ms), is_over)
+  }
+}

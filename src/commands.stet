@@ -1,4 +1,5 @@
 // The commands that a controller may give, and how they are read from a line.
+import ./cuts { CutChange }
 import ./message { MessageId, parse_id }
 
 const max_wait_ms = 3_600_000
@@ -8,14 +9,18 @@ pub type Command =
   | list_held
   | wait_for_message(id: MessageId, timeout: Duration)
   | reset
+  | change_cuts(CutChange)
+  | list_cuts
 
 pub fn parse(line: [u8]) -> Command? {
-  match (try line.utf8()).words().list() {
+  words = (try line.utf8()).words().list()
+  match words {
     ["messages"] => :list_messages
     ["held"] => :list_held
     ["wait", "message", id, ms] => :wait_for_message(try parse_id(id), try parse_timeout(ms))
     ["reset"] => :reset
-    else => none
+    ["cuts"] => :list_cuts
+    else => :change_cuts(try cuts.parse_change(words))
   }
 }
 

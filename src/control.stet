@@ -34,6 +34,11 @@ fn run(edit connection: listener.Connection, command: Command) -> Text {
       "ok {wire.fate_text(fate)}\n"
     }
     :reset => send_listing(edit connection, Hub.reset())
+    :change_cuts(change) => {
+      Hub.change_cuts(change)
+      "ok\n"
+    }
+    :list_cuts => send_lines(edit connection, Hub.list_cuts(), cut => "{cut}\n")
   }
 }
 

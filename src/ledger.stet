@@ -1,16 +1,18 @@
 // The record of a run: every message that was sent, and what became of it. A message can only be
 // delivered through here, so the claims below hold whatever the rest of the relay decides.
+import ./cuts { Cut, CutChange }
 import ./message { Content, Message, MessageId, Word }
 
 // A queued message is free to go, and is waiting for its receiver to take it.
 pub type Fate = queued | delivered | dropped(DropReason)
-pub type DropReason = reset
+pub type DropReason = cut | reset
 
 pub data Entry { content: Frozen<Content>, fate: Fate }
 pub data Listed { message: Message, fate: Fate }
 
 pub type Ledger {
   pub readonly entries: Map<MessageId, Entry> = Map(),  // in the order that they were sent
+  pub readonly cuts: List<Cut> = [],                    // those in force
   sent_counts: Map<Word, Size> = Map(),
 }
   claim every id, _ in @entries { id.number <= (@sent_counts.get(id.sender) else 0) }
@@ -25,6 +27,15 @@ pub type Ledger {
     }
   }
 
+  // No message crosses a cut while it is in force.
+  claim every method {
+    every id, now in @entries {
+      if now.fate == :delivered and (old @entries).get(id)?.fate != :delivered {
+        every cut in @cuts { not cut.stops(id.sender, now.content.receiver) }
+      }
+    }
+  }
+
 pub fn is_held(fate: Fate) -> Bool {
   match fate {
     :queued => true
@@ -36,18 +47,41 @@ pub fn Ledger.new() -> Ledger { Ledger {} }
 
 pub fn Ledger.fate(self, id: MessageId) -> Fate? { @entries.get(id)?.fate }
 
+pub fn Ledger.is_cut(self, sender: Word, receiver: Word) -> Bool {
+  @cuts.any(cut => cut.stops(sender, receiver))
+}
+
+pub fn Ledger.change_cuts(edit self, change: CutChange) {
+  // A cut is in force from when it's made until it's healed.
+  claim if change is :make(made) { @cuts.has(made) }
+  claim if change is :heal(healed) { not @cuts.has(healed) }
+  claim if change is :heal_all { @cuts.is_empty() }
+  claim every cut in old @cuts {
+    @cuts.has(cut) or change is :heal_all or (change is :heal(healed) and cut == healed)
+  }
+
+  match change {
+    :make(made) => if not @cuts.has(made) { @cuts.push(made) }
+    :heal(healed) => @cuts.retain(cut => cut != healed)
+    :heal_all => @cuts.clear()
+  }
+}
+
 pub fn Ledger.send(edit self, sender: Word, content: Frozen<Content>) -> MessageId {
   claim result.sender == sender and not (old @entries).has(result)
-  claim @entries.get(result) is some(entry) and entry.content == content and is_held(entry.fate)
+  claim @entries.get(result) is some(entry) and entry.content == content
+  claim @fate(result) == if @is_cut(sender, content.receiver) { :dropped(:cut) } else { :queued }
 
+  fate: Fate = if @is_cut(sender, content.receiver) { :dropped(:cut) } else { :queued }
   number = (@sent_counts.get(sender) else 0) + 1
   id = MessageId { sender, number }
-  @entries[id] = Entry { content, fate: :queued }
+  @entries[id] = Entry { content, fate }
   @sent_counts[sender] = number
   id
 }
 
-// Returns the message if it may be handed to this receiver now, and records that it was.
+// Returns the message if it may be handed to this receiver now, and records that it was. If a cut
+// has been made since the message was queued, it's dropped instead.
 pub fn Ledger.deliver(edit self, id: MessageId, receiver: Word) -> Message? {
   claim if result is some(delivered) {
     delivered.id == id
@@ -57,8 +91,14 @@ pub fn Ledger.deliver(edit self, id: MessageId, receiver: Word) -> Message? {
       and delivered.content == @entries[id].content
   }
 
+  is_cut = @is_cut(id.sender, receiver)
   edit entry = @entries.get(id) else return none
   if entry.fate is not :queued or entry.content.receiver != receiver { return none }
+  if is_cut {
+    entry.fate = :dropped(:cut)
+    return none
+  }
+
   entry.fate = :delivered
   Message { id, content: entry.content }
 }

@@ -1,6 +1,7 @@
 // The state that all connections share: which nodes are connected, and which message goes next.
 // It's edited in place, where a panic would end the process, so main.stet rules panics out.
 import tasks
+import ./cuts { Cut, CutChange }
 import ./ledger { Fate, Ledger, Listed }
 import ./message { Content, Message, MessageId, Word }
 
@@ -8,13 +9,24 @@ const node_news = tasks.Notify.new()
 pub const run_changed = tasks.Notify.new()  // for controllers that are waiting
 
 // How much one run may hold. Each message has a vector clock, whose size is the number of nodes.
-pub data Quota { nodes: Size = 128, messages: Size = 1_000_000, body_bytes: Size = 1 << 30 }
+pub data Quota {
+  nodes: Size = 128,
+  messages: Size = 1_000_000,
+  body_bytes: Size = 1 << 30,
+  cuts: Size = 20_000,
+}
 
 // One connection's hold on a node's name, which lasts until another connection gives that name
 // or the run is reset.
 pub data Session { name: Word, number: Int }
 
-pub type Refusal = too_many_nodes | run_is_full | session_ended | timed_out
+pub type Refusal =
+  | too_many_nodes
+  | run_is_full
+  | session_ended
+  | timed_out
+  | too_many_cuts
+  | no_such_cut
 
 pub shared port Hub = Relay {
   join,
@@ -25,6 +37,8 @@ pub shared port Hub = Relay {
   list_messages,
   list_held,
   reset,
+  change_cuts,
+  list_cuts,
 }
 
 pub type Relay {
@@ -64,9 +78,18 @@ pub fn Relay.send(edit self, session: Session, content: Frozen<Content>) -> Mess
 
   @body_bytes += content.body.size
   id = @ledger.send(session.name, content)
-  @queues.get_or_insert(content.receiver, Deque()).push_back(id)
-  news_for(content.receiver).wake_all()
+  @announce_fate(id)
   id
+}
+
+// Puts a message in line if it's queued, and wakes whoever may be waiting for it.
+fn Relay.announce_fate(edit self, id: MessageId) {
+  if @ledger.entries.get(id) is some(entry) and entry.fate is :queued {
+    @queues.get_or_insert(entry.content.receiver, Deque()).push_back(id)
+    news_for(entry.content.receiver).wake_all()
+  }
+
+  run_changed.wake_all()
 }
 
 // Whether this node's connection has a reason to call `next_delivery`.
@@ -79,14 +102,26 @@ pub fn Relay.next_delivery(edit self, session: Session) -> Message? fails Refusa
   if not @is_current(session) { fail :session_ended }
   edit queue = @queues.get(session.name) else return none
   while queue.pop_front() is some(id) {
-    if @ledger.deliver(id, session.name) is some(delivered) {
-      run_changed.wake_all()
-      return delivered
-    }
+    run_changed.wake_all()
+    if @ledger.deliver(id, session.name) is some(delivered) { return delivered }
   }
 
   none
 }
+
+pub fn Relay.change_cuts(edit self, change: CutChange) fails Refusal {
+  match change {
+    :make(cut) => if @ledger.cuts.size >= @quota.cuts and not @ledger.cuts.has(cut) {
+      fail :too_many_cuts
+    }
+    :heal(cut) => if not @ledger.cuts.has(cut) { fail :no_such_cut }
+    :heal_all => {}
+  }
+
+  @ledger.change_cuts(change)
+}
+
+pub fn Relay.list_cuts(self) -> List<Cut> { @ledger.cuts }
 
 pub fn Relay.fate(self, id: MessageId) -> Fate? { @ledger.fate(id) }
 

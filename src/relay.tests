@@ -27,3 +27,10 @@ test "a session from before a reset can't act in the new run" {
   expect relay.send(before, content_for("a")) fails :session_ended
   expect relay.next_delivery(before) fails :session_ended
 }
+
+test "a cut that is over the quota is refused, unless it's already in force" {
+  var relay = Relay.new(Quota { cuts: 1 })
+  relay.change_cuts(:make(:one_way(:exactly("a"), :anything)))
+  relay.change_cuts(:make(:one_way(:exactly("a"), :anything)))
+  expect relay.change_cuts(:make(:one_way(:exactly("b"), :anything))) fails :too_many_cuts
+}

@@ -1,6 +1,7 @@
 // The commands that a controller may give, and how they are read from a line.
 import ./cuts { CutChange }
-import ./message { MessageId, parse_id }
+import ./message { MessageId, parse_id, parse_positive }
+import ./triggers { Rule }
 
 const max_wait_ms = 3_600_000
 
@@ -11,6 +12,12 @@ pub type Command =
   | reset
   | change_cuts(CutChange)
   | list_cuts
+  | add_trigger(Rule)
+  | remove_trigger(Int)
+  | wait_for_trigger(number: Int, times: Int, timeout: Duration)
+  | release(MessageId)
+  | release_all
+  | drop(MessageId)
 
 pub fn parse(line: [u8]) -> Command? {
   words = (try line.utf8()).words().list()
@@ -20,6 +27,16 @@ pub fn parse(line: [u8]) -> Command? {
     ["wait", "message", id, ms] => :wait_for_message(try parse_id(id), try parse_timeout(ms))
     ["reset"] => :reset
     ["cuts"] => :list_cuts
+    ["on", ..] => :add_trigger(try triggers.parse_rule(words[1..]))
+    ["off", number] => :remove_trigger(try parse_positive(number))
+    ["wait", "trigger", number, times, ms] => :wait_for_trigger(
+      try parse_positive(number),
+      try parse_positive(times),
+      try parse_timeout(ms),
+    )
+    ["release", "all"] => :release_all
+    ["release", id] => :release(try parse_id(id))
+    ["drop", id] => :drop(try parse_id(id))
     else => :change_cuts(try cuts.parse_change(words))
   }
 }

@@ -4,7 +4,9 @@ import tasks
 import server/listener
 import ./commands { Command }
 import ./ledger { Listed, is_held }
+import ./message { MessageId }
 import ./relay { Hub, Refusal, run_changed }
+import ./triggers { Trigger }
 import ./wire
 
 const max_command_size = 16 << 10
@@ -25,21 +27,48 @@ pub fn handle_connection(edit connection: listener.Connection) {
 // Sends the reply's data, and returns its last line.
 fn run(edit connection: listener.Connection, command: Command) -> Text {
   match command {
-    :list_messages => send_listing(edit connection, Hub.list_messages())
-    :list_held => send_listing(edit connection, Hub.list_held())
-    :wait_for_message(id, timeout) => {
-      wait_until(edit connection, timeout, () => Hub.fate(id) is some(fate) and not is_held(fate))
-      fate = Hub.fate(id) else fail Refusal.timed_out
-      if is_held(fate) { fail Refusal.timed_out }
-      "ok {wire.fate_text(fate)}\n"
-    }
-    :reset => send_listing(edit connection, Hub.reset())
-    :change_cuts(change) => {
-      Hub.change_cuts(change)
-      "ok\n"
-    }
-    :list_cuts => send_lines(edit connection, Hub.list_cuts(), cut => "{cut}\n")
+    :list_messages => return send_listing(edit connection, Hub.list_messages())
+    :list_held => return send_listing(edit connection, Hub.list_held())
+    :wait_for_message(id, timeout) => return wait_for_message(edit connection, id, timeout)
+    :reset => return send_listing(edit connection, Hub.reset())
+    :change_cuts(change) => Hub.change_cuts(change)
+    :list_cuts => return send_lines(edit connection, Hub.list_cuts(), cut => "{cut}\n")
+    :add_trigger(rule) => return "ok {Hub.add_trigger(rule)}\n"
+    :remove_trigger(number) => Hub.remove_trigger(number)
+    :wait_for_trigger(number, times, timeout) =>
+      return wait_for_trigger(edit connection, number, times, timeout)
+    :release(id) => Hub.release(id)
+    :release_all => return "ok {Hub.release_all()}\n"
+    :drop(id) => Hub.drop(id)
   }
+
+  "ok\n"
+}
+
+fn wait_for_message(
+  edit connection: listener.Connection,
+  id: MessageId,
+  timeout: Duration,
+) -> Text {
+  wait_until(edit connection, timeout, () => Hub.fate(id) is some(fate) and not is_held(fate))
+  if Hub.fate(id) is some(fate) and not is_held(fate) { return "ok {wire.fate_text(fate)}\n" }
+  fail Refusal.timed_out
+}
+
+fn wait_for_trigger(
+  edit connection: listener.Connection,
+  number: Int,
+  times: Int,
+  timeout: Duration,
+) -> Text {
+  wait_until(
+    edit connection,
+    timeout,
+    () => Hub.trigger(number) is not some(trigger) or trigger.fired >= times,
+  )
+  Trigger { fired, last_fired_on, .. } = Hub.trigger(number) else fail Refusal.no_such_trigger
+  if fired >= times and last_fired_on is some(id) { return "ok {fired} {id}\n" }
+  fail Refusal.timed_out
 }
 
 fn send_listing(edit connection: listener.Connection, listing: [Listed]) -> Text {

@@ -4,8 +4,11 @@ import ./cuts { Cut, CutChange }
 import ./message { Content, Message, MessageId, Word }
 
 // A queued message is free to go, and is waiting for its receiver to take it.
-pub type Fate = queued | delivered | dropped(DropReason)
-pub type DropReason = cut | reset
+pub type Fate = held(trigger: Int) | queued | delivered | dropped(DropReason)
+pub type DropReason = cut | trigger(Int) | controller | reset
+
+// What the triggers decided for a message, and which of them decided it.
+pub type Verdict = pass | hold(trigger: Int) | drop(trigger: Int)
 
 pub data Entry { content: Frozen<Content>, fate: Fate }
 pub data Listed { message: Message, fate: Fate }
@@ -38,7 +41,7 @@ pub type Ledger {
 
 pub fn is_held(fate: Fate) -> Bool {
   match fate {
-    :queued => true
+    :held(_) | :queued => true
     :delivered | :dropped(_) => false
   }
 }
@@ -67,17 +70,44 @@ pub fn Ledger.change_cuts(edit self, change: CutChange) {
   }
 }
 
-pub fn Ledger.send(edit self, sender: Word, content: Frozen<Content>) -> MessageId {
-  claim result.sender == sender and not (old @entries).has(result)
-  claim @entries.get(result) is some(entry) and entry.content == content
-  claim @fate(result) == if @is_cut(sender, content.receiver) { :dropped(:cut) } else { :queued }
+pub fn Ledger.next_id(self, sender: Word) -> MessageId {
+  MessageId { sender, number: (@sent_counts.get(sender) else 0) + 1 }
+}
 
-  fate: Fate = if @is_cut(sender, content.receiver) { :dropped(:cut) } else { :queued }
-  number = (@sent_counts.get(sender) else 0) + 1
-  id = MessageId { sender, number }
-  @entries[id] = Entry { content, fate }
-  @sent_counts[sender] = number
-  id
+table first_fate(is_cut: Bool, verdict: Verdict) -> Fate {
+  true  | _              => :dropped(:cut)
+  false | :drop(trigger) => :dropped(:trigger(trigger))
+  false | :hold(trigger) => :held(trigger)
+  false | :pass          => :queued
+}
+
+pub fn Ledger.send(edit self, sender: Word, content: Frozen<Content>, verdict: Verdict) {
+  spec id = (old self).next_id(sender)
+  claim @entries.size == old @entries.size + 1
+  claim @entries.get(id) is some(entry) and entry.content == content
+  claim if @is_cut(sender, content.receiver) { @fate(id) == :dropped(:cut) }
+
+  new_id = @next_id(sender)
+  @entries[new_id] = Entry { content, fate: first_fate(@is_cut(sender, content.receiver), verdict) }
+  @sent_counts[sender] = new_id.number
+}
+
+// Lets go of a message that a trigger holds. Returns false if there's no such message.
+pub fn Ledger.release(edit self, id: MessageId) -> Bool {
+  edit entry = @entries.get(id) else return false
+  if entry.fate is not :held(_) { return false }
+  is_cut = @cuts.any(cut => cut.stops(id.sender, entry.content.receiver))
+  entry.fate = first_fate(is_cut, :pass)
+  true
+}
+
+// Drops a message that is still held, for whatever reason. Returns false if there's no such
+// message.
+pub fn Ledger.drop(edit self, id: MessageId) -> Bool {
+  edit entry = @entries.get(id) else return false
+  if not is_held(entry.fate) { return false }
+  entry.fate = :dropped(:controller)
+  true
 }
 
 // Returns the message if it may be handed to this receiver now, and records that it was. If a cut

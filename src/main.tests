@@ -175,6 +175,70 @@ test "a message that races a cut is either heard and listed as delivered, or nei
   })
 }
 
+test "held messages go in the order they're released, and each is listed" with scenarios {
+  with_relay(() => {
+    dial_in(["a", "b"])
+    expect command("on a b vote hold") == "ok 1\n"
+    _ = say("a", "send b vote\n".repeat(4) + "send b beat\n")
+    expect hear("b") == "message a:5 beat\n"
+    expect command("release a:3\nrelease a:1\ndrop a:2") == "ok\nok\nok\n"
+    expect hear("b") == "message a:3 vote\nmessage a:1 vote\n"
+    expect command("messages").lines() == [
+      "message a:1 b vote delivered",
+      "message a:2 b vote dropped controller",
+      "message a:3 b vote delivered",
+      "message a:4 b vote held trigger 1",
+      "message a:5 b beat delivered",
+      "ok 5",
+    ]
+
+    expect command("release a:1\nrelease a:2\ndrop a:1\ndrop z:1") == "error not_held\n".repeat(4)
+    expect command("off 1\noff 1\nrelease all") == "ok\nerror no_such_trigger\nok 1\n"
+    _ = say("a", "send b vote\n")
+    expect hear("b") == "message a:4 vote\nmessage a:6 vote\n"
+  })
+}
+
+test "a held message outlasts a cut, unless it's released into it" with scenarios {
+  with_relay(() => {
+    dial_in(["a", "b"])
+    _ = command("on * * * hold")
+    _ = say("a", "send b one\nsend b two\n")
+    _ = command("cut a b\nrelease a:1\nheal all\nrelease a:2")
+    expect hear("b") == "message a:2 two\n"
+    expect command("wait message a:1 0") == "ok dropped cut\n"
+  })
+}
+
+test "a trigger can isolate a node between two of its messages" with scenarios {
+  with_relay(() => {
+    dial_in(["a", "b", "c"])
+    expect command("on a * commit skip 1 times 1 isolate a") == "ok 1\n"
+    expect command("wait trigger 1 1 60000") == ""
+    _ = say("a", "send b commit\n")
+    _ = say("a", "send c commit\n")
+    expect hear("control") == "ok 1 a:2\n"
+    expect hear("b") == "message a:1 commit\n" and hear("c") == ""
+    expect command("cuts") == "isolate a\nok 1\n"
+    expect command("wait trigger 1 2 500") == "error timed_out\n"
+    expect command("wait trigger 2 1 60000") == "error no_such_trigger\n"
+  })
+}
+
+test "when controllers release and drop a message at once, it has one fate" with scenarios {
+  with_relay(() => {
+    dial_in(["a", "b"])
+    _ = command("on * * * hold")
+    _ = say("a", "send b vote\n")
+    for name in ["x", "y", "z"] { connect_to(name, 9000) }
+    orders = [("x", "release a:1\n"), ("y", "release a:1\n"), ("z", "drop a:1\n")]
+    replies = simulate(only: [], () => tasks.map(orders, ((name, line)) => say(name, line)))
+    expect replies[..2].count(reply => reply == "ok\n") <= 1
+    was_dropped = replies[2] == "ok\n"
+    expect hear("b") == if was_dropped { "" } else { "message a:1 vote\n" }
+  })
+}
+
 test "a reset lists what it drops, disconnects the nodes and starts a new run" with scenarios {
   with_relay(() => {
     dial_in(["a"])

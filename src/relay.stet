@@ -4,6 +4,7 @@ import tasks
 import ./cuts { Cut, CutChange }
 import ./ledger { Fate, Ledger, Listed }
 import ./message { Content, Message, MessageId, Word }
+import ./triggers { Rule, Trigger, Triggers }
 
 const node_news = tasks.Notify.new()
 pub const run_changed = tasks.Notify.new()  // for controllers that are waiting
@@ -14,6 +15,7 @@ pub data Quota {
   messages: Size = 1_000_000,
   body_bytes: Size = 1 << 30,
   cuts: Size = 20_000,
+  triggers: Size = 1_000,
 }
 
 // One connection's hold on a node's name, which lasts until another connection gives that name
@@ -27,6 +29,9 @@ pub type Refusal =
   | timed_out
   | too_many_cuts
   | no_such_cut
+  | too_many_triggers
+  | no_such_trigger
+  | not_held
 
 pub shared port Hub = Relay {
   join,
@@ -39,11 +44,18 @@ pub shared port Hub = Relay {
   reset,
   change_cuts,
   list_cuts,
+  add_trigger,
+  remove_trigger,
+  trigger,
+  release,
+  release_all,
+  drop,
 }
 
 pub type Relay {
   quota: Quota,
   ledger: Ledger = Ledger.new(),
+  triggers: Triggers = Triggers.new(),
   body_bytes: Size = 0,
   queues: Map<Word, Deque<MessageId>> = Map(),  // by receiver
   sessions: Map<Word, Int> = Map(),
@@ -77,7 +89,12 @@ pub fn Relay.send(edit self, session: Session, content: Frozen<Content>) -> Mess
   }
 
   @body_bytes += content.body.size
-  id = @ledger.send(session.name, content)
+  id = @ledger.next_id(session.name)
+
+  // A cut that a trigger makes or heals applies to the message that fired it.
+  firing = @triggers.fire(id, content.value)
+  for change in firing.cut_changes { @ledger.change_cuts(change) }
+  @ledger.send(session.name, content, firing.verdict)
   @announce_fate(id)
   id
 }
@@ -110,18 +127,53 @@ pub fn Relay.next_delivery(edit self, session: Session) -> Message? fails Refusa
 }
 
 pub fn Relay.change_cuts(edit self, change: CutChange) fails Refusal {
-  match change {
-    :make(cut) => if @ledger.cuts.size >= @quota.cuts and not @ledger.cuts.has(cut) {
-      fail :too_many_cuts
-    }
-    :heal(cut) => if not @ledger.cuts.has(cut) { fail :no_such_cut }
-    :heal_all => {}
-  }
-
+  if not @has_room_for(change) { fail :too_many_cuts }
+  if change is :heal(cut) and not @ledger.cuts.has(cut) { fail :no_such_cut }
   @ledger.change_cuts(change)
 }
 
+fn Relay.has_room_for(self, change: CutChange) -> Bool {
+  :make(cut) = change else return true
+  @ledger.cuts.size < @quota.cuts or @ledger.cuts.has(cut)
+}
+
 pub fn Relay.list_cuts(self) -> List<Cut> { @ledger.cuts }
+
+// A trigger's cut is checked against the quota here, so that firing can't fail.
+pub fn Relay.add_trigger(edit self, take rule: Rule) -> Int fails Refusal {
+  if @triggers.by_number.size >= @quota.triggers { fail :too_many_triggers }
+  if rule.action is :change_cuts(change) and not @has_room_for(change) { fail :too_many_cuts }
+  @triggers.add(rule)
+}
+
+// The messages that it holds stay held.
+pub fn Relay.remove_trigger(edit self, number: Int) fails Refusal {
+  if not @triggers.by_number.has(number) { fail :no_such_trigger }
+  @triggers.remove(number)
+  run_changed.wake_all()
+}
+
+pub fn Relay.trigger(self, number: Int) -> Trigger? { @triggers.by_number.get(number) }
+
+pub fn Relay.release(edit self, id: MessageId) fails Refusal {
+  if not @ledger.release(id) { fail :not_held }
+  @announce_fate(id)
+}
+
+// Releases every message that a trigger holds, in the order that they were sent. Returns how many.
+pub fn Relay.release_all(edit self) -> Size {
+  ids = @ledger.entries.filter_map((id, entry) => if entry.fate is :held(_) { id } else { none })
+  for id in ids {
+    if @ledger.release(id) { @announce_fate(id) }
+  }
+
+  ids.size
+}
+
+pub fn Relay.drop(edit self, id: MessageId) fails Refusal {
+  if not @ledger.drop(id) { fail :not_held }
+  @announce_fate(id)
+}
 
 pub fn Relay.fate(self, id: MessageId) -> Fate? { @ledger.fate(id) }
 
@@ -139,6 +191,7 @@ pub fn Relay.reset(edit self) -> List<Listed> {
   dropped =
     @ledger.list_held().map(item => Listed { message: item.message, fate: :dropped(:reset) })
   for name, _ in @sessions { news_for(name).wake_all() }
+  run_changed.wake_all()
 
   // Sessions go on counting, so that one from the old run can't pass for one from the new.
   self = Relay { quota: @quota, session_count: @session_count }

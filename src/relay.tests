@@ -34,3 +34,14 @@ test "a cut that is over the quota is refused, unless it's already in force" {
   relay.change_cuts(:make(:one_way(:exactly("a"), :anything)))
   expect relay.change_cuts(:make(:one_way(:exactly("b"), :anything))) fails :too_many_cuts
 }
+
+test "triggers have a quota, and can't be used to get past the one for cuts" {
+  var relay = Relay.new(Quota { cuts: 0, triggers: 1 })
+  pattern = triggers.Pattern { from: :anything, to: :anything, kind: :anything }
+  cutting = Rule { pattern, action: :change_cuts(:make(:one_way(:anything, :anything))) }
+  expect relay.add_trigger(cutting) fails :too_many_cuts
+  expect relay.add_trigger(Rule { pattern, action: :hold }) == 1
+  expect relay.add_trigger(Rule { pattern, action: :hold }) fails :too_many_triggers
+  relay.remove_trigger(1)
+  expect relay.add_trigger(Rule { pattern, action: :hold }) == 2
+}

@@ -14,9 +14,13 @@ pub fn refusal_line(refusal: Refusal) -> Text { "error {refusal.name}\n" }
 
 pub fn fate_text(fate: Fate) -> Text {
   match fate {
+    :held(trigger) => "held trigger {trigger}"
     :queued => "held queued"
     :delivered => "delivered"
-    :dropped(reason) => "dropped {reason.name}"
+    :dropped(:cut) => "dropped cut"
+    :dropped(:trigger(trigger)) => "dropped trigger {trigger}"
+    :dropped(:controller) => "dropped controller"
+    :dropped(:reset) => "dropped reset"
   }
 }
 

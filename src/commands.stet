@@ -18,6 +18,8 @@ pub type Command =
   | release(MessageId)
   | release_all
   | drop(MessageId)
+  | history(MessageId)
+  | clock(MessageId)
 
 pub fn parse(line: [u8]) -> Command? {
   words = (try line.utf8()).words().list()
@@ -37,6 +39,8 @@ pub fn parse(line: [u8]) -> Command? {
     ["release", "all"] => :release_all
     ["release", id] => :release(try parse_id(id))
     ["drop", id] => :drop(try parse_id(id))
+    ["history", id] => :history(try parse_id(id))
+    ["clock", id] => :clock(try parse_id(id))
     else => :change_cuts(try cuts.parse_change(words))
   }
 }

@@ -40,6 +40,8 @@ fn run(edit connection: listener.Connection, command: Command) -> Text {
     :release(id) => Hub.release(id)
     :release_all => return "ok {Hub.release_all()}\n"
     :drop(id) => Hub.drop(id)
+    :history(id) => return send_lines(edit connection, Hub.history(id), step => "{step}\n")
+    :clock(id) => return "ok {Hub.clock(id).map(latest => "{latest}").join(" ")}\n"
   }
 
   "ok\n"

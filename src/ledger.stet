@@ -1,7 +1,9 @@
 // The record of a run: every message that was sent, and what became of it. A message can only be
 // delivered through here, so the claims below hold whatever the rest of the relay decides.
 import ./cuts { Cut, CutChange }
+import ./history { Step }
 import ./message { Content, Message, MessageId, Word }
+import ./timeline { Event, Timeline, leads_to }
 
 // A queued message is free to go, and is waiting for its receiver to take it.
 pub type Fate = held(trigger: Int) | queued | delivered | dropped(DropReason)
@@ -10,16 +12,31 @@ pub type DropReason = cut | trigger(Int) | controller | reset
 // What the triggers decided for a message, and which of them decided it.
 pub type Verdict = pass | hold(trigger: Int) | drop(trigger: Int)
 
-pub data Entry { content: Frozen<Content>, fate: Fate }
+// `sent_at` and `delivered_at` are positions in the timeline.
+pub data Entry { content: Frozen<Content>, fate: Fate, sent_at: Size, delivered_at: Size? = none }
+
 pub data Listed { message: Message, fate: Fate }
 
 pub type Ledger {
   pub readonly entries: Map<MessageId, Entry> = Map(),  // in the order that they were sent
   pub readonly cuts: List<Cut> = [],                    // those in force
+  pub readonly timeline: Timeline = Timeline.new(),
   sent_counts: Map<Word, Size> = Map(),
 }
   claim every id, _ in @entries { id.number <= (@sent_counts.get(id.sender) else 0) }
   claim every _, count in @sent_counts { count <= @entries.size }
+
+  // The timeline has each send and each delivery once, at the right node, and nothing else.
+  claim every id, entry in @entries { has_its_events(@timeline.events, id, entry) }
+  claim every at, event in @timeline.events {
+    @entries.get(event.message) is some(entry) and (entry.sent_at == at or entry.delivered_at == at)
+  }
+
+  // Events are only ever added at its end, so it's in the order that they happened.
+  claim every method {
+    old @timeline.events.size <= @timeline.events.size
+      and every at, was in old @timeline.events { @timeline.events[at] == was }
+  }
 
   // No message is forgotten or altered, and what became of it is never rewritten.
   claim every method {
@@ -38,6 +55,21 @@ pub type Ledger {
       }
     }
   }
+
+spec fn has_its_events(events: [Event], id: MessageId, entry: Entry) -> Bool {
+  is_event(events, entry.sent_at, id, id.sender, none)
+    and (entry.fate == :delivered) == (entry.delivered_at is not none)
+    and if entry.delivered_at is some(at) {
+      is_event(events, at, id, entry.content.receiver, entry.sent_at)
+    }
+}
+
+spec fn is_event(events: [Event], at: Size, id: MessageId, node: Word, source: Size?) -> Bool {
+  events.get(at) is some(event)
+    and event.message == id
+    and event.node == node
+    and event.source == source
+}
 
 pub fn is_held(fate: Fate) -> Bool {
   match fate {
@@ -88,7 +120,8 @@ pub fn Ledger.send(edit self, sender: Word, content: Frozen<Content>, verdict: V
   claim if @is_cut(sender, content.receiver) { @fate(id) == :dropped(:cut) }
 
   new_id = @next_id(sender)
-  @entries[new_id] = Entry { content, fate: first_fate(@is_cut(sender, content.receiver), verdict) }
+  fate = first_fate(@is_cut(sender, content.receiver), verdict)
+  @entries[new_id] = Entry { content, fate, sent_at: @timeline.record(sender, new_id, none) }
   @sent_counts[sender] = new_id.number
 }
 
@@ -130,6 +163,7 @@ pub fn Ledger.deliver(edit self, id: MessageId, receiver: Word) -> Message? {
   }
 
   entry.fate = :delivered
+  entry.delivered_at = @timeline.record(receiver, id, entry.sent_at)
   Message { id, content: entry.content }
 }
 
@@ -156,4 +190,45 @@ fn listed(id: MessageId, entry: Entry) -> Listed {
   claim result.fate == entry.fate
 
   Listed { message: Message { id, content: entry.content }, fate: entry.fate }
+}
+
+// The sends and deliveries that could have influenced a message, in order, and then its own send.
+pub fn Ledger.history(self, chosen: MessageId) -> List<Step>? {
+  claim (result is none) == not @entries.has(chosen)
+  claim if result is some(steps) {
+    every id: MessageId {
+      (any step in steps { step is :sent(sent) and sent.id == id })
+        == (@entries.get(id) is some(entry) and @could_influence(entry.sent_at, chosen))
+    }
+  }
+
+  claim if result is some(steps) {
+    every id: MessageId {
+      steps.has(:delivered(id))
+        == (@entries.get(id)?.delivered_at is some(at) and @could_influence(at, chosen))
+    }
+  }
+
+  past = @timeline.past((try @entries.get(chosen)).sent_at)
+  past.map(at => @step_at(at))
+}
+
+spec fn Ledger.could_influence(self, at: Size, chosen: MessageId) -> Bool {
+  @entries.get(chosen) is some(entry) and leads_to(@timeline.events, at, entry.sent_at)
+}
+
+fn Ledger.step_at(self, at: Size) -> Step {
+  proved require at < @timeline.events.size
+
+  Event { message: id, source, .. } = @timeline.events[at]
+  if source is none { :sent(Message { id, content: @entries[id].content }) } else { :delivered(id) }
+}
+
+// A message's vector clock, as each node's latest message in its history.
+pub fn Ledger.clock(self, id: MessageId) -> List<MessageId>? {
+  clock = @timeline.events[(try @entries.get(id)).sent_at].clock
+
+  // A time of 0 means that nothing is known of that node.
+  latest = clock.filter_map(time => @timeline.events.get(time - 1)?.message)
+  latest.sorted_by(each => each.sender[..])
 }

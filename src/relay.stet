@@ -2,6 +2,7 @@
 // It's edited in place, where a panic would end the process, so main.stet rules panics out.
 import tasks
 import ./cuts { Cut, CutChange }
+import ./history { Step }
 import ./ledger { Fate, Ledger, Listed }
 import ./message { Content, Message, MessageId, Word }
 import ./triggers { Rule, Trigger, Triggers }
@@ -32,6 +33,7 @@ pub type Refusal =
   | too_many_triggers
   | no_such_trigger
   | not_held
+  | no_such_message
 
 pub shared port Hub = Relay {
   join,
@@ -50,6 +52,8 @@ pub shared port Hub = Relay {
   release,
   release_all,
   drop,
+  history,
+  clock,
 }
 
 pub type Relay {
@@ -180,6 +184,14 @@ pub fn Relay.fate(self, id: MessageId) -> Fate? { @ledger.fate(id) }
 pub fn Relay.list_messages(self) -> List<Listed> { @ledger.list() }
 
 pub fn Relay.list_held(self) -> List<Listed> { @ledger.list_held() }
+
+pub fn Relay.history(self, id: MessageId) -> List<Step> fails Refusal {
+  @ledger.history(id) else fail :no_such_message
+}
+
+pub fn Relay.clock(self, id: MessageId) -> List<MessageId> fails Refusal {
+  @ledger.clock(id) else fail :no_such_message
+}
 
 // Forgets this run and disconnects its nodes. Returns the messages that it drops, since this is the
 // last chance to list them.

@@ -1,6 +1,7 @@
 // The commands that a controller may give, and how they are read from a line.
 import ./cuts { CutChange }
 import ./message { MessageId, parse_id, parse_positive }
+import ./replay { Comparison }
 import ./triggers { Rule }
 
 const max_wait_ms = 3_600_000
@@ -20,6 +21,9 @@ pub type Command =
   | drop(MessageId)
   | history(MessageId)
   | clock(MessageId)
+  | replay(Comparison)
+  | wait_for_replay(timeout: Duration)
+  | resume
 
 pub fn parse(line: [u8]) -> Command? {
   words = (try line.utf8()).words().list()
@@ -41,6 +45,10 @@ pub fn parse(line: [u8]) -> Command? {
     ["drop", id] => :drop(try parse_id(id))
     ["history", id] => :history(try parse_id(id))
     ["clock", id] => :clock(try parse_id(id))
+    ["replay"] => :replay(:exact)
+    ["replay", "ignoring", "bodies"] => :replay(:ignoring_bodies)
+    ["wait", "replay", ms] => :wait_for_replay(try parse_timeout(ms))
+    ["resume"] => :resume
     else => :change_cuts(try cuts.parse_change(words))
   }
 }

@@ -1,16 +1,21 @@
 // A controller's connection. Each command is answered by any number of lines of data, and then one
 // line that begins with `ok` or `error`.
 import tasks
+import server/config
 import server/listener
 import ./commands { Command }
+import ./history
 import ./ledger { Listed, is_held }
-import ./message { MessageId }
-import ./relay { Hub, Refusal, run_changed }
+import ./message { MessageId, max_line_size }
+import ./relay { Hub, Quota, Refusal, run_changed }
+import ./replay { Comparison, Report }
 import ./triggers { Trigger }
 import ./wire
 
 const max_command_size = 16 << 10
 const chunk_size = 64 << 10
+
+data BadHistory { line_number: Int }
 
 pub fn handle_connection(edit connection: listener.Connection) {
   loop {
@@ -19,12 +24,20 @@ pub fn handle_connection(edit connection: listener.Connection) {
     command = commands.parse(line) else return connection.send(wire.bad_line)
     connection.read_timeout = wire.read_timeout
     connection.idle_timeout = forever  // A controller may be silent for as long as its test runs.
-    last_line = run(edit connection, command) catch Refusal(refusal) { wire.refusal_line(refusal) }
+    last_line = run(edit connection, command) catch e {
+      match e {
+        Refusal(refusal) => wire.refusal_line(refusal)
+        // The rest of the history would be taken for commands, so the connection has to end.
+        BadHistory(bad) => return connection.send("error bad_history {bad.line_number}\n")
+        listener.EndReason(reason) => fail reason
+      }
+    }
+
     connection.send(last_line)
   }
 }
 
-// Sends the reply's data, and returns its last line.
+// Returns the end of the reply. A long reply's earlier lines are sent along the way.
 fn run(edit connection: listener.Connection, command: Command) -> Text {
   match command {
     :list_messages => return send_listing(edit connection, Hub.list_messages())
@@ -42,6 +55,12 @@ fn run(edit connection: listener.Connection, command: Command) -> Text {
     :drop(id) => Hub.drop(id)
     :history(id) => return send_lines(edit connection, Hub.history(id), step => "{step}\n")
     :clock(id) => return "ok {Hub.clock(id).map(latest => "{latest}").join(" ")}\n"
+    :replay(comparison) => start_replay(edit connection, comparison)
+    :wait_for_replay(timeout) => {
+      wait_until(edit connection, timeout, () => not Hub.is_replay_waiting())
+      return send_report(edit connection, Hub.replay_report())
+    }
+    :resume => Hub.resume()
   }
 
   "ok\n"
@@ -71,6 +90,38 @@ fn wait_for_trigger(
   Trigger { fired, last_fired_on, .. } = Hub.trigger(number) else fail Refusal.no_such_trigger
   if fired >= times and last_fired_on is some(id) { return "ok {fired} {id}\n" }
   fail Refusal.timed_out
+}
+
+fn start_replay(edit connection: listener.Connection, comparison: Comparison) {
+  quota = Quota {}
+  var reader = history.Reader(quota.messages, quota.body_bytes)
+  loop {
+    match reader.read_line(connection.read_line(max_line_size)) {
+      :more => {}
+      :complete => break
+      :invalid => fail BadHistory { line_number: reader.steps.size + 1 }
+    }
+  }
+
+  if not config.has_memory_for_growth() { fail Refusal.run_is_full }
+  Hub.start_replay(reader.into_steps(), comparison)
+}
+
+fn send_report(edit connection: listener.Connection, report: Report) -> Text {
+  _ = send_lines(edit connection, report.early, id => "early {id}\n")
+  progress = "{report.done} of {report.total}"
+  match report.status {
+    :finished => "ok finished {progress}\n"
+    :waiting(expected) => "expected {expected}\nok waiting {progress}\n"
+    :diverged(expected, got) => {
+      instead = match got {
+        :sent(sent) => "{history.Step.sent(sent)}"
+        :dropped(reason) => wire.fate_text(:dropped(reason))
+      }
+
+      "expected {expected}\ngot {instead}\nok diverged {progress}\n"
+    }
+  }
 }
 
 fn send_listing(edit connection: listener.Connection, listing: [Listed]) -> Text {

@@ -48,6 +48,8 @@ pub fn Reader.read_line(edit self, line: [u8]) -> Reading {
   :more
 }
 
+pub fn Reader.into_steps(take self) -> List<Step> { take @steps }
+
 fn Reader.note_send(edit self, sent: Message) -> Bool {
   if sent.id.number < 1 or sent.id.number - 1 != (@sent_counts.get(sent.id.sender) else 0) {
     return false

@@ -5,6 +5,7 @@ import ./cuts { Cut, CutChange }
 import ./history { Step }
 import ./ledger { Fate, Ledger, Listed }
 import ./message { Content, Message, MessageId, Word }
+import ./replay { Comparison, Replay, Report }
 import ./triggers { Rule, Trigger, Triggers }
 
 const node_news = tasks.Notify.new()
@@ -34,6 +35,8 @@ pub type Refusal =
   | no_such_trigger
   | not_held
   | no_such_message
+  | run_has_begun
+  | no_replay
 
 pub shared port Hub = Relay {
   join,
@@ -54,12 +57,17 @@ pub shared port Hub = Relay {
   drop,
   history,
   clock,
+  start_replay,
+  is_replay_waiting,
+  replay_report,
+  resume,
 }
 
 pub type Relay {
   quota: Quota,
   ledger: Ledger = Ledger.new(),
   triggers: Triggers = Triggers.new(),
+  replay: Replay? = none,  // stays in force after it finishes or diverges, until `resume`
   body_bytes: Size = 0,
   queues: Map<Word, Deque<MessageId>> = Map(),  // by receiver
   sessions: Map<Word, Int> = Map(),
@@ -110,24 +118,49 @@ fn Relay.announce_fate(edit self, id: MessageId) {
     news_for(entry.content.receiver).wake_all()
   }
 
+  @follow_run()
+}
+
+// Moves a replay on after a change to the ledger, and wakes whoever is waiting for that.
+fn Relay.follow_run(edit self) {
+  if edit @replay is some(replay) { replay.advance(@ledger) }
+  if @due_receiver() is some(name) { news_for(name).wake_all() }
   run_changed.wake_all()
+}
+
+// The node that a replay's next message is for, if that message is ready to go.
+fn Relay.due_receiver(self) -> read Word? {
+  entry = try @ledger.entries.get(try (try @replay).due())
+  if entry.fate is :queued { entry.content.receiver } else { none }
 }
 
 // Whether this node's connection has a reason to call `next_delivery`.
 pub fn Relay.has_news(self, session: Session) -> Bool {
-  not @is_current(session) or (@queues.get(session.name) is some(queue) and not queue.is_empty())
+  if not @is_current(session) { return true }
+  if @replay is not none { return @due_receiver() == session.name }
+  @queues.get(session.name) is some(queue) and not queue.is_empty()
 }
 
 // A message counts as delivered from this call on, so make it only when ready to write the message.
 pub fn Relay.next_delivery(edit self, session: Session) -> Message? fails Refusal {
   if not @is_current(session) { fail :session_ended }
-  edit queue = @queues.get(session.name) else return none
-  while queue.pop_front() is some(id) {
-    run_changed.wake_all()
-    if @ledger.deliver(id, session.name) is some(delivered) { return delivered }
+  while @next_in_line(session.name) is some(id) {
+    delivered = @ledger.deliver(id, session.name)
+    @follow_run()
+    if delivered is not none { return delivered }
   }
 
   none
+}
+
+// A queue may still have messages that were dropped or replayed, which the ledger won't deliver.
+fn Relay.next_in_line(edit self, name: Word) -> MessageId? {
+  if @replay is some(replay) {
+    return if @due_receiver() == name { replay.due() } else { none }
+  }
+
+  edit queue = @queues.get(name) else return none
+  queue.pop_front()
 }
 
 pub fn Relay.change_cuts(edit self, change: CutChange) fails Refusal {
@@ -193,6 +226,31 @@ pub fn Relay.clock(self, id: MessageId) -> List<MessageId> fails Refusal {
   @ledger.clock(id) else fail :no_such_message
 }
 
+pub fn Relay.start_replay(edit self, take steps: List<Step>, comparison: Comparison) fails Refusal {
+  if not @ledger.entries.is_empty() { fail :run_has_begun }
+  @replay = Replay(steps, comparison)
+}
+
+pub fn Relay.is_replay_waiting(self) -> Bool {
+  @replay is some(replay) and replay.status(@ledger) is :waiting(_)
+}
+
+pub fn Relay.replay_report(self) -> Report fails Refusal {
+  (@replay else fail :no_replay).report(@ledger)
+}
+
+// Ends a replay, so that the messages which it kept back can go.
+pub fn Relay.resume(edit self) fails Refusal {
+  if @replay is none { fail :no_replay }
+  @replay = none
+  @wake_everyone()
+}
+
+fn Relay.wake_everyone(self) {
+  for name, _ in @sessions { news_for(name).wake_all() }
+  run_changed.wake_all()
+}
+
 // Forgets this run and disconnects its nodes. Returns the messages that it drops, since this is the
 // last chance to list them.
 pub fn Relay.reset(edit self) -> List<Listed> {
@@ -202,8 +260,7 @@ pub fn Relay.reset(edit self) -> List<Listed> {
 
   dropped =
     @ledger.list_held().map(item => Listed { message: item.message, fate: :dropped(:reset) })
-  for name, _ in @sessions { news_for(name).wake_all() }
-  run_changed.wake_all()
+  @wake_everyone()
 
   // Sessions go on counting, so that one from the old run can't pass for one from the new.
   self = Relay { quota: @quota, session_count: @session_count }

@@ -1,0 +1,130 @@
+// Follows a recorded history through a new run. It only reads the ledger: the relay asks it which
+// message is due, and delivers no other.
+import ./history { Step }
+import ./ledger { DropReason, Entry, Ledger }
+import ./message { Content, Message, MessageId, Word }
+
+// Bodies are left out of the comparison if they hold times or random numbers.
+pub type Comparison = exact | ignoring_bodies
+
+pub type Replay {
+  pub readonly steps: List<Step>,
+  pub readonly comparison: Comparison,
+  pub readonly done: Size = 0,  // how many steps, from the first, have happened again
+}
+  claim @done <= @steps.size
+
+// What the new run has made of a step. Only `pending` can change later.
+type Outcome = happened | pending | differs(Difference)
+
+pub type Difference = sent(Message) | dropped(DropReason)
+
+pub type Status = finished | waiting(expected: Step) | diverged(expected: Step, got: Difference)
+
+pub data Report { status: Status, done: Size, total: Size, early: List<MessageId> }
+
+pub fn Replay.new(take steps: List<Step>, comparison: Comparison) -> Replay {
+  Replay { steps, comparison }
+}
+
+// What it means for a step to have happened again, stated without the code that follows a run.
+pub spec fn has_happened(
+  step: Step,
+  entries: Map<MessageId, Entry>,
+  comparison: Comparison,
+) -> Bool {
+  match step {
+    :sent(recorded) => entries.get(recorded.id) is some(entry)
+      and entry.content.receiver == recorded.content.receiver
+      and entry.content.kind == recorded.content.kind
+      and (comparison == :ignoring_bodies or entry.content.body == recorded.content.body)
+    :delivered(id) => entries.get(id) is some(entry) and entry.fate == :delivered
+  }
+}
+
+// The steps that are counted as done have happened, and the next one hasn't.
+pub spec fn Replay.is_in_step(self, entries: Map<MessageId, Entry>) -> Bool {
+  @has_followed(entries)
+    and (@done == @steps.size or not has_happened(@steps[@done], entries, @comparison))
+}
+
+pub spec fn Replay.has_followed(self, entries: Map<MessageId, Entry>) -> Bool {
+  every at in 0..@done { has_happened(@steps[at], entries, @comparison) }
+}
+
+// Moves past the steps that have happened. Call it after each change to the ledger.
+pub fn Replay.advance(edit self, ledger: Ledger) {
+  claim if (old self).has_followed(ledger.entries) { @is_in_step(ledger.entries) }
+
+  while @steps.get(@done) is some(step) and outcome(step, ledger, @comparison) is :happened {
+    invariant if (old self).has_followed(ledger.entries) { @has_followed(ledger.entries) }
+
+    @done += 1
+  }
+}
+
+fn outcome(step: Step, ledger: Ledger, comparison: Comparison) -> Outcome {
+  claim (result is :happened) == has_happened(step, ledger.entries, comparison)
+
+  match step {
+    :sent(recorded) => {
+      content = (ledger.entries.get(recorded.id) else return :pending).content
+      if is_alike(recorded.content.value, content.value, comparison) { return :happened }
+      :differs(:sent(Message { id: recorded.id, content }))
+    }
+    :delivered(id) => match ledger.fate(id) else return :pending {
+      :delivered => :happened
+      :dropped(reason) => :differs(:dropped(reason))
+      :held(_) | :queued => :pending
+    }
+  }
+}
+
+fn is_alike(a: Content, b: Content, comparison: Comparison) -> Bool {
+  match comparison {
+    :exact => a == b
+    :ignoring_bodies => a.receiver == b.receiver and a.kind == b.kind
+  }
+}
+
+// The message that the next step delivers, if it's a delivery.
+pub fn Replay.due(self) -> MessageId? {
+  if @steps.get(@done) is some(:delivered(id)) { id } else { none }
+}
+
+pub fn Replay.status(self, ledger: Ledger) -> Status {
+  claim (result is :finished) == (@done == @steps.size)
+  claim if result is :waiting(step) | :diverged(step, _) { step == @steps[@done] }
+
+  step = @steps.get(@done) else return :finished
+  if outcome(step, ledger, @comparison) is :differs(got) {
+    :diverged(step, got)
+  } else {
+    :waiting(step)
+  }
+}
+
+pub fn Replay.report(self, ledger: Ledger) -> Report {
+  Report { status: @status(ledger), done: @done, total: @steps.size, early: @early_sends(ledger) }
+}
+
+// The messages that were sent before a delivery to their sender which came first in the history.
+// That isn't a divergence, since the two may have crossed on the wire when they were recorded.
+fn Replay.early_sends(self, ledger: Ledger) -> List<MessageId> {
+  var last_heard = Map<Word, Size>(), early = List<MessageId>()
+  for step in @steps[..@done] {
+    match step {
+      :delivered(id) => if ledger.entries.get(id) is some(entry)
+          and entry.delivered_at is some(at) {
+        last_heard[entry.content.receiver] = at
+      }
+      :sent(Message { id, .. }) => if ledger.entries.get(id) is some(entry)
+          and last_heard.get(id.sender) is some(heard_at)
+          and entry.sent_at < heard_at {
+        early.push(id)
+      }
+    }
+  }
+
+  early
+}

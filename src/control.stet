@@ -51,7 +51,7 @@ fn run(edit connection: listener.Connection, command: Command) -> Text {
     :wait_for_trigger(number, times, timeout) =>
       return wait_for_trigger(edit connection, number, times, timeout)
     :release(id) => Hub.release(id)
-    :release_all => return "ok {Hub.release_all()}\n"
+    :release_all => return "ok {release_all()}\n"
     :drop(id) => Hub.drop(id)
     :history(id) => return send_lines(edit connection, Hub.history(id), step => "{step}\n")
     :clock(id) => return "ok {Hub.clock(id).map(latest => "{latest}").join(" ")}\n"
@@ -64,6 +64,18 @@ fn run(edit connection: listener.Connection, command: Command) -> Text {
   }
 
   "ok\n"
+}
+
+// Returns how many it released. There may be a million, so other tasks get their turns meanwhile.
+fn release_all() -> Int {
+  var count = 0
+  for id in Hub.releasable() {
+    if not tasks.yield_now() { fail listener.EndReason.draining }
+    Hub.release(id) catch :not_held { continue }  // Another controller has dealt with it.
+    count += 1
+  }
+
+  count
 }
 
 fn wait_for_message(

@@ -225,6 +225,15 @@ test "a trigger can isolate a node between two of its messages" with scenarios {
   })
 }
 
+test "a trigger can cut a broadcast short" with scenarios {
+  with_relay(() => {
+    dial_in(["a", "b", "c"])
+    _ = command("on a * commit skip 1 isolate a")
+    _ = simulate(only: [], () => say("a", "send b commit\nsend c commit\n"))
+    expect hear("b") == "message a:1 commit\n" and hear("c") == ""
+  })
+}
+
 test "when controllers release and drop a message at once, it has one fate" with scenarios {
   with_relay(() => {
     dial_in(["a", "b"])

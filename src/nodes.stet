@@ -1,4 +1,5 @@
 // A node's connection. Only its own task writes to it, so a slow node holds up nobody else.
+import tasks
 import server/config
 import server/listener
 import ./message { Content, Word, max_line_size, parse_content, parse_word }
@@ -6,6 +7,7 @@ import ./relay { Hub, Refusal, Session, news_for }
 import ./wire
 
 const batch_size = 16 << 10
+const batch_count = 256
 
 // How much a node may write before it reads, without it and the relay waiting for each other.
 const max_unread_input = 8 << 20
@@ -36,7 +38,10 @@ fn serve_node(edit connection: listener.Connection, session: Session) {
     match take (parse_request(line) else return connection.send(wire.bad_line)) {
       :send(content) => write(edit connection, send(session, content))
       :ping => {
-        while deliver_batch(edit connection, session) {}
+        while Hub.has_news(session) and tasks.yield_now() {
+          deliver_batch(edit connection, session)
+        }
+
         write(edit connection, "pong\n")
       }
     }
@@ -47,21 +52,20 @@ fn serve_node(edit connection: listener.Connection, session: Session) {
 // it would be recorded as influenced by messages that the node can't have seen.
 fn next_line(edit connection: listener.Connection, session: Session) -> List<u8>? {
   if connection.buffered().has('\n') { return connection.read_line(max_line_size) }
-  _ = deliver_batch(edit connection, session)
+  deliver_batch(edit connection, session)
   connection.read_line_or(max_line_size, news_for(session.name), () => Hub.has_news(session))
 }
 
 // A batch is small, so that a slow node's backlog stays in the relay, and isn't yet delivered.
-// Returns whether there was anything to deliver.
-fn deliver_batch(edit connection: listener.Connection, session: Session) -> Bool {
+fn deliver_batch(edit connection: listener.Connection, session: Session) {
   var lines = ""
-  while lines.size < batch_size and Hub.next_delivery(session) is some(delivered) {
+  for _ in 0..batch_count {
+    if lines.size >= batch_size or not Hub.has_news(session) { break }
+    delivered = Hub.next_delivery(session) else continue
     lines.add("message {delivered.id} {delivered.content.kind_and_body()}\n")
   }
 
-  if lines.is_empty() { return false }
-  write(edit connection, lines)
-  true
+  if not lines.is_empty() { write(edit connection, lines) }
 }
 
 fn send(session: Session, take content: Content) -> Text {

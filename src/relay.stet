@@ -16,7 +16,7 @@ pub data Quota {
   nodes: Size = 128,
   messages: Size = 1_000_000,
   body_bytes: Size = 1 << 30,
-  cuts: Size = 20_000,
+  cuts: Size = 1_000,
   triggers: Size = 1_000,
 }
 
@@ -53,7 +53,7 @@ pub shared port Hub = Relay {
   remove_trigger,
   trigger,
   release,
-  release_all,
+  releasable,
   drop,
   history,
   clock,
@@ -141,16 +141,13 @@ pub fn Relay.has_news(self, session: Session) -> Bool {
   @queues.get(session.name) is some(queue) and not queue.is_empty()
 }
 
+// Takes one message out of this node's line, and returns it unless it has to be dropped or skipped.
 // A message counts as delivered from this call on, so make it only when ready to write the message.
 pub fn Relay.next_delivery(edit self, session: Session) -> Message? fails Refusal {
   if not @is_current(session) { fail :session_ended }
-  while @next_in_line(session.name) is some(id) {
-    delivered = @ledger.deliver(id, session.name)
-    @follow_run()
-    if delivered is not none { return delivered }
-  }
-
-  none
+  delivered = @ledger.deliver(try @next_in_line(session.name), session.name)
+  @follow_run()
+  delivered
 }
 
 // A queue may still have messages that were dropped or replayed, which the ledger won't deliver.
@@ -197,14 +194,9 @@ pub fn Relay.release(edit self, id: MessageId) fails Refusal {
   @announce_fate(id)
 }
 
-// Releases every message that a trigger holds, in the order that they were sent. Returns how many.
-pub fn Relay.release_all(edit self) -> Size {
-  ids = @ledger.entries.filter_map((id, entry) => if entry.fate is :held(_) { id } else { none })
-  for id in ids {
-    if @ledger.release(id) { @announce_fate(id) }
-  }
-
-  ids.size
+// The messages that `release` would take, in the order that they were sent.
+pub fn Relay.releasable(self) -> List<MessageId> {
+  @ledger.entries.filter_map((id, entry) => if entry.fate is :held(_) { id } else { none })
 }
 
 pub fn Relay.drop(edit self, id: MessageId) fails Refusal {

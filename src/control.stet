@@ -144,7 +144,10 @@ fn send_lines<T>(edit connection: listener.Connection, items: [T], line_of: fn(T
   var lines = ""
   for item in items {
     lines.add(line_of(item))
-    if lines.size >= chunk_size { connection.send(replace(edit lines, "")) }
+    if lines.size >= chunk_size {
+      connection.send(replace(edit lines, ""))
+      if not tasks.yield_now() { fail listener.EndReason.aborted }
+    }
   }
 
   connection.send(lines)

@@ -182,7 +182,7 @@ pub fn Ledger.list_held(self) -> List<Listed> {
 
   claim every item in result { is_held(item.fate) }
 
-  @list().filter(item => is_held(item.fate))
+  @entries.filter_map((id, entry) => if is_held(entry.fate) { listed(id, entry) } else { none })
 }
 
 fn listed(id: MessageId, entry: Entry) -> Listed {

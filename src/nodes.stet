@@ -36,7 +36,12 @@ fn serve_node(edit connection: listener.Connection, session: Session) {
   loop {
     line = next_line(edit connection, session) else continue
     match take (parse_request(line) else return connection.send(wire.bad_line)) {
-      :send(content) => write(edit connection, send(session, content))
+      :send(content) => {
+        write(edit connection, send(session, content))
+
+        // Let the receiver take it, or a cut that the next line triggers would catch it too.
+        _ = tasks.sleep(0s)
+      }
       :ping => {
         while Hub.has_news(session) and tasks.yield_now() {
           deliver_batch(edit connection, session)

@@ -74,7 +74,11 @@ fn deliver_batch(edit connection: listener.Connection, session: Session) {
 }
 
 fn send(session: Session, take content: Content) -> Text {
-  if not config.has_memory_for_growth(content.body.size) { return wire.refusal_line(:run_is_full) }
+  // The body has been read, so it's already counted as in use.
+  if not config.has_memory_for_growth(Hub.memory_to_keep_free()) {
+    return wire.refusal_line(:run_is_full)
+  }
+
   id = Hub.send(session, Frozen.of(content)) catch :run_is_full {
     return wire.refusal_line(:run_is_full)
   }

@@ -43,6 +43,7 @@ pub shared port Hub = Relay {
   send,
   next_delivery,
   has_news,
+  memory_to_keep_free,
   fate,
   list_messages,
   list_held,
@@ -109,6 +110,13 @@ pub fn Relay.send(edit self, session: Session, content: Frozen<Content>) -> Mess
   @ledger.send(session.name, content, firing.verdict)
   @announce_fate(id)
   id
+}
+
+// A run that is full can still be delivered, listed and reset, so long as this many bytes are free.
+// The sizes were measured, with some to spare.
+pub fn Relay.memory_to_keep_free(self) -> Int {
+  bytes_per_message = 512 + 8 * @sessions.size  // A delivery has a clock of its own.
+  @ledger.entries.size.checked_mul(bytes_per_message) else panic("both counts have quotas")
 }
 
 // Puts a message in line if it's queued, and wakes whoever may be waiting for it.

@@ -144,21 +144,28 @@ def a_controller_that_stops_writing_still_gets_its_answer(_control):
     assert control.read() == "ok delivered"
 
 
-def main():
+def a_run_that_fills_the_memory_can_still_be_delivered_and_listed(control):
+    a, b = node("a"), node("b")
+    control.ask("on a b * hold")
+    while (reply := a.flood("send b beat\n" * 1000, 1)).startswith("sent"):
+        pass
+    assert reply == "error run_is_full"
+    count = len(control.ask("held")) - 1
+    assert 10_000 < count < 1_000_000
+    assert control.ask("release all") == [f"ok {count}"]
+    assert len(b.ping()) == count
+    assert control.ask(f"history a:{count}")[-1] == f"ok {count}"
+
+
+def run(checks, **environment):
     addresses = ["--listen", f"127.0.0.1:{NODE_PORT}", "--control", f"127.0.0.1:{CONTROL_PORT}"]
-    relay = subprocess.Popen([os.environ["PROGRAM"], *addresses], stdout=subprocess.PIPE, text=True)
+    command = [os.environ["PROGRAM"], *addresses]
+    relay = subprocess.Popen(command, stdout=subprocess.PIPE, text=True, env=os.environ | environment)
     try:
         for _ in range(2):
             assert relay.stdout.readline().startswith("listening")
         control = Client(CONTROL_PORT)
-        for check in [
-            a_trigger_cuts_a_broadcast_short,
-            nothing_new_arrives_during_a_cut,
-            the_largest_messages_fill_the_run,
-            a_million_messages_are_held_released_and_replayed,
-            a_message_goes_around_the_largest_cluster,
-            a_controller_that_stops_writing_still_gets_its_answer,
-        ]:
+        for check in checks:
             started = time.monotonic()
             check(control)
             control.ask("reset")
@@ -172,4 +179,12 @@ def main():
         relay.kill()
 
 
-main()
+run([
+    a_trigger_cuts_a_broadcast_short,
+    nothing_new_arrives_during_a_cut,
+    the_largest_messages_fill_the_run,
+    a_million_messages_are_held_released_and_replayed,
+    a_message_goes_around_the_largest_cluster,
+    a_controller_that_stops_writing_still_gets_its_answer,
+])
+run([a_run_that_fills_the_memory_can_still_be_delivered_and_listed], STET_MEMORY="128M")

@@ -56,6 +56,15 @@ pub type Ledger {
     }
   }
 
+  claim every method except [change_cuts] { identical(@cuts, old @cuts) }
+
+  // A message that a trigger holds stays held until it's released or dropped.
+  claim every method except [release, drop] {
+    every id, was in old @entries {
+      if was.fate is :held(_) { @entries.get(id)?.fate == was.fate }
+    }
+  }
+
 spec fn has_its_events(events: [Event], id: MessageId, entry: Entry) -> Bool {
   is_event(events, entry.sent_at, id, id.sender, none)
     and (entry.fate == :delivered) == (entry.delivered_at is not none)

@@ -5,7 +5,7 @@ import ./cuts { Cut, CutChange }
 import ./history { Step }
 import ./ledger { Fate, Ledger, Listed }
 import ./message { Content, Message, MessageId, Word }
-import ./replay { Comparison, Replay, Report }
+import ./replay { Comparison, Replay, Report, has_happened }
 import ./triggers { Rule, Trigger, Triggers }
 
 const node_news = tasks.Notify.new()
@@ -74,6 +74,31 @@ pub type Relay {
   sessions: Map<Word, Int> = Map(),
   session_count: Int = 0,
 }
+  // A replay is at the first step that hasn't happened again.
+  claim if @replay is some(replay) { replay.is_in_step(@ledger.entries) }
+
+  // That step's message is the only one that may be delivered.
+  claim every method {
+    if old @replay is some(replay) {
+      every id, now in @ledger.entries {
+        if now.fate == :delivered and (old @ledger.entries).get(id)?.fate != :delivered {
+          replay.steps.get(replay.done) == :delivered(id)
+        }
+      }
+    }
+  }
+
+  // A replay stays in force until a controller ends it.
+  claim every method except [start_replay, resume, reset] {
+    if old @replay is some(was) {
+      @replay is some(now) and now.steps == was.steps and now.comparison == was.comparison
+    }
+  }
+
+  // Only a reset forgets a message.
+  claim every method except [reset] {
+    every id, _ in old @ledger.entries { @ledger.entries.has(id) }
+  }
 
 pub fn Relay.new(quota: Quota = Quota {}) -> Relay { Relay { quota } }
 
@@ -108,6 +133,7 @@ pub fn Relay.send(edit self, session: Session, content: Frozen<Content>) -> Mess
   firing = @triggers.fire(id, content.value)
   for change in firing.cut_changes { @ledger.change_cuts(change) }
   @ledger.send(session.name, content, firing.verdict)
+  if edit @replay is some(replay) { replay.advance(@ledger) }
   @announce_fate(id)
   id
 }
@@ -126,12 +152,11 @@ fn Relay.announce_fate(edit self, id: MessageId) {
     news_for(entry.content.receiver).wake_all()
   }
 
-  @follow_run()
+  @announce_progress()
 }
 
-// Moves a replay on after a change to the ledger, and wakes whoever is waiting for that.
-fn Relay.follow_run(edit self) {
-  if edit @replay is some(replay) { replay.advance(@ledger) }
+// Wakes whoever is waiting for the run to move on.
+fn Relay.announce_progress(self) {
   if @due_receiver() is some(name) { news_for(name).wake_all() }
   run_changed.wake_all()
 }
@@ -152,9 +177,27 @@ pub fn Relay.has_news(self, session: Session) -> Bool {
 // Takes one message out of this node's line, and returns it unless it has to be dropped or skipped.
 // A message counts as delivered from this call on, so make it only when ready to write the message.
 pub fn Relay.next_delivery(edit self, session: Session) -> Message? fails Refusal {
+  // What a node is handed was sent to it, hasn't been delivered before, and crosses no cut.
+  claim if succeeds and result is some(handed) {
+    (old @ledger.entries).get(handed.id) is some(was)
+      and was.fate == :queued
+      and was.content == handed.content
+      and handed.content.receiver == session.name
+      and @ledger.fate(handed.id) == :delivered
+      and every cut in old @ledger.cuts { not cut.stops(handed.id.sender, session.name) }
+  }
+
+  // Nothing is recorded as delivered unless it's handed over.
+  claim every id, now in @ledger.entries {
+    if now.fate == :delivered and (old @ledger).fate(id) != :delivered {
+      succeeds and result is some(handed) and handed.id == id
+    }
+  }
+
   if not @is_current(session) { fail :session_ended }
   delivered = @ledger.deliver(try @next_in_line(session.name), session.name)
-  @follow_run()
+  if edit @replay is some(replay) { replay.advance(@ledger) }
+  @announce_progress()
   delivered
 }
 
@@ -236,6 +279,23 @@ pub fn Relay.is_replay_waiting(self) -> Bool {
 }
 
 pub fn Relay.replay_report(self) -> Report fails Refusal {
+  claim succeeds == (@replay is not none)
+  claim if succeeds and @replay is some(replay) {
+    (result.status is :finished)
+      == every step in replay.steps { has_happened(step, @ledger.entries, replay.comparison) }
+  }
+
+  // Otherwise it names the first step that hasn't happened.
+  claim if succeeds
+      and @replay is some(replay)
+      and result.status is :waiting(step) | :diverged(step, _) {
+    replay.steps.get(result.done) == step
+      and not has_happened(step, @ledger.entries, replay.comparison)
+      and every at in 0..result.done {
+        has_happened(replay.steps[at], @ledger.entries, replay.comparison)
+      }
+  }
+
   (@replay else fail :no_replay).report(@ledger)
 }
 

@@ -4,6 +4,7 @@
 - **Could a node's earlier message have influenced its later one, if nobody received the earlier one?** Taken as yes, as vector clocks have it (Lamport's "happened before"). A lost message is often the cause of the failure, so a history shows it as sent and not delivered.
 - **When is a message delivered?** When the relay hands it to the receiver's connection. Nodes don't acknowledge messages, so the relay can't know when, or whether, the node read it. From that moment it counts as an influence on the node, and a later cut can't recall it.
 - **Does a cut lose messages or delay them?** It loses them. To delay messages, hold them with a trigger.
+- **Is it a divergence if a node sends the recorded message sooner than it did?** No, since a message and a delivery can cross on the wire, so the recording may show an influence that never was. The report lists it as `early`.
 - **Who may control the relay?** Anyone who can reach the control port, which is separate from the nodes' port. There are no passwords.
 
 ## Rules that must always hold
@@ -13,3 +14,20 @@
 4. A history has every earlier message that could have influenced the chosen one, and no others.
 5. A replay delivers messages in the recorded order, and no others until the controller resumes the run.
 6. A replay is reported as finished only if every recorded step happened again. Otherwise the report names the first step that didn't.
+
+## Other rules
+- A message is checked against the cuts when it's sent, when it's released and when it would be delivered. One that is held all through a cut survives it.
+- A node always hears itself, whatever is cut. `cut a a` is a bad line.
+- Making a cut that is already in force changes nothing. Healing one that isn't is `error no_such_cut`, but a trigger that does so is ignored.
+- A message for a node that isn't connected waits for it, as `held queued`. To lose a crashed node's messages, isolate it.
+- A node gets its messages in the order that they were sent or released. `release all` goes in the order that they were sent.
+- A node that dials in again keeps its message numbers and its clock. Its old connection, like any after a reset, gets `error session_ended` and is closed.
+- A name counts toward the 128 nodes from when it first dials in until a reset.
+- Every trigger sees every message that's sent, even across a cut, and oldest trigger first. A cut beats a drop, and a drop beats a hold.
+- A cut that a trigger makes or heals applies to the message that fired it. The sender's earlier messages get through if their receivers are idle. To be certain of that, hold the later message and `wait message` for the earlier one.
+- A trigger's cut is checked against the quota when the trigger is added, so triggers can take a run past 1,000 cuts.
+- Cuts and triggers still apply during a replay. A history doesn't include them: what was lost in the recording is just never delivered, and goes out on `resume` unless it's dropped first.
+- A node's messages after its last one in a history aren't compared, and are held until `resume`.
+- A history may be written or edited by hand. Each node's messages have to be numbered from 1, and delivered at most once, after they're sent. Otherwise the reply is `error bad_history LINE`, and the connection is closed.
+- A client is disconnected if it takes 60 s to send its first line, stalls for 60 s within a line, or reads nothing for 60 s while the relay is waiting to write. Otherwise it may be silent for any time.
+- A command may be up to 16 KiB. A line that's too long gets `error line_too_long`, and its connection is closed.

@@ -1,3 +1,145 @@
 # Partitions on Demand
 
-A message relay for testing clusters. SPEC.md says what it's for, and NOTES.md has its rules.
+A message relay for testing clusters. Nodes dial in and send each other messages through it. A test controller splits the network, holds chosen messages, extracts the history behind a message, and enforces that order on a new run.
+
+    stet build
+    tmp/main --listen 127.0.0.1:7400 --control 127.0.0.1:7401
+
+Nodes connect to `--listen`, and controllers to `--control`. There are no passwords, so keep both on a network that you trust. Nothing is saved. On SIGTERM, the relay prints the messages that are still held, and exits.
+
+## An example
+Each of `a`, `b`, `c` and `ctl` is a TCP connection, such as `nc 127.0.0.1 7400`. `>` is a line that it writes, and `<` one that it reads. Here a write is held up, so that a later read overtakes it.
+
+```text
+a   > node a
+a   < ok
+b   > node b
+b   < ok
+c   > node c
+c   < ok
+ctl > on a c write hold
+ctl < ok 1
+a   > send c write x=1
+a   < sent a:1
+a   > send b done
+a   < sent a:2
+b   < message a:2 done
+b   > send c read x
+b   < sent b:1
+c   < message b:1 read x
+c   > send b value x=0
+c   < sent c:1
+b   < message c:1 value x=0
+ctl > history c:1
+ctl < sent a:1 c write x=1
+ctl < sent a:2 b done
+ctl < delivered a:2
+ctl < sent b:1 c read x
+ctl < delivered b:1
+ctl < sent c:1 b value x=0
+ctl < ok 6
+ctl > reset
+ctl < message a:1 c write dropped reset
+ctl < ok 1
+```
+
+The reset disconnects the nodes. Give the history back just as it came, and the new run has the same order, with no trigger. This time c has been mended, so the run diverges at its answer.
+
+```text
+ctl > replay
+ctl > sent a:1 c write x=1
+ctl > sent a:2 b done
+ctl > delivered a:2
+ctl > sent b:1 c read x
+ctl > delivered b:1
+ctl > sent c:1 b value x=0
+ctl > ok 6
+ctl < ok
+a   > node a
+a   < ok
+b   > node b
+b   < ok
+c   > node c
+c   < ok
+a   > send c write x=1
+a   < sent a:1
+a   > send b done
+a   < sent a:2
+b   < message a:2 done
+b   > send c read x
+b   < sent b:1
+c   < message b:1 read x
+c   > send b retry
+c   < sent c:1
+ctl > wait replay 5000
+ctl < expected sent c:1 b value x=0
+ctl < got sent c:1 b retry
+ctl < ok diverged 5 of 6
+```
+
+## The protocol
+Lines are UTF-8, and end with LF or CR LF. A node's name or a message's kind is 1 to 64 ASCII letters, digits, `_`, `-` or `.`. A body is the rest of its line, up to 1 MiB with no CR, so use base64 for binary data. The id `a:3` is the third message that a has sent in this run. A refusal is `error REASON`. A line that can't be understood gets `error bad_line`, and its connection is closed.
+
+### Nodes
+| Line | Reply |
+|-|-|
+| `node NAME`, first | `ok` |
+| `send TO KIND [BODY]` | `sent ID`, whatever becomes of the message |
+| `ping` | `pong`, after all the messages that are ready for this node |
+
+`message ID KIND [BODY]` may arrive at any time after `ok`.
+
+### Controllers
+A reply is any number of lines of data, and then one that begins with `ok` or `error`. A list ends with `ok COUNT`. `MS` is a time limit in milliseconds, up to an hour, and 0 just looks.
+
+| Command | What it does |
+|-|-|
+| `cut FROM TO` | Drops messages in that direction. Either may be `*`, for any node. |
+| `isolate NAME...` | Drops messages between this group and all other nodes, both ways. |
+| `heal cut FROM TO`, `heal isolate NAME...`, `heal all` | Ends that cut, or all of them. |
+| `cuts` | Lists the cuts in force. |
+| `on FROM TO KIND [containing TEXT] [skip N] [times N] ACTION` | Adds a trigger, and replies `ok TRIGGER`. FROM, TO and KIND may be `*`, and TEXT is a part of the body with no spaces. It lets `skip` matches go by, and then fires on the next `times`, or on all. ACTION is `hold`, `drop`, `notify` (which only counts), or any `cut`, `isolate` or `heal` command. |
+| `off TRIGGER` | Removes a trigger. What it holds stays held. |
+| `wait trigger TRIGGER N MS` | Waits until it has fired N times. Replies `ok TIMES LAST_ID`, or `error timed_out`. |
+| `release ID`, `release all` | Lets go of what triggers hold. `release all` replies `ok COUNT`. |
+| `drop ID` | Drops a held message. |
+| `messages`, `held` | Lists all messages, or the held ones, as `message ID TO KIND FATE`. |
+| `wait message ID MS` | Waits until it's delivered or dropped. Replies `ok FATE`, or `error timed_out`. |
+| `history ID` | Lists the sends and deliveries that could have influenced a message, in order, and then its own send. |
+| `clock ID` | Shows its vector clock, as each node's latest message in that history: `ok a:2 b:1 c:1`. |
+| `reset` | Starts a new run, with no messages, cuts, triggers or replay, and disconnects the nodes. Lists the held messages, as dropped. |
+| `replay`, `replay ignoring bodies` | Followed by a history and its `ok COUNT`, enforces it on a run that has no messages yet. Ignore bodies if they hold times or random numbers. |
+| `wait replay MS` | Waits until the replay finishes or diverges, and reports on it. |
+| `resume` | Ends the replay, and lets the other messages go. |
+
+A FATE is `delivered`, `held trigger N`, `held queued` (until its receiver takes it, or a replay lets it go), `dropped cut`, `dropped trigger N`, `dropped controller` or `dropped reset`.
+
+A replay delivers just the messages that its history delivers, in that order. When it finishes or diverges, the run stays frozen for you to look at until `resume`. A report ends with `ok STATE DONE of TOTAL`, counting steps:
+- `finished`: every step happened again.
+- `diverged`: the lines `expected …` and `got …` show the first step that went differently.
+- `waiting`: time ran out, and `expected …` shows the step that hasn't happened.
+
+A line `early ID` before those means that a node sent the right message before hearing all that it had heard in the recording.
+
+A run holds up to 128 nodes, a million messages, 1 GiB of bodies, 1,000 cuts and 1,000 triggers. A million messages take about 1 GB with a few nodes and 2.7 GB with 128, besides their bodies. When a run or the machine's memory is full, `send` gets `error run_is_full`.
+
+## What's proved
+These are about the relay's record of a run, in which a message is delivered once it's given to its receiver's connection.
+- No message is delivered across a cut that is in force. Each kind of cut stops just the messages that it names, and lasts until it's healed.
+- Until a reset, no message is forgotten, and one that's delivered or dropped stays so. `messages` lists them all, `held` lists every held one, and a reset lists those as dropped.
+- A message that a trigger holds isn't delivered until it's released.
+- A message is delivered at most once, unchanged, and only to its receiver.
+- A history has a send or a delivery if and only if a chain of events leads from it to the chosen message. A chain goes from an event to a later one at the same node, or from a send to its delivery.
+- During a replay, a message is delivered only if that is the history's first step that hasn't happened again. The report says `finished` just when all have, and otherwise names that step.
+
+## What's only tested
+- That a message which is free to go does get delivered, and in order.
+- Which messages triggers fire on, and that a controller's command reaches the right rule.
+- The order and the contents of a history's lines, and `clock`.
+- That a replay of deterministic nodes finishes, telling `diverged` from `waiting`, and `early`.
+- Reading and writing lines, waits, quotas, clients that race, and shutdown.
+
+Random runs are compared with a plain model (src/model.tests), and random clusters are recorded and replayed (src/replay.tests). src/main.tests runs the server on a simulated network, and test/sockets.py runs it on real sockets at the sizes above.
+
+## The code
+src/ledger.stet records messages and enforces cuts, and src/timeline.stet keeps the vector clocks. src/relay.stet is the shared state, which joins those to triggers.stet and replay.stet. nodes.stet and control.stet serve the two ports.

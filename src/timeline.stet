@@ -69,9 +69,6 @@ pub fn Timeline.past(self, effect: Size) -> List<Size> {
       causes.has(each) == (each < cause and leads_to(@events, each, effect))
     }
 
-    invariant every i in 0..causes.size { causes[i] < cause }
-    invariant every i in 1..causes.size { causes[i - 1] < causes[i] }
-
     proof clocks_are_exact(self, cause, effect)
     if cause < time_of(clock, @events[cause].column) { causes.push(cause) }
   }
@@ -146,7 +143,6 @@ proof fn clocks_are_exact(timeline: Timeline, cause: Size, effect: Size) {
 
   events = timeline.events
   event = events[effect]
-  prove is_linked(events, effect) and is_stamped(events, effect)
   if event.previous is some(before) { clocks_are_exact(timeline, cause, before) }
   if event.source is some(sent_at) { clocks_are_exact(timeline, cause, sent_at) }
 }

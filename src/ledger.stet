@@ -56,6 +56,15 @@ pub type Ledger {
     }
   }
 
+  // A cut is only blamed for a message that it stops.
+  claim every method {
+    every id, now in @entries {
+      if now.fate == :dropped(:cut) and (old @entries).get(id)?.fate != :dropped(:cut) {
+        any cut in @cuts { cut.stops(id.sender, now.content.receiver) }
+      }
+    }
+  }
+
   claim every method except [change_cuts] { identical(@cuts, old @cuts) }
 
   // A message that a trigger holds stays held until it's released or dropped.
@@ -81,6 +90,8 @@ spec fn is_event(events: [Event], at: Size, id: MessageId, node: Word, source: S
 }
 
 pub fn is_held(fate: Fate) -> Bool {
+  claim result == (fate is not :delivered and fate is not :dropped(_))
+
   match fate {
     :held(_) | :queued => true
     :delivered | :dropped(_) => false
@@ -127,6 +138,7 @@ pub fn Ledger.send(edit self, sender: Word, content: Frozen<Content>, verdict: V
   claim @entries.size == old @entries.size + 1
   claim @entries.get(id) is some(entry) and entry.content == content
   claim if @is_cut(sender, content.receiver) { @fate(id) == :dropped(:cut) }
+  claim if verdict is :hold(trigger) { @fate(id) == :held(trigger) or @fate(id) == :dropped(:cut) }
 
   new_id = @next_id(sender)
   fate = first_fate(@is_cut(sender, content.receiver), verdict)
@@ -136,6 +148,8 @@ pub fn Ledger.send(edit self, sender: Word, content: Frozen<Content>, verdict: V
 
 // Lets go of a message that a trigger holds. Returns false if there's no such message.
 pub fn Ledger.release(edit self, id: MessageId) -> Bool {
+  claim every other: MessageId { other == id or @fate(other) == (old self).fate(other) }
+
   edit entry = @entries.get(id) else return false
   if entry.fate is not :held(_) { return false }
   is_cut = @cuts.any(cut => cut.stops(id.sender, entry.content.receiver))
@@ -146,6 +160,9 @@ pub fn Ledger.release(edit self, id: MessageId) -> Bool {
 // Drops a message that is still held, for whatever reason. Returns false if there's no such
 // message.
 pub fn Ledger.drop(edit self, id: MessageId) -> Bool {
+  claim @fate(id) == if result { :dropped(:controller) } else { (old self).fate(id) }
+  claim every other: MessageId { other == id or @fate(other) == (old self).fate(other) }
+
   edit entry = @entries.get(id) else return false
   if not is_held(entry.fate) { return false }
   entry.fate = :dropped(:controller)

@@ -3,7 +3,7 @@
 import tasks
 import ./cuts { Cut, CutChange }
 import ./history { Step }
-import ./ledger { Fate, Ledger, Listed }
+import ./ledger { Fate, Ledger, Listed, is_held }
 import ./message { Content, Message, MessageId, Word }
 import ./replay { Comparison, Replay, Report, has_happened }
 import ./triggers { Rule, Trigger, Triggers }
@@ -95,9 +95,11 @@ pub type Relay {
     }
   }
 
-  // Only a reset forgets a message.
+  // Only a reset forgets a message, or what became of it.
   claim every method except [reset] {
-    every id, _ in old @ledger.entries { @ledger.entries.has(id) }
+    every id, was in old @ledger.entries {
+      @ledger.entries.get(id) is some(now) and (is_held(was.fate) or now.fate == was.fate)
+    }
   }
 
 pub fn Relay.new(quota: Quota = Quota {}) -> Relay { Relay { quota } }

@@ -52,7 +52,7 @@ pub spec fn Replay.has_followed(self, entries: Map<MessageId, Entry>) -> Bool {
   every at in 0..@done { has_happened(@steps[at], entries, @comparison) }
 }
 
-// Moves past the steps that have happened. Call it after each change to the ledger.
+// Moves past the steps that have happened. Call it after each send or delivery.
 pub fn Replay.advance(edit self, ledger: Ledger) {
   claim if (old self).has_followed(ledger.entries) { @is_in_step(ledger.entries) }
 

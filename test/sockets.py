@@ -35,6 +35,12 @@ class Client:
     def ping(self):
         return self.ask("ping", "pong")[:-1]
 
+    def leave(self, text):
+        """Writes lines at once and closes the connection fully, without reading any more."""
+        self.write(text)
+        self.file.close()
+        self.socket.close()
+
     def flood(self, line, count):
         """Sends a line many times while reading the replies, and returns the last of those."""
         with background(lambda: [self.write(line) for _ in range(count)]):
@@ -144,6 +150,72 @@ def a_controller_that_stops_writing_still_gets_its_answer(_control):
     assert control.read() == "ok delivered"
 
 
+BROADCAST = "send b commit 7\nsend c commit 7\nsend d commit 7\n"
+
+
+def a_node_broadcasts_and_leaves_and_comes_back(control):
+    b, _c, d = node("b"), node("c"), node("d")
+    node("a").leave(BROADCAST)
+    assert control.ask("wait message a:3 5000") == ["ok delivered"]
+    assert control.ask("messages") == [
+        "message a:1 b commit delivered",
+        "message a:2 c commit delivered",
+        "message a:3 d commit delivered",
+        "ok 3",
+    ]
+    assert d.read() == "message a:3 commit 7"
+
+    assert b.ask("send a ack", "sent") == ["message a:1 commit 7", "sent b:1"]
+    assert control.ask("held") == ["message b:1 a ack held queued", "ok 1"]
+    a = node("a")
+    assert a.read() == "message b:1 ack"
+    assert a.ask("send b again", "sent") == ["sent a:4"]
+
+
+def a_node_leaves_without_reading_its_ok(control):
+    control.ask("on a b x notify")
+    Client(NODE_PORT).leave("node a\nsend b x 1\nsend b x 2\nsend b x 3\n")
+    assert control.ask("wait trigger 1 3 5000") == ["ok 3 a:3"]
+    assert node("b").ping() == [f"message a:{number} x {number}" for number in (1, 2, 3)]
+
+
+def last_messages_meet_the_cuts_and_triggers(control):
+    _receivers = node("b"), node("c"), node("d")
+    control.ask("cut a c")
+    control.ask("on a d commit hold")
+    node("a").leave(BROADCAST)
+    assert control.ask("wait trigger 1 1 5000") == ["ok 1 a:3"]
+    assert control.ask("messages") == [
+        "message a:1 b commit delivered",
+        "message a:2 c commit dropped cut",
+        "message a:3 d commit held trigger 1",
+        "ok 3",
+    ]
+    assert control.ask("history a:3") == [
+        "sent a:1 b commit 7",
+        "sent a:2 c commit 7",
+        "sent a:3 d commit 7",
+        "ok 3",
+    ]
+
+
+def a_last_line_with_no_ending_is_no_message(control):
+    b = node("b")
+    node("a").leave("".join(f"send b x {number}\n" for number in range(1, 51)) + "send b x 51")
+    assert control.ask("wait message a:50 5000") == ["ok delivered"]
+    assert control.ask("wait message a:51 200") == ["error timed_out"]
+    assert b.ping() == [f"message a:{number} x {number}" for number in range(1, 51)]
+    assert control.ask("messages")[-1] == "ok 50"
+
+
+def a_bad_line_ends_the_last_messages(control):
+    _b = node("b")
+    node("a").leave("send b x 1\nsend b x 2\nsend b x 3\nnonsense\nsend b x 4\n")
+    assert control.ask("wait message a:3 5000") == ["ok delivered"]
+    assert control.ask("wait message a:4 200") == ["error timed_out"]
+    assert control.ask("messages") == [f"message a:{n} b x delivered" for n in (1, 2, 3)] + ["ok 3"]
+
+
 def a_run_that_fills_the_memory_can_still_be_delivered_and_listed(control):
     a, b = node("a"), node("b")
     control.ask("on a b * hold")
@@ -180,6 +252,11 @@ def run(checks, **environment):
 
 
 run([
+    a_node_broadcasts_and_leaves_and_comes_back,
+    a_node_leaves_without_reading_its_ok,
+    last_messages_meet_the_cuts_and_triggers,
+    a_last_line_with_no_ending_is_no_message,
+    a_bad_line_ends_the_last_messages,
     a_trigger_cuts_a_broadcast_short,
     nothing_new_arrives_during_a_cut,
     the_largest_messages_fill_the_run,

@@ -77,6 +77,61 @@ test "a node's bad line closes its connection" with scenarios {
   })
 }
 
+type LastLine = to_other | to_self | ping | nonsense
+type Exit = closes | stops_reading
+
+// Has a write these lines while the relay is stuck in delivering b:1 to it. b:2 is next in line.
+fn write_while_behind(lines: Str) {
+  dial_in(["a", "b"])
+  _ = say("b", "send a bulk {"x".repeat(300_000)}\nsend a next\n")
+
+  // An empty write would listen, and so let a catch up.
+  if not lines.is_empty() { _ = scenarios.write_bytes_until("a", lines, 0s, _ => true) }
+}
+
+test "whatever a node wrote before it went is handled, and it's delivered no more" (
+  lines: List<LastLine>,
+  exit: Exit,
+  has_crlf: Bool,
+  has_unended_line: Bool,
+) with scenarios {
+  var written = "", heard = "", count = 0, is_understood = true
+  var listing = "message b:1 a bulk delivered\nmessage b:2 a next held queued\n"
+  for at, line in lines {
+    written.add(match line {
+      :to_other => "send b k{at} body"
+      :to_self => "send a k{at}"
+      :ping => "ping"
+      :nonsense => "nonsense"
+    })
+
+    written.add(if has_crlf { "\r\n" } else { "\n" })
+
+    if line is :nonsense { is_understood = false }
+    if line is :ping or not is_understood { continue }
+    count += 1
+    if line is :to_self {
+      listing.add("message a:{count} a k{at} held queued\n")
+    } else {
+      listing.add("message a:{count} b k{at} delivered\n")
+      heard.add("message a:{count} k{at} body\n")
+    }
+  }
+
+  if has_unended_line { written.add("send b unended") }
+  with_relay(() => {
+    expect command("held") == "ok 0\n"  // A controller has to speak within its first minute.
+    write_while_behind(written)
+    match exit {
+      :closes => close("a")
+      :stops_reading => wait(2m)
+    }
+
+    expect hear("b") == heard
+    expect command("messages") == "{listing}ok {count + 2}\n"
+  })
+}
+
 test "nodes that send at once each have their messages delivered in order" with scenarios {
   with_relay(() => {
     senders = ["a", "b", "c"]

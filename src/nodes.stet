@@ -22,6 +22,13 @@ fn parse_request(line: [u8]) -> Request? {
 }
 
 pub fn handle_connection(edit connection: listener.Connection) {
+  // Once a write or a read has shown that the node has gone, nothing more is delivered to it.
+  claim before Hub.next_delivery {
+    listener.Connection.send_while_reading never failed
+      and listener.Connection.read_line never failed
+      and listener.Connection.read_line_or never failed
+  }
+
   connection.mark_idle()
   name = parse_greeting(connection.read_line(256)) else return connection.send(wire.bad_line)
   serve_node(edit connection, Hub.join(name)) catch Refusal(refusal) {

@@ -2,7 +2,9 @@
 """Runs the built relay on real sockets, for what a simulation can't show: timing and full size."""
 import contextlib
 import os
+import random
 import socket
+import struct
 import subprocess
 import threading
 import time
@@ -216,6 +218,38 @@ def a_bad_line_ends_the_last_messages(control):
     assert control.ask("messages") == [f"message a:{n} b x delivered" for n in (1, 2, 3)] + ["ok 3"]
 
 
+def however_nodes_leave_their_messages_are_listed(control):
+    for seed in range(10):
+        draw, expected = random.Random(seed), {}
+        control.ask("reset")
+        control.ask("on * * * notify")
+        for name in [f"n{index}" for index in range(100)]:
+            client, sent = Client(NODE_PORT), []
+            text = f"node {name}\n"
+            if draw.random() < 0.7:
+                client.write(text)
+                text = ""
+                if draw.random() < 0.5:
+                    assert client.read() == "ok"
+            for number in range(draw.choice([1, 3, 50, 300])):
+                content = f"{draw.choice([name, 'away'])} k{number}"
+                sent.append(content)
+                text += draw.choice(["", "", "ping\n"])
+                text += f"send {content} {'x' * draw.randrange(60)}" + draw.choice(["\n", "\r\n"])
+            if draw.random() < 0.3:  # The close is a reset, as if the node had been killed.
+                client.socket.setsockopt(socket.SOL_SOCKET, socket.SO_LINGER, struct.pack("ii", 1, 0))
+            client.leave(text + draw.choice(["", "send away unended", "bad\nsend away late\n"]))
+            expected[name] = sent
+
+        count = sum(map(len, expected.values()))
+        assert control.ask(f"wait trigger 1 {count} 20000")[0].startswith(f"ok {count} "), seed
+        assert control.ask(f"wait trigger 1 {count + 1} 50") == ["error timed_out"], seed
+        listed = {name: [] for name in expected}
+        for _, message_id, receiver, kind, *_ in map(str.split, control.ask("messages")[:-1]):
+            listed[message_id.split(":")[0]].append(f"{receiver} {kind}")
+        assert listed == expected, seed
+
+
 def a_run_that_fills_the_memory_can_still_be_delivered_and_listed(control):
     a, b = node("a"), node("b")
     control.ask("on a b * hold")
@@ -257,6 +291,7 @@ run([
     last_messages_meet_the_cuts_and_triggers,
     a_last_line_with_no_ending_is_no_message,
     a_bad_line_ends_the_last_messages,
+    however_nodes_leave_their_messages_are_listed,
     a_trigger_cuts_a_broadcast_short,
     nothing_new_arrives_during_a_cut,
     the_largest_messages_fill_the_run,

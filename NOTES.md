@@ -5,6 +5,7 @@
 - **When is a message delivered?** When the relay hands it to the receiver's connection. Nodes don't acknowledge messages, so the relay can't know when, or whether, the node read it. From that moment it counts as an influence on the node, and a later cut can't recall it.
 - **Does a cut lose messages or delay them?** It loses them. To delay messages, hold them with a trigger.
 - **Is it a divergence if a node sends the recorded message sooner than it did?** No, since a message and a delivery can cross on the wire, so the recording may show an influence that never was. The report lists it as `early`.
+- **Is a message from a node that has gone listed, even if the run is full?** No. It's refused like any other, so the quotas hold, but there's nobody to read `error run_is_full`.
 - **Who may control the relay?** Anyone who can reach the control port, which is separate from the nodes' port. There are no passwords.
 
 ## Rules that must always hold
@@ -14,6 +15,8 @@
 4. A history has every earlier message that could have influenced the chosen one, and no others.
 5. A replay delivers messages in the recorded order, and no others until the controller resumes the run.
 6. A replay is reported as finished only if every recorded step happened again. Otherwise the report names the first step that didn't.
+7. Every whole `send` line that reached the relay is handled in order, whether or not its sender stayed for the reply. Only a bad line, a `reset` or a newer connection under the same name discards what a connection had left.
+8. No message is listed as delivered to a connection that the relay already knew was closed.
 
 ## Other rules
 - A message is checked against the cuts when it's sent, when it's released and when it would be delivered. One that is held all through a cut survives it.
@@ -30,4 +33,5 @@
 - A node's messages after its last one in a history aren't compared, and are held until `resume`.
 - A history may be written or edited by hand. Each node's messages have to be numbered from 1, and delivered at most once, after they're sent. Otherwise the reply is `error bad_history LINE`, and the connection is closed.
 - A client is disconnected if it takes 60 s to send its first line, stalls for 60 s within a line, or reads nothing for 60 s while the relay is waiting to write. Otherwise it may be silent for any time.
+- A node that is disconnected for not reading has its last lines handled, like one that left. If it's still writing, the relay takes at most another 64 MiB.
 - A command may be up to 16 KiB. A line that's too long gets `error line_too_long`, and its connection is closed.

@@ -89,6 +89,12 @@ Lines are UTF-8, and end with LF or CR LF. A node's name or a message's kind is 
 
 `message ID KIND [BODY]` may arrive at any time after `ok`.
 
+A node may send and then exit without reading its replies. Every whole `send` line that reached the relay is still handled, in order, but a last line with no line ending is no message. A bad line, a `reset` or a newer connection under the same name ends the connection, with whatever it had left.
+
+Bytes that never reached the relay can't be listed. When a node closes with replies unread, its system may discard what it had yet to transmit, and a relay's system other than Linux may discard what the relay had yet to read. **Only `sent ID` makes a node certain** that the relay has its message.
+
+Once the relay has found a node's connection closed, messages for that node wait as `held queued`. Any that it was handed before then are `delivered`, though it may never have read them.
+
 ### Controllers
 A reply is any number of lines of data, and then one that begins with `ok` or `error`. A list ends with `ok COUNT`. `MS` is a time limit in milliseconds, up to an hour, and 0 just looks.
 
@@ -129,11 +135,13 @@ These are about the relay's record of a run, in which a message is delivered onc
 - Until a reset, no message is forgotten, and one that's delivered or dropped stays so. `messages` lists them all, `held` lists every held one, and a reset lists those as dropped.
 - A message that a trigger holds isn't delivered until it's released.
 - A message is delivered at most once, unchanged, and only to its receiver.
+- Once reading a node's line or writing it a reply or a message has failed, nothing more is delivered to that connection.
 - A history has a send or a delivery if and only if a chain of events leads from it to the chosen message. A chain goes from an event to a later one at the same node, or from a send to its delivery.
 - During a replay, a message is delivered only if that is the history's first step that hasn't happened again. The report says `finished` just when all have, and otherwise names that step.
 
 ## What's only tested
 - That a message which is free to go does get delivered, and in order.
+- That the lines which a node wrote before it went are handled.
 - Which messages triggers fire on, and that a controller's command reaches the right rule.
 - The order and the contents of a history's lines, and `clock`.
 - That a replay of deterministic nodes finishes, telling `diverged` from `waiting`, and `early`.

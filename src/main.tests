@@ -1,5 +1,6 @@
 // These tests run the real main on a simulated network and clock, so a wait takes no time and a
 // race can be repeated. Each node's connection is named after it.
+import net
 import tasks
 import server/scenarios { checkpoint, close, connect_to, send_sigterm, wait, write_bytes }
 
@@ -81,12 +82,15 @@ type LastLine = to_other | to_self | ping | nonsense
 type Exit = closes | stops_reading
 
 // Has a write these lines while the relay is stuck in delivering b:1 to it. b:2 is next in line.
-fn write_while_behind(lines: Str) {
-  dial_in(["a", "b"])
-  _ = say("b", "send a bulk {"x".repeat(300_000)}\nsend a next\n")
-
-  // An empty write would listen, and so let a catch up.
-  if not lines.is_empty() { _ = scenarios.write_bytes_until("a", lines, 0s, _ => true) }
+// It's a plain socket, since a named connection reads whenever it writes.
+fn write_while_behind(lines: Str) -> net.Conn {
+  a = net.connect("127.0.0.1", 8090)
+  a.add("node a\n")
+  dial_in(["b"])
+  _ = say("b", "send a bulk {"x".repeat(70_000)}\nsend a next\n")
+  a.add(lines)
+  wait(1s)  // A simulated reset, unlike one on Linux, loses what the relay has yet to read.
+  a
 }
 
 test "whatever a node wrote before it went is handled, and it's delivered no more" (
@@ -121,14 +125,46 @@ test "whatever a node wrote before it went is handled, and it's delivered no mor
   if has_unended_line { written.add("send b unended") }
   with_relay(() => {
     expect command("held") == "ok 0\n"  // A controller has to speak within its first minute.
-    write_while_behind(written)
+    a = write_while_behind(written)
     match exit {
-      :closes => close("a")
+      :closes => Net.close(a)
       :stops_reading => wait(2m)
     }
 
     expect hear("b") == heard
     expect command("messages") == "{listing}ok {count + 2}\n"
+  })
+}
+
+test "a reset or a newer connection ends the old one, with whatever it had left" with scenarios {
+  with_relay(() => {
+    a = write_while_behind("send b stale\n")
+    if each(true, false) { _ = command("reset") }
+    expect say("new", "node a\n").starts_with("ok\n")
+    Net.close(a)
+    wait(1s)
+    expect say("new", "send b fresh\n") == "sent a:1\n"
+  })
+}
+
+test "a node's last messages meet a replay like any others" with scenarios {
+  with_relay(() => {
+    steps = "sent b:1 a bulk\ndelivered b:1\nsent a:1 b x\nsent a:2 b y\ndelivered a:2\nok 5"
+    expect command("replay ignoring bodies\n{steps}") == "ok\n"
+    a = write_while_behind("send b x\nsend b y\n")
+    Net.close(a)
+    expect hear("b") == "message a:2 y\n"
+    expect command("wait replay 0") == "ok finished 5 of 5\n"
+  })
+}
+
+test "a trigger can cut a node's last broadcast short" with scenarios {
+  with_relay(() => {
+    _ = command("on a * commit skip 1 isolate a")
+    a = write_while_behind("send b commit 1\nsend b commit 2\n")
+    Net.close(a)
+    expect hear("b") == "message a:1 commit 1\n"
+    expect command("wait message a:2 0") == "ok dropped cut\n"
   })
 }
 

@@ -1,4 +1,5 @@
 // A node's connection. Only its own task writes to it, so a slow node holds up nobody else.
+import net
 import tasks
 import server/config
 import server/listener
@@ -11,6 +12,9 @@ const batch_count = 256
 
 // How much a node may write before it reads, without it and the relay waiting for each other.
 const max_unread_input = 8 << 20
+
+// More than a system holds for one connection, so only a node that is still writing can reach it.
+const max_last_read = 64 << 20
 
 type Request = send(Content) | ping
 
@@ -37,17 +41,25 @@ pub fn handle_connection(edit connection: listener.Connection) {
 }
 
 fn serve_node(edit connection: listener.Connection, session: Session) {
+  answer_until_bad_line(edit connection, session) catch listener.EndReason.aborted {
+    // The node has gone, or has stopped reading, but what it wrote before that still counts.
+    send_unanswered(unhandled_input(connection), session)
+    fail listener.EndReason.aborted
+  }
+
+  connection.send(wire.bad_line)
+}
+
+fn answer_until_bad_line(edit connection: listener.Connection, session: Session) {
   write(edit connection, "ok\n")
   connection.read_timeout = wire.read_timeout
   connection.idle_timeout = forever  // A node that is cut off may have nothing to say for long.
   loop {
     line = next_line(edit connection, session) else continue
-    match take (parse_request(line) else return connection.send(wire.bad_line)) {
+    match take (parse_request(line) else return) {
       :send(content) => {
         write(edit connection, send(session, content))
-
-        // Let the receiver take it, or a cut that the next line triggers would catch it too.
-        _ = tasks.sleep(0s)
+        let_receiver_take_it()
       }
       :ping => {
         while Hub.has_news(session) and tasks.yield_now() {
@@ -57,6 +69,30 @@ fn serve_node(edit connection: listener.Connection, session: Session) {
         write(edit connection, "pong\n")
       }
     }
+  }
+}
+
+// Comes between two sends, or a cut that the second triggers would catch the first too.
+fn let_receiver_take_it() { _ = tasks.sleep(0s) }
+
+// All that has arrived and hasn't been taken as a line. A connection that has failed refuses to
+// read, but its socket still has what came before the failure.
+fn unhandled_input(connection: listener.Connection) -> List<u8> {
+  var arrived = List<u8>()
+  loop {
+    outcome = Net.read_some(connection.socket, edit arrived, max_last_read - arrived.size)
+    if outcome is :ok(0) | :closed | :broken { return concat([connection.buffered(), arrived]) }
+  }
+}
+
+// Handles the whole lines, up to the first bad one, of a node that can't be answered.
+fn send_unanswered(input: [u8], session: Session) {
+  (whole_lines, some(_)) = input.cut_last('\n') else return
+  for line in whole_lines.split('\n') {
+    request = parse_request(line.strip_suffix("\r") else line) else return
+    :send(content) = take request else continue
+    let_receiver_take_it()
+    _ = send(session, content)
   }
 }
 

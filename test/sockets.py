@@ -1,11 +1,13 @@
 #!/usr/bin/env python3
 """Runs the built relay on real sockets, for what a simulation can't show: timing and full size."""
 import contextlib
+import fcntl
 import os
 import random
 import socket
 import struct
 import subprocess
+import termios
 import threading
 import time
 
@@ -250,6 +252,19 @@ def however_nodes_leave_their_messages_are_listed(control):
         assert listed == expected, seed
 
 
+def a_node_that_is_behind_leaves_the_largest_messages(control):
+    body = "x" * (1 << 20)
+    a, b = node("a"), node("b")
+    control.ask("on a away beat notify")
+    b.flood(f"send a bulk {body}\n", 50)  # a reads none of it, so the relay gets stuck in writing.
+    a.write(f"send b bulk {body}\n" * 7 + "send away beat\n" * 70_000)  # just over 8 MiB
+    while fcntl.ioctl(a.socket, termios.TIOCOUTQ, bytes(4)) != bytes(4):
+        time.sleep(0.01)  # until it has all reached the relay
+    a.leave("")
+    assert [b.read() for _ in range(7)] == [f"message a:{n} bulk {body}" for n in range(1, 8)]
+    assert control.ask("wait trigger 1 70000 60000") == ["ok 70000 a:70007"]
+
+
 def a_run_that_fills_the_memory_can_still_be_delivered_and_listed(control):
     a, b = node("a"), node("b")
     control.ask("on a b * hold")
@@ -292,6 +307,7 @@ run([
     a_last_line_with_no_ending_is_no_message,
     a_bad_line_ends_the_last_messages,
     however_nodes_leave_their_messages_are_listed,
+    a_node_that_is_behind_leaves_the_largest_messages,
     a_trigger_cuts_a_broadcast_short,
     nothing_new_arrives_during_a_cut,
     the_largest_messages_fill_the_run,

@@ -483,3 +483,14 @@ test "a shutdown doesn't wait for an idle node or a waiting controller" with sce
     expect checkpoint().at - since.at < 1000
   })
 }
+
+test "a shutdown lists the last messages of a node that has stopped reading" with scenarios {
+  with_relay(() => {
+    a = write_while_behind("send c x\n".repeat(2000))
+    since = checkpoint()
+    send_sigterm()
+    expect since.exit_codes() == [0]
+    expect since.output().count(" c x held queued") == 2000
+    Net.close(a)
+  })
+}

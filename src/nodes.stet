@@ -42,8 +42,10 @@ pub fn handle_connection(edit connection: listener.Connection) {
 
 fn serve_node(edit connection: listener.Connection, session: Session) {
   answer_until_bad_line(edit connection, session) catch listener.EndReason.aborted {
-    // The node has gone, or has stopped reading, but what it wrote before that still counts.
-    send_unanswered(unhandled_input(connection), session)
+    // The node has gone, or has stopped reading, but what it wrote before that still counts, even
+    // if a shutdown has canceled this task.
+    input = unhandled_input(connection)
+    tasks.uncanceled(forever, () => send_unanswered(input, session))
     fail listener.EndReason.aborted
   }
 

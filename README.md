@@ -135,7 +135,7 @@ These are about the relay's record of a run, in which a message is delivered onc
 - Until a reset, no message is forgotten, and one that's delivered or dropped stays so. `messages` lists them all, `held` lists every held one, and a reset lists those as dropped.
 - A message that a trigger holds isn't delivered until it's released.
 - A message is delivered at most once, unchanged, and only to its receiver.
-- Once reading a node's line or writing it a reply or a message has failed, nothing more is delivered to that connection.
+- Once the relay has failed to read a node's line, or to write it a `message`, `ok`, `sent` or `pong`, nothing more is delivered to that connection.
 - A history has a send or a delivery if and only if a chain of events leads from it to the chosen message. A chain goes from an event to a later one at the same node, or from a send to its delivery.
 - During a replay, a message is delivered only if that is the history's first step that hasn't happened again. The report says `finished` just when all have, and otherwise names that step.
 

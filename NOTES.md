@@ -34,5 +34,5 @@
 - A history may be written or edited by hand. Each node's messages have to be numbered from 1, and delivered at most once, after they're sent. Otherwise the reply is `error bad_history LINE`, and the connection is closed.
 - A client is disconnected if it takes 60 s to send its first line, stalls for 60 s within a line, or reads nothing for 60 s while the relay is waiting to write. Otherwise it may be silent for any time.
 - A node that is disconnected for not reading has its last lines handled, like one that left. If it's still writing, the relay takes at most another 64 MiB.
-- A shutdown waits until such last lines have been handled, so the held ones are printed too.
+- A shutdown stops answering within 4 s, but it waits until every node's lines that had arrived by then have been handled, so the held ones are printed too.
 - A command may be up to 16 KiB. A line that's too long gets `error line_too_long`, and its connection is closed.

@@ -41,12 +41,15 @@ pub fn handle_connection(edit connection: listener.Connection) {
 }
 
 fn serve_node(edit connection: listener.Connection, session: Session) {
-  answer_until_bad_line(edit connection, session) catch listener.EndReason.aborted {
-    // The node has gone, or has stopped reading, but what it wrote before that still counts, even
-    // if a shutdown has canceled this task.
-    input = unhandled_input(connection)
-    tasks.uncanceled(forever, () => send_unanswered(input, session))
-    fail listener.EndReason.aborted
+  answer_until_bad_line(edit connection, session) catch listener.EndReason(reason) {
+    // What the node wrote still counts, whether it has gone or has stopped reading, or a shutdown
+    // has run out of time and canceled this task. A line that's too long is a bad line.
+    if reason is not :too_long {
+      input = unhandled_input(connection)
+      tasks.uncanceled(forever, () => send_unanswered(input, session))
+    }
+
+    fail reason
   }
 
   connection.send(wire.bad_line)

@@ -45,6 +45,16 @@ class Client:
         self.file.close()
         self.socket.close()
 
+    def wait_until_transmitted(self):
+        """Waits until all that was written has reached the relay's system."""
+        while fcntl.ioctl(self.socket, termios.TIOCOUTQ, bytes(4)) != bytes(4):
+            time.sleep(0.01)
+
+    def read_to_end(self):
+        with contextlib.suppress(ConnectionResetError):
+            while self.socket.recv(1 << 16):
+                pass
+
     def flood(self, line, count):
         """Sends a line many times while reading the replies, and returns the last of those."""
         with background(lambda: [self.write(line) for _ in range(count)]):
@@ -258,8 +268,7 @@ def a_node_that_is_behind_leaves_the_largest_messages(control):
     control.ask("on a away beat notify")
     b.flood(f"send a bulk {body}\n", 50)  # a reads none of it, so the relay gets stuck in writing.
     a.write(f"send b bulk {body}\n" * 7 + "send away beat\n" * 70_000)  # just over 8 MiB
-    while fcntl.ioctl(a.socket, termios.TIOCOUTQ, bytes(4)) != bytes(4):
-        time.sleep(0.01)  # until it has all reached the relay
+    a.wait_until_transmitted()
     a.leave("")
     assert [b.read() for _ in range(7)] == [f"message a:{n} bulk {body}" for n in range(1, 8)]
     assert control.ask("wait trigger 1 70000 60000") == ["ok 70000 a:70007"]
@@ -278,7 +287,26 @@ def a_run_that_fills_the_memory_can_still_be_delivered_and_listed(control):
     assert control.ask(f"history a:{count}")[-1] == f"ok {count}"
 
 
-def run(checks, **environment):
+def a_shutdown_prints_what_is_held(relay):
+    node("a").ask("send away last", "sent")
+    relay.terminate()
+    assert relay.communicate(timeout=10)[0] == "message a:1 away last held queued\n"
+
+
+def a_shutdown_handles_more_lines_than_it_has_time_to_answer(relay):
+    a, b, count = node("a"), node("b"), 900_000
+    b.flood(f"send a bulk {'x' * (1 << 20)}\n", 50)  # The relay is stuck until a reads.
+    a.write("send c x\n" * count)
+    a.wait_until_transmitted()
+    with background(a.read_to_end):
+        relay.terminate()
+        printed = relay.communicate(timeout=120)[0].splitlines()
+    from_a = [line for line in printed if line.startswith("message a:")]
+    assert len(from_a) == count, len(from_a)
+    assert from_a == [f"message a:{number} c x held queued" for number in range(1, count + 1)]
+
+
+def run(checks, shut_down=a_shutdown_prints_what_is_held, **environment):
     addresses = ["--listen", f"127.0.0.1:{NODE_PORT}", "--control", f"127.0.0.1:{CONTROL_PORT}"]
     command = [os.environ["PROGRAM"], *addresses]
     relay = subprocess.Popen(command, stdout=subprocess.PIPE, text=True, env=os.environ | environment)
@@ -292,9 +320,7 @@ def run(checks, **environment):
             control.ask("reset")
             print(f"{check.__name__}: {time.monotonic() - started:.1f} s", flush=True)
 
-        node("a").ask("send away last", "sent")
-        relay.terminate()
-        assert relay.communicate(timeout=10)[0] == "message a:1 away last held queued\n"
+        shut_down(relay)
         assert relay.returncode == 0
     finally:
         relay.kill()
@@ -315,4 +341,5 @@ run([
     a_message_goes_around_the_largest_cluster,
     a_controller_that_stops_writing_still_gets_its_answer,
 ])
+run([], a_shutdown_handles_more_lines_than_it_has_time_to_answer)
 run([a_run_that_fills_the_memory_can_still_be_delivered_and_listed], STET_MEMORY="128M")

@@ -23,7 +23,7 @@
 - A node always hears itself, whatever is cut. `cut a a` is a bad line.
 - Making a cut that is already in force changes nothing. Healing one that isn't is `error no_such_cut`, but a trigger that does so is ignored.
 - A message for a node that isn't connected waits for it, as `held queued`. To lose a crashed node's messages, isolate it.
-- A node gets its messages in the order that they were sent or released. `release all` goes in the order that they were sent.
+- A node gets its messages in the order that they were sent or released. `release all` goes in the order that they were sent, and stops if another controller resets the run.
 - A node that dials in again keeps its message numbers and its clock. Its old connection, like any after a reset, gets `error session_ended` and is closed.
 - A name counts toward the 128 nodes from when it first dials in until a reset.
 - Every trigger sees every message that's sent, even across a cut, and oldest trigger first. A cut beats a drop, and a drop beats a hold.

@@ -68,9 +68,11 @@ fn run(edit connection: listener.Connection, command: Command) -> Text {
 
 // Returns how many it released. There may be a million, so other tasks get their turns meanwhile.
 fn release_all() -> Int {
+  run_number = Hub.run_number()
   var count = 0
   for id in Hub.releasable() {
     if not tasks.yield_now() { fail listener.EndReason.draining }
+    if Hub.run_number() != run_number { break }   // Another controller has reset the run.
     Hub.release(id) catch :not_held { continue }  // Another controller has dealt with it.
     count += 1
   }

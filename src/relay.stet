@@ -48,6 +48,7 @@ pub shared port Hub = Relay {
   list_messages,
   list_held,
   reset,
+  run_number,
   change_cuts,
   list_cuts,
   add_trigger,
@@ -73,6 +74,7 @@ pub type Relay {
   queues: Map<Word, Deque<MessageId>> = Map(),  // by receiver
   sessions: Map<Word, Int> = Map(),
   session_count: Int = 0,
+  reset_count: Int = 0,
 }
   // A replay is at the first step that hasn't happened again.
   claim if @replay is some(replay) { replay.is_in_step(@ledger.entries) }
@@ -94,6 +96,8 @@ pub type Relay {
       @replay is some(now) and now.steps == was.steps and now.comparison == was.comparison
     }
   }
+
+  claim every method except [reset] { @reset_count == old @reset_count }
 
   // Only a reset forgets a message, or what became of it.
   claim every method except [reset] {
@@ -313,9 +317,13 @@ fn Relay.wake_everyone(self) {
   run_changed.wake_all()
 }
 
+// Every run uses the same message ids, so check this before using one from before a wait.
+pub fn Relay.run_number(self) -> Int { @reset_count }
+
 // Forgets this run and disconnects its nodes. Returns the messages that it drops, since this is the
 // last chance to list them.
 pub fn Relay.reset(edit self) -> List<Listed> {
+  claim @run_number() > (old self).run_number()
   claim every item in (old @ledger).list_held() {
     result.has(Listed { message: item.message, fate: :dropped(:reset) })
   }
@@ -323,8 +331,9 @@ pub fn Relay.reset(edit self) -> List<Listed> {
   dropped =
     @ledger.list_held().map(item => Listed { message: item.message, fate: :dropped(:reset) })
   @wake_everyone()
+  @reset_count += 1
 
   // Sessions go on counting, so that one from the old run can't pass for one from the new.
-  self = Relay { quota: @quota, session_count: @session_count }
+  self = Relay { quota: @quota, session_count: @session_count, reset_count: @reset_count }
   dropped
 }

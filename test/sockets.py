@@ -274,6 +274,22 @@ def a_node_that_is_behind_leaves_the_largest_messages(control):
     assert control.ask("wait trigger 1 70000 60000") == ["ok 70000 a:70007"]
 
 
+def a_release_that_a_reset_overtakes_frees_nothing_in_the_new_run(control):
+    releaser, resetter, b = Client(CONTROL_PORT), Client(CONTROL_PORT), Client(NODE_PORT)
+    control.ask("on * * * hold")
+    node("a").flood("send c x\n" * 1000, 300)
+    node("b").ask("send c old", "sent")
+    control.ask("cut a c")
+    releaser.write("release all\n")
+    assert control.ask("wait message a:1 5000") == ["ok dropped cut"]  # So it has begun.
+    resetter.write("reset\n")
+    resetter.read()
+    control.ask("on * * * hold")
+    assert b.ask("node b\nsend c new", "sent") == ["ok", "sent b:1"]
+    assert releaser.read().startswith("ok ")
+    assert control.ask("messages") == ["message b:1 c new held trigger 1", "ok 1"]
+
+
 def a_run_that_fills_the_memory_can_still_be_delivered_and_listed(control):
     a, b = node("a"), node("b")
     control.ask("on a b * hold")
@@ -340,6 +356,7 @@ run([
     a_million_messages_are_held_released_and_replayed,
     a_message_goes_around_the_largest_cluster,
     a_controller_that_stops_writing_still_gets_its_answer,
+    a_release_that_a_reset_overtakes_frees_nothing_in_the_new_run,
 ])
 run([], a_shutdown_handles_more_lines_than_it_has_time_to_answer)
 run([a_run_that_fills_the_memory_can_still_be_delivered_and_listed], STET_MEMORY="128M")

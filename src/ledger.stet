@@ -102,6 +102,10 @@ pub fn Ledger.new() -> Ledger { Ledger {} }
 
 pub fn Ledger.fate(self, id: MessageId) -> Fate? { @entries.get(id)?.fate }
 
+pub spec fn Ledger.is_queued_for(self, id: MessageId, receiver: Word) -> Bool {
+  @entries.get(id) is some(entry) and entry.fate is :queued and entry.content.receiver == receiver
+}
+
 pub fn Ledger.is_cut(self, sender: Word, receiver: Word) -> Bool {
   @cuts.any(cut => cut.stops(sender, receiver))
 }
@@ -139,6 +143,9 @@ pub fn Ledger.send(edit self, sender: Word, content: Frozen<Content>, verdict: V
   claim @entries.get(id) is some(entry) and entry.content == content
   claim if @is_cut(sender, content.receiver) { @fate(id) == :dropped(:cut) }
   claim if verdict is :hold(trigger) { @fate(id) == :held(trigger) or @fate(id) == :dropped(:cut) }
+  claim every other: MessageId {
+    other == id or @entries.get(other) == (old @entries).get(other)
+  }
 
   new_id = @next_id(sender)
   fate = first_fate(@is_cut(sender, content.receiver), verdict)
@@ -179,6 +186,14 @@ pub fn Ledger.deliver(edit self, id: MessageId, receiver: Word) -> Message? {
       and @fate(id) == :delivered
       and delivered.content == @entries[id].content
   }
+
+  claim if (old self).is_queued_for(id, receiver) {
+    if @is_cut(id.sender, receiver) { @fate(id) == :dropped(:cut) } else { result is not none }
+  } else {
+    @fate(id) == (old self).fate(id)
+  }
+
+  claim every other: MessageId { other == id or @fate(other) == (old self).fate(other) }
 
   is_cut = @is_cut(id.sender, receiver)
   edit entry = @entries.get(id) else return none

@@ -5,6 +5,7 @@ import ./cuts { Cut, CutChange }
 import ./history { Step }
 import ./ledger { Fate, Ledger, Listed, is_held }
 import ./message { Content, Message, MessageId, Word }
+import ./queues { Queues }
 import ./replay { Comparison, Replay, Report, has_happened }
 import ./triggers { Rule, Trigger, Triggers }
 
@@ -71,11 +72,20 @@ pub type Relay {
   triggers: Triggers = Triggers.new(),
   replay: Replay? = none,  // stays in force after it finishes or diverges, until `resume`
   body_bytes: Size = 0,
-  queues: Map<Word, Deque<MessageId>> = Map(),  // by receiver
+  queues: Queues = Queues.new(),
   sessions: Map<Word, Int> = Map(),
   session_count: Int = 0,
   reset_count: Int = 0,
 }
+  // Every queued message is in its receiver's line.
+  claim every id, entry in @ledger.entries {
+    if entry.fate is :queued { @queues.line(entry.content.receiver).has(id) }
+  }
+
+  claim every method except [send, release, next_delivery, reset] {
+    identical(@queues, old @queues)
+  }
+
   // A replay is at the first step that hasn't happened again.
   claim if @replay is some(replay) { replay.is_in_step(@ledger.entries) }
 
@@ -126,6 +136,8 @@ fn Relay.is_current(self, session: Session) -> Bool {
 
 pub fn Relay.send(edit self, session: Session, content: Frozen<Content>) -> MessageId
     fails Refusal {
+  claim if succeeds { has_lined_up(old @queues, @queues, @ledger, result) }
+
   if not @is_current(session) { fail :session_ended }
   if @ledger.entries.size >= @quota.messages
       or @body_bytes + content.body.size > @quota.body_bytes {
@@ -139,8 +151,9 @@ pub fn Relay.send(edit self, session: Session, content: Frozen<Content>) -> Mess
   firing = @triggers.fire(id, content.value)
   for change in firing.cut_changes { @ledger.change_cuts(change) }
   @ledger.send(session.name, content, firing.verdict)
+  line_up(edit @queues, @ledger, id)
   if edit @replay is some(replay) { replay.advance(@ledger) }
-  @announce_fate(id)
+  @announce_progress()
   id
 }
 
@@ -151,14 +164,26 @@ pub fn Relay.memory_to_keep_free(self) -> Int {
   @ledger.entries.size.checked_mul(bytes_per_message) else panic("both counts have quotas")
 }
 
-// Puts a message in line if it's queued, and wakes whoever may be waiting for it.
-fn Relay.announce_fate(edit self, id: MessageId) {
-  if @ledger.entries.get(id) is some(entry) and entry.fate is :queued {
-    @queues.get_or_insert(entry.content.receiver, Deque()).push_back(id)
+// Puts a message in line if it's queued, and wakes its receiver.
+fn line_up(edit queues: Queues, ledger: Ledger, id: MessageId) {
+  claim has_lined_up(old queues, queues, ledger, id)
+
+  if ledger.entries.get(id) is some(entry) and entry.fate is :queued {
+    queues.push(entry.content.receiver, id)
     news_for(entry.content.receiver).wake_all()
   }
+}
 
-  @announce_progress()
+// If the message is queued, it has joined the end of its receiver's line. No other line has
+// changed.
+spec fn has_lined_up(was: Queues, now: Queues, ledger: Ledger, id: MessageId) -> Bool {
+  every name: Word {
+    if ledger.is_queued_for(id, name) {
+      now.line(name) == was.line(name) + [id]
+    } else {
+      now.line(name) == was.line(name)
+    }
+  }
 }
 
 // Wakes whoever is waiting for the run to move on.
@@ -175,9 +200,17 @@ fn Relay.due_receiver(self) -> read Word? {
 
 // Whether this node's connection has a reason to call `next_delivery`.
 pub fn Relay.has_news(self, session: Session) -> Bool {
+  // A message that is free to go is always news to its receiver.
+  claim every id: MessageId {
+    if @ledger.is_queued_for(id, session.name)
+        and (@replay is not some(replay) or replay.steps.get(replay.done) == :delivered(id)) {
+      result
+    }
+  }
+
   if not @is_current(session) { return true }
   if @replay is not none { return @due_receiver() == session.name }
-  @queues.get(session.name) is some(queue) and not queue.is_empty()
+  @queues.has_any_for(session.name)
 }
 
 // Takes one message out of this node's line, and returns it unless it has to be dropped or skipped.
@@ -200,21 +233,49 @@ pub fn Relay.next_delivery(edit self, session: Session) -> Message? fails Refusa
     }
   }
 
+  // The message whose turn it is does get handed over, unless a cut stops it.
+  claim if (old self).is_current(session)
+      and (old self).next_for(session.name) is some(id)
+      and (old @ledger).is_queued_for(id, session.name) {
+    if (old @ledger).is_cut(id.sender, session.name) {
+      @ledger.fate(id) == :dropped(:cut)
+    } else {
+      succeeds and result is some(handed) and handed.id == id
+    }
+  }
+
+  // No other message is touched.
+  claim every id: MessageId {
+    (old self).next_for(session.name) == id or @ledger.fate(id) == (old @ledger).fate(id)
+  }
+
+  // Outside a replay, this node's line moves up by one, so every message in it gets its turn.
+  claim every name: Word {
+    if succeeds and @replay is none and name == session.name and (old @queues).line(name).size > 0 {
+      @queues.line(name) == (old @queues).line(name)[1..]
+    } else {
+      @queues.line(name) == (old @queues).line(name)
+    }
+  }
+
   if not @is_current(session) { fail :session_ended }
-  delivered = @ledger.deliver(try @next_in_line(session.name), session.name)
+
+  // A line may still have messages that were dropped or replayed, which the ledger won't deliver.
+  next = if @replay is none { @queues.pop(session.name) } else { @due_for(session.name) }
+  delivered = @ledger.deliver(try next, session.name)
   if edit @replay is some(replay) { replay.advance(@ledger) }
   @announce_progress()
   delivered
 }
 
-// A queue may still have messages that were dropped or replayed, which the ledger won't deliver.
-fn Relay.next_in_line(edit self, name: Word) -> MessageId? {
-  if @replay is some(replay) {
-    return if @due_receiver() == name { replay.due() } else { none }
-  }
+// The message whose turn it is: the one that a replay delivers next, or else the first in line.
+spec fn Relay.next_for(self, name: Word) -> MessageId? {
+  replay = @replay else return @queues.line(name).first()
+  if replay.steps.get(replay.done) is some(:delivered(id)) { id } else { none }
+}
 
-  edit queue = @queues.get(name) else return none
-  queue.pop_front()
+fn Relay.due_for(self, name: Word) -> MessageId? {
+  if @due_receiver() == name { (try @replay).due() } else { none }
 }
 
 pub fn Relay.change_cuts(edit self, change: CutChange) fails Refusal {
@@ -247,8 +308,11 @@ pub fn Relay.remove_trigger(edit self, number: Int) fails Refusal {
 pub fn Relay.trigger(self, number: Int) -> Trigger? { @triggers.by_number.get(number) }
 
 pub fn Relay.release(edit self, id: MessageId) fails Refusal {
+  claim if succeeds { has_lined_up(old @queues, @queues, @ledger, id) }
+
   if not @ledger.release(id) { fail :not_held }
-  @announce_fate(id)
+  line_up(edit @queues, @ledger, id)
+  @announce_progress()
 }
 
 // The messages that `release` would take, in the order that they were sent.
@@ -258,7 +322,7 @@ pub fn Relay.releasable(self) -> List<MessageId> {
 
 pub fn Relay.drop(edit self, id: MessageId) fails Refusal {
   if not @ledger.drop(id) { fail :not_held }
-  @announce_fate(id)
+  @announce_progress()
 }
 
 pub fn Relay.fate(self, id: MessageId) -> Fate? { @ledger.fate(id) }

@@ -1,0 +1,36 @@
+// Each receiver's line of messages, in the order that they became free to go.
+import ./message { MessageId, Word }
+
+pub type Queues { by_receiver: Map<Word, Deque<MessageId>> = Map() }
+
+pub spec fn Queues.line(self, receiver: Word) -> [MessageId] {
+  if @by_receiver.get(receiver) is some(queue) { queue.items() } else { [] }
+}
+
+pub fn Queues.new() -> Queues {
+  claim every receiver: Word { result.line(receiver).is_empty() }
+
+  Queues {}
+}
+
+pub fn Queues.has_any_for(self, receiver: Word) -> Bool {
+  claim result == (@line(receiver).size > 0)
+
+  @by_receiver.get(receiver) is some(queue) and not queue.is_empty()
+}
+
+pub fn Queues.push(edit self, receiver: Word, id: MessageId) {
+  claim @line(receiver) == (old self).line(receiver) + [id]
+  claim every other: Word { other == receiver or @line(other) == (old self).line(other) }
+
+  @by_receiver.get_or_insert(receiver, Deque()).push_back(id)
+}
+
+pub fn Queues.pop(edit self, receiver: Word) -> MessageId? {
+  claim result == (old self).line(receiver).first()
+  claim @line(receiver) == if result is none { [] } else { (old self).line(receiver)[1..] }
+  claim every other: Word { other == receiver or @line(other) == (old self).line(other) }
+
+  edit queue = @by_receiver.get(receiver) else return none
+  queue.pop_front()
+}

@@ -18,22 +18,108 @@ pub type Triggers {
   pub readonly by_number: Map<Int, Trigger> = Map(),  // oldest first
   last_number: Int = 0,
 }
+  claim every number, _ in @by_number { number <= @last_number }
+
+  // No trigger fires before it has let `skip` matches go by, or more than `times` times.
+  claim every _, trigger in @by_number {
+    0 <= trigger.skipped <= trigger.rule.skip
+      and (trigger.fired == 0 or trigger.skipped == trigger.rule.skip)
+      and 0 <= trigger.fired <= (trigger.rule.times else trigger.fired)
+  }
 
 // What the triggers want done about one message.
 pub data Firing { verdict: Verdict = :pass, cut_changes: List<CutChange> = [] }
 
+// What a pattern means to a controller, stated without the helpers that the code uses.
+spec fn Pattern.names(self, sender: Word, content: Content) -> Bool {
+  (@from is not :exactly(from) or from == sender)
+    and (@to is not :exactly(to) or to == content.receiver)
+    and (@kind is not :exactly(kind) or kind == content.kind)
+    and content.body.contains(@containing)
+}
+
+spec fn Trigger.counts(self, sender: Word, content: Content) -> Bool {
+  @rule.pattern.names(sender, content) and (@rule.times is not some(times) or @fired < times)
+}
+
+pub spec fn Trigger.fires_on(self, sender: Word, content: Content) -> Bool {
+  @counts(sender, content) and @skipped >= @rule.skip
+}
+
+// The trigger has counted this message if it matches, and is otherwise as it was.
+spec fn has_counted(was: Trigger, now: Trigger, id: MessageId, content: Content) -> Bool {
+  fires = was.fires_on(id.sender, content)
+  skips = was.counts(id.sender, content) and not fires
+  identical(now.rule, was.rule)
+    and now.skipped == was.skipped + (if skips { 1 } else { 0 })
+    and now.fired == was.fired + (if fires { 1 } else { 0 })
+    and now.last_fired_on == (if fires { id } else { was.last_fired_on })
+}
+
+// The trigger with this number fires on the message, and this is its action.
+pub spec fn Triggers.orders(
+  self,
+  number: Int,
+  action: Action,
+  sender: Word,
+  content: Content,
+) -> Bool {
+  @by_number.get(number) is some(trigger)
+    and trigger.fires_on(sender, content)
+    and trigger.rule.action == action
+}
+
 pub fn Triggers.new() -> Triggers { Triggers {} }
 
 pub fn Triggers.add(edit self, take rule: Rule) -> Int {
+  claim not (old @by_number).has(result)
+  claim @by_number.get(result) is some(added) and identical(added, Trigger { rule })
+  claim every other: Int {
+    other == result or identical(@by_number.get(other), (old @by_number).get(other))
+  }
+
   @last_number += 1
   @by_number[@last_number] = Trigger { rule }
   @last_number
 }
 
-pub fn Triggers.remove(edit self, number: Int) { @by_number.retain((each, _) => each != number) }
+pub fn Triggers.remove(edit self, number: Int) {
+  claim not @by_number.has(number)
+  claim every other: Int {
+    other == number or identical(@by_number.get(other), (old @by_number).get(other))
+  }
+
+  @by_number.retain((each, _) => each != number)
+}
 
 // Every trigger sees the message. A drop beats a hold, and otherwise the oldest trigger decides.
 pub fn Triggers.fire(edit self, id: MessageId, content: Content) -> Firing {
+  claim every number: Int { @by_number.has(number) == (old @by_number).has(number) }
+  claim every number, was in old @by_number {
+    @by_number.get(number) is some(now) and has_counted(was, now, id, content)
+  }
+
+  // Nothing is done to a message unless a trigger that fires on it says so.
+  claim if result.verdict is :hold(number) { (old self).orders(number, :hold, id.sender, content) }
+  claim if result.verdict is :drop(number) { (old self).orders(number, :drop, id.sender, content) }
+  claim every change in result.cut_changes {
+    any _, trigger in old @by_number {
+      trigger.fires_on(id.sender, content) and identical(trigger.rule.action, :change_cuts(change))
+    }
+  }
+
+  // No trigger that fires is ignored.
+  claim every _, trigger in old @by_number {
+    if trigger.fires_on(id.sender, content) {
+      match trigger.rule.action {
+        :hold => result.verdict is not :pass
+        :drop => result.verdict is :drop(_)
+        :notify => true
+        :change_cuts(change) => result.cut_changes.has(change)
+      }
+    }
+  }
+
   var firing = Firing {}
   for number, edit trigger in @by_number {
     if not trigger.observe(id, content) { continue }
@@ -50,6 +136,9 @@ pub fn Triggers.fire(edit self, id: MessageId, content: Content) -> Firing {
 
 // Counts the message if it matches, and returns whether the trigger fires on it.
 fn Trigger.observe(edit self, id: MessageId, content: Content) -> Bool {
+  claim result == (old self).fires_on(id.sender, content)
+  claim has_counted(old self, self, id, content)
+
   is_spent = @rule.times is some(times) and @fired >= times
   if is_spent or not @rule.pattern.matches(id.sender, content) { return false }
   if @skipped < @rule.skip {

@@ -33,6 +33,12 @@ pub proof fn cuts_stop_just_what_they_name(a: Word, b: Word, group: Set<Word>, x
     == ((group.has(x) and not group.has(y)) or (group.has(y) and not group.has(x)))
 }
 
+pub spec fn CutChange.makes(self, cut: Cut) -> Bool { self is :make(made) and cut == made }
+
+pub spec fn CutChange.heals(self, cut: Cut) -> Bool {
+  self is :heal_all or (self is :heal(healed) and cut == healed)
+}
+
 pub fn parse_selector(text: Str) -> Selector? {
   if text == "*" { :anything } else { :exactly(try parse_word(text)) }
 }

@@ -119,6 +119,11 @@ pub fn Ledger.change_cuts(edit self, change: CutChange) {
     @cuts.has(cut) or change is :heal_all or (change is :heal(healed) and cut == healed)
   }
 
+  // No other cut is touched.
+  claim every cut: Cut {
+    @cuts.has(cut) == (change.makes(cut) or ((old @cuts).has(cut) and not change.heals(cut)))
+  }
+
   match change {
     :make(made) => if not @cuts.has(made) { @cuts.push(made) }
     :heal(healed) => @cuts.retain(cut => cut != healed)
@@ -155,6 +160,13 @@ pub fn Ledger.send(edit self, sender: Word, content: Frozen<Content>, verdict: V
 
 // Lets go of a message that a trigger holds. Returns false if there's no such message.
 pub fn Ledger.release(edit self, id: MessageId) -> Bool {
+  claim result == ((old self).fate(id) is some(:held(_)))
+  claim if not result { identical(self, old self) }
+  claim if result {
+    @fate(id)
+      == if @is_cut(id.sender, @entries[id].content.receiver) { :dropped(:cut) } else { :queued }
+  }
+
   claim every other: MessageId { other == id or @fate(other) == (old self).fate(other) }
 
   edit entry = @entries.get(id) else return false
@@ -167,6 +179,7 @@ pub fn Ledger.release(edit self, id: MessageId) -> Bool {
 // Drops a message that is still held, for whatever reason. Returns false if there's no such
 // message.
 pub fn Ledger.drop(edit self, id: MessageId) -> Bool {
+  claim result == ((old self).fate(id) is some(fate) and is_held(fate))
   claim @fate(id) == if result { :dropped(:controller) } else { (old self).fate(id) }
   claim every other: MessageId { other == id or @fate(other) == (old self).fate(other) }
 

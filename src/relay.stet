@@ -3,7 +3,7 @@
 import tasks
 import ./cuts { Cut, CutChange }
 import ./history { Step }
-import ./ledger { Fate, Ledger, Listed, is_held }
+import ./ledger { Fate, Ledger, Listed, Verdict, is_held }
 import ./message { Content, Message, MessageId, Word }
 import ./queues { Queues }
 import ./replay { Comparison, Replay, Report, has_happened }
@@ -77,6 +77,25 @@ pub type Relay {
   session_count: Int = 0,
   reset_count: Int = 0,
 }
+  // Only a controller or a trigger makes or heals a cut. `send` says what a trigger may do.
+  claim every method except [change_cuts, send, reset] { identical(@ledger.cuts, old @ledger.cuts) }
+
+  // A message that a trigger holds stays held until a controller releases or drops that message.
+  claim every method except [release, drop, reset] {
+    every id, was in old @ledger.entries {
+      if was.fate is :held(_) { @ledger.fate(id) == was.fate }
+    }
+  }
+
+  // Nothing is delivered, or dropped, behind the back of a node or a controller.
+  claim every method except [send, next_delivery, release, drop, reset] {
+    identical(@ledger.entries, old @ledger.entries)
+  }
+
+  claim every method except [send, add_trigger, remove_trigger, reset] {
+    identical(@triggers, old @triggers)
+  }
+
   // Every queued message is in its receiver's line.
   claim every id, entry in @ledger.entries {
     if entry.fate is :queued { @queues.line(entry.content.receiver).has(id) }
@@ -137,6 +156,11 @@ fn Relay.is_current(self, session: Session) -> Bool {
 pub fn Relay.send(edit self, session: Session, content: Frozen<Content>) -> MessageId
     fails Refusal {
   claim if succeeds { has_lined_up(old @queues, @queues, @ledger, result) }
+  claim if succeeds {
+    cuts_follow(old @triggers, session.name, content.value, old @ledger.cuts, @ledger.cuts)
+  }
+
+  claim if fails { identical(self, old self) }
 
   if not @is_current(session) { fail :session_ended }
   if @ledger.entries.size >= @quota.messages
@@ -148,13 +172,54 @@ pub fn Relay.send(edit self, session: Session, content: Frozen<Content>) -> Mess
   id = @ledger.next_id(session.name)
 
   // A cut that a trigger makes or heals applies to the message that fired it.
-  firing = @triggers.fire(id, content.value)
-  for change in firing.cut_changes { @ledger.change_cuts(change) }
-  @ledger.send(session.name, content, firing.verdict)
+  verdict = fire(edit @triggers, edit @ledger, id, content.value)
+  @ledger.send(session.name, content, verdict)
   line_up(edit @queues, @ledger, id)
   if edit @replay is some(replay) { replay.advance(@ledger) }
   @announce_progress()
   id
+}
+
+// Shows a message to the triggers, and changes the cuts as they say.
+fn fire(edit triggers: Triggers, edit ledger: Ledger, id: MessageId, content: Content) -> Verdict {
+  claim cuts_follow(old triggers, id.sender, content, old ledger.cuts, ledger.cuts)
+
+  firing = triggers.fire(id, content)
+  changes = firing.cut_changes
+  for at, change in changes {
+    invariant every cut: Cut {
+      is_made = any done in changes[..at] { done.makes(cut) }
+      is_healed = any done in changes[..at] { done.heals(cut) }
+      cut_follows((old ledger.cuts).has(cut), is_made, is_healed, ledger.cuts.has(cut))
+    }
+
+    ledger.change_cuts(change)
+    prove identical(changes[..at + 1][at], change)
+  }
+
+  firing.verdict
+}
+
+// A cut is made or healed just if a trigger that fires on the message says so.
+spec fn cuts_follow(
+  triggers: Triggers,
+  sender: Word,
+  content: Content,
+  was: [Cut],
+  now: [Cut],
+) -> Bool {
+  opaque
+
+  every cut: Cut {
+    is_made = triggers.make(cut, sender, content)
+    is_healed = triggers.heal(cut, sender, content)
+    cut_follows(was.has(cut), is_made, is_healed, now.has(cut))
+  }
+}
+
+// If one trigger makes a cut and another heals it, this lets either win.
+spec fn cut_follows(was_in_force: Bool, is_made: Bool, is_healed: Bool, is_in_force: Bool) -> Bool {
+  (is_made and is_healed) or is_in_force == (is_made or (was_in_force and not is_healed))
 }
 
 // A run that is full can still be delivered, listed and reset, so long as this many bytes are free.
@@ -279,6 +344,21 @@ fn Relay.due_for(self, name: Word) -> MessageId? {
 }
 
 pub fn Relay.change_cuts(edit self, change: CutChange) fails Refusal {
+  // An accepted change is in force, and no other cut is touched.
+  claim if succeeds {
+    every cut: Cut {
+      @ledger.cuts.has(cut)
+        == (change.makes(cut) or ((old @ledger.cuts).has(cut) and not change.heals(cut)))
+    }
+  }
+
+  claim if fails { identical(self, old self) }
+  claim succeeds == match change {
+    :make(cut) => old @ledger.cuts.size < @quota.cuts or (old @ledger.cuts).has(cut)
+    :heal(cut) => (old @ledger.cuts).has(cut)
+    :heal_all => true
+  }
+
   if not @has_room_for(change) { fail :too_many_cuts }
   if change is :heal(cut) and not @ledger.cuts.has(cut) { fail :no_such_cut }
   @ledger.change_cuts(change)
@@ -289,7 +369,11 @@ fn Relay.has_room_for(self, change: CutChange) -> Bool {
   @ledger.cuts.size < @quota.cuts or @ledger.cuts.has(cut)
 }
 
-pub fn Relay.list_cuts(self) -> List<Cut> { @ledger.cuts }
+pub fn Relay.list_cuts(self) -> List<Cut> {
+  claim result == @ledger.cuts
+
+  @ledger.cuts
+}
 
 // A trigger's cut is checked against the quota here, so that firing can't fail.
 pub fn Relay.add_trigger(edit self, take rule: Rule) -> Int fails Refusal {
@@ -308,6 +392,19 @@ pub fn Relay.remove_trigger(edit self, number: Int) fails Refusal {
 pub fn Relay.trigger(self, number: Int) -> Trigger? { @triggers.by_number.get(number) }
 
 pub fn Relay.release(edit self, id: MessageId) fails Refusal {
+  claim succeeds == ((old @ledger).fate(id) is some(:held(_)))
+  claim if fails { identical(self, old self) }
+  claim every other: MessageId {
+    other == id or @ledger.fate(other) == (old @ledger).fate(other)
+  }
+
+  // It's free to go, unless it's released into a cut.
+  claim if succeeds {
+    @ledger.entries.get(id) is some(entry)
+      and entry.fate
+        == if @ledger.is_cut(id.sender, entry.content.receiver) { :dropped(:cut) } else { :queued }
+  }
+
   claim if succeeds { has_lined_up(old @queues, @queues, @ledger, id) }
 
   if not @ledger.release(id) { fail :not_held }
@@ -317,10 +414,18 @@ pub fn Relay.release(edit self, id: MessageId) fails Refusal {
 
 // The messages that `release` would take, in the order that they were sent.
 pub fn Relay.releasable(self) -> List<MessageId> {
+  claim every id: MessageId { result.has(id) == (@ledger.fate(id) is some(:held(_))) }
+
   @ledger.entries.filter_map((id, entry) => if entry.fate is :held(_) { id } else { none })
 }
 
 pub fn Relay.drop(edit self, id: MessageId) fails Refusal {
+  claim succeeds == ((old @ledger).fate(id) is some(fate) and is_held(fate))
+  claim @ledger.fate(id) == if succeeds { :dropped(:controller) } else { (old @ledger).fate(id) }
+  claim every other: MessageId {
+    other == id or @ledger.fate(other) == (old @ledger).fate(other)
+  }
+
   if not @ledger.drop(id) { fail :not_held }
   @announce_progress()
 }

@@ -1,5 +1,5 @@
 // Triggers, which watch each message as it's sent, and act on the ones that they match.
-import ./cuts { CutChange, Selector, parse_selector }
+import ./cuts { Cut, CutChange, Selector, parse_selector }
 import ./ledger { Verdict }
 import ./message { Content, MessageId, Word, parse_positive }
 
@@ -69,6 +69,23 @@ pub spec fn Triggers.orders(
     and trigger.rule.action == action
 }
 
+// A trigger that fires on the message makes this cut.
+pub spec fn Triggers.make(self, cut: Cut, sender: Word, content: Content) -> Bool {
+  any _, trigger in @by_number {
+    trigger.fires_on(sender, content)
+      and trigger.rule.action is :change_cuts(change)
+      and change.makes(cut)
+  }
+}
+
+pub spec fn Triggers.heal(self, cut: Cut, sender: Word, content: Content) -> Bool {
+  any _, trigger in @by_number {
+    trigger.fires_on(sender, content)
+      and trigger.rule.action is :change_cuts(change)
+      and change.heals(cut)
+  }
+}
+
 pub fn Triggers.new() -> Triggers { Triggers {} }
 
 pub fn Triggers.add(edit self, take rule: Rule) -> Int {
@@ -102,22 +119,23 @@ pub fn Triggers.fire(edit self, id: MessageId, content: Content) -> Firing {
   // Nothing is done to a message unless a trigger that fires on it says so.
   claim if result.verdict is :hold(number) { (old self).orders(number, :hold, id.sender, content) }
   claim if result.verdict is :drop(number) { (old self).orders(number, :drop, id.sender, content) }
-  claim every change in result.cut_changes {
-    any _, trigger in old @by_number {
-      trigger.fires_on(id.sender, content) and identical(trigger.rule.action, :change_cuts(change))
+
+  // A trigger that fires is only overruled by another's hold or drop.
+  claim every _, trigger in old @by_number {
+    if trigger.fires_on(id.sender, content) {
+      (trigger.rule.action is not :hold or result.verdict is not :pass)
+        and (trigger.rule.action is not :drop or result.verdict is :drop(_))
     }
   }
 
-  // No trigger that fires is ignored.
-  claim every _, trigger in old @by_number {
-    if trigger.fires_on(id.sender, content) {
-      match trigger.rule.action {
-        :hold => result.verdict is not :pass
-        :drop => result.verdict is :drop(_)
-        :notify => true
-        :change_cuts(change) => result.cut_changes.has(change)
-      }
-    }
+  claim every cut: Cut {
+    (any change in result.cut_changes { change.makes(cut) })
+      == (old self).make(cut, id.sender, content)
+  }
+
+  claim every cut: Cut {
+    (any change in result.cut_changes { change.heals(cut) })
+      == (old self).heal(cut, id.sender, content)
   }
 
   var firing = Firing {}

@@ -142,12 +142,23 @@ table first_fate(is_cut: Bool, verdict: Verdict) -> Fate {
   false | :pass          => :queued
 }
 
+// The verdict that gives a new message this fate, if no cut stops it.
+pub spec fn verdict_behind(fate: Fate) -> Verdict? {
+  match fate {
+    :queued => :pass
+    :held(trigger) => :hold(trigger)
+    :dropped(:trigger(trigger)) => :drop(trigger)
+    :delivered | :dropped(_) => none
+  }
+}
+
 pub fn Ledger.send(edit self, sender: Word, content: Frozen<Content>, verdict: Verdict) {
   spec id = (old self).next_id(sender)
   claim @entries.size == old @entries.size + 1
   claim @entries.get(id) is some(entry) and entry.content == content
   claim if @is_cut(sender, content.receiver) { @fate(id) == :dropped(:cut) }
   claim if verdict is :hold(trigger) { @fate(id) == :held(trigger) or @fate(id) == :dropped(:cut) }
+  claim @is_cut(sender, content.receiver) or verdict_behind(@entries[id].fate) == verdict
   claim every other: MessageId {
     other == id or @entries.get(other) == (old @entries).get(other)
   }
@@ -235,6 +246,11 @@ pub fn Ledger.list_held(self) -> List<Listed> {
   }
 
   claim every item in result { is_held(item.fate) }
+  claim every item in result {
+    @entries.get(item.message.id) is some(entry) and item == listed(item.message.id, entry)
+  }
+
+  claim result.size == @entries.values().count(entry => is_held(entry.fate))
 
   @entries.filter_map((id, entry) => if is_held(entry.fate) { listed(id, entry) } else { none })
 }

@@ -3,7 +3,7 @@
 import tasks
 import ./cuts { Cut, CutChange }
 import ./history { Step }
-import ./ledger { Fate, Ledger, Listed, Verdict, is_held }
+import ./ledger { Fate, Ledger, Listed, Verdict, is_held, verdict_behind }
 import ./message { Content, Message, MessageId, Word }
 import ./queues { Queues }
 import ./replay { Comparison, Replay, Report, has_happened }
@@ -77,6 +77,10 @@ pub type Relay {
   session_count: Int = 0,
   reset_count: Int = 0,
 }
+  claim @body_bytes == @ledger.entries.values().sum(entry => entry.content.body.size)
+  claim @ledger.entries.size <= @quota.messages and @body_bytes <= @quota.body_bytes
+  claim every method { @quota == old @quota }
+
   // Only a controller or a trigger makes or heals a cut. `send` says what a trigger may do.
   claim every method except [change_cuts, send, reset] { identical(@ledger.cuts, old @ledger.cuts) }
 
@@ -128,6 +132,16 @@ pub type Relay {
 
   claim every method except [reset] { @reset_count == old @reset_count }
 
+  // No message is altered, and the timeline only grows at its end.
+  claim every method except [reset] {
+    every id, was in old @ledger.entries { @ledger.entries.get(id)?.content == was.content }
+  }
+
+  claim every method except [reset] {
+    old @ledger.timeline.events.size <= @ledger.timeline.events.size
+      and every at, was in old @ledger.timeline.events { @ledger.timeline.events[at] == was }
+  }
+
   // Only a reset forgets a message, or what became of it.
   claim every method except [reset] {
     every id, was in old @ledger.entries {
@@ -155,12 +169,44 @@ fn Relay.is_current(self, session: Session) -> Bool {
 
 pub fn Relay.send(edit self, session: Session, content: Frozen<Content>) -> MessageId
     fails Refusal {
+  // It's refused only for an old session or a full run, and then nothing changes.
+  spec has_room = old @ledger.entries.size < old @quota.messages
+    and old @body_bytes + content.body.size <= old @quota.body_bytes
+  claim if not (old self).is_current(session) {
+    fails :session_ended
+  } else if has_room {
+    succeeds
+  } else {
+    fails :run_is_full
+  }
+
+  claim if fails { identical(self, old self) }
+
+  // Otherwise the list gains just this message, under a new id of its sender's.
+  claim if succeeds {
+    result.sender == session.name
+      and not (old @ledger.entries).has(result)
+      and @ledger.entries.get(result)?.content == content
+      and every other: MessageId {
+        other == result or @ledger.entries.get(other) == (old @ledger.entries).get(other)
+      }
+  }
+
+  // A cut beats whatever the triggers say.
+  claim if succeeds and @ledger.fate(result) is some(fate) {
+    if @ledger.is_cut(session.name, content.receiver) {
+      fate == :dropped(:cut)
+    } else {
+      verdict_behind(fate) is some(verdict)
+        and (old @triggers).call_for(verdict, session.name, content.value)
+    }
+  }
+
+  claim if succeeds { @triggers.have_counted(old @triggers, result, content.value) }
   claim if succeeds { has_lined_up(old @queues, @queues, @ledger, result) }
   claim if succeeds {
     cuts_follow(old @triggers, session.name, content.value, old @ledger.cuts, @ledger.cuts)
   }
-
-  claim if fails { identical(self, old self) }
 
   if not @is_current(session) { fail :session_ended }
   if @ledger.entries.size >= @quota.messages
@@ -182,6 +228,8 @@ pub fn Relay.send(edit self, session: Session, content: Frozen<Content>) -> Mess
 
 // Shows a message to the triggers, and changes the cuts as they say.
 fn fire(edit triggers: Triggers, edit ledger: Ledger, id: MessageId, content: Content) -> Verdict {
+  claim (old triggers).call_for(result, id.sender, content)
+  claim triggers.have_counted(old triggers, id, content)
   claim cuts_follow(old triggers, id.sender, content, old ledger.cuts, ledger.cuts)
 
   firing = triggers.fire(id, content)
@@ -377,6 +425,12 @@ pub fn Relay.list_cuts(self) -> List<Cut> {
 
 // A trigger's cut is checked against the quota here, so that firing can't fail.
 pub fn Relay.add_trigger(edit self, take rule: Rule) -> Int fails Refusal {
+  claim if succeeds { @triggers.by_number.get(result) == Trigger { rule } }
+  claim every other: Int {
+    (succeeds and other == result and not (old @triggers.by_number).has(other))
+      or identical(@triggers.by_number.get(other), (old @triggers.by_number).get(other))
+  }
+
   if @triggers.by_number.size >= @quota.triggers { fail :too_many_triggers }
   if rule.action is :change_cuts(change) and not @has_room_for(change) { fail :too_many_cuts }
   @triggers.add(rule)
@@ -384,6 +438,13 @@ pub fn Relay.add_trigger(edit self, take rule: Rule) -> Int fails Refusal {
 
 // The messages that it holds stay held.
 pub fn Relay.remove_trigger(edit self, number: Int) fails Refusal {
+  claim succeeds == (old @triggers.by_number).has(number)
+  claim not @triggers.by_number.has(number)
+  claim every other: Int {
+    other == number
+      or identical(@triggers.by_number.get(other), (old @triggers.by_number).get(other))
+  }
+
   if not @triggers.by_number.has(number) { fail :no_such_trigger }
   @triggers.remove(number)
   run_changed.wake_all()
@@ -430,11 +491,23 @@ pub fn Relay.drop(edit self, id: MessageId) fails Refusal {
   @announce_progress()
 }
 
-pub fn Relay.fate(self, id: MessageId) -> Fate? { @ledger.fate(id) }
+pub fn Relay.fate(self, id: MessageId) -> Fate? {
+  claim result == @ledger.entries.get(id)?.fate
 
-pub fn Relay.list_messages(self) -> List<Listed> { @ledger.list() }
+  @ledger.fate(id)
+}
 
-pub fn Relay.list_held(self) -> List<Listed> { @ledger.list_held() }
+pub fn Relay.list_messages(self) -> List<Listed> {
+  claim result == @ledger.list()
+
+  @ledger.list()
+}
+
+pub fn Relay.list_held(self) -> List<Listed> {
+  claim result == @ledger.list_held()
+
+  @ledger.list_held()
+}
 
 pub fn Relay.history(self, id: MessageId) -> List<Step> fails Refusal {
   @ledger.history(id) else fail :no_such_message

@@ -42,11 +42,23 @@ spec fn Trigger.counts(self, sender: Word, content: Content) -> Bool {
   @rule.pattern.names(sender, content) and (@rule.times is not some(times) or @fired < times)
 }
 
-pub spec fn Trigger.fires_on(self, sender: Word, content: Content) -> Bool {
+spec fn Trigger.fires_on(self, sender: Word, content: Content) -> Bool {
   @counts(sender, content) and @skipped >= @rule.skip
 }
 
-// The trigger has counted this message if it matches, and is otherwise as it was.
+// Each trigger has counted this message if it matches, and is otherwise as it was.
+pub spec fn Triggers.have_counted(
+  self,
+  earlier: Triggers,
+  id: MessageId,
+  content: Content,
+) -> Bool {
+  (every number, _ in @by_number { earlier.by_number.has(number) })
+    and every number, was in earlier.by_number {
+      @by_number.get(number) is some(now) and has_counted(was, now, id, content)
+    }
+}
+
 spec fn has_counted(was: Trigger, now: Trigger, id: MessageId, content: Content) -> Bool {
   fires = was.fires_on(id.sender, content)
   skips = was.counts(id.sender, content) and not fires
@@ -56,14 +68,20 @@ spec fn has_counted(was: Trigger, now: Trigger, id: MessageId, content: Content)
     and now.last_fired_on == (if fires { id } else { was.last_fired_on })
 }
 
+// A message is held or dropped just if a trigger that fires on it says so, and a drop beats a hold.
+pub spec fn Triggers.call_for(self, verdict: Verdict, sender: Word, content: Content) -> Bool {
+  match verdict {
+    :drop(number) => @orders(number, :drop, sender, content)
+    :hold(number) => @orders(number, :hold, sender, content)
+      and every other, _ in @by_number { not @orders(other, :drop, sender, content) }
+    :pass => every other, _ in @by_number {
+      not @orders(other, :drop, sender, content) and not @orders(other, :hold, sender, content)
+    }
+  }
+}
+
 // The trigger with this number fires on the message, and this is its action.
-pub spec fn Triggers.orders(
-  self,
-  number: Int,
-  action: Action,
-  sender: Word,
-  content: Content,
-) -> Bool {
+spec fn Triggers.orders(self, number: Int, action: Action, sender: Word, content: Content) -> Bool {
   @by_number.get(number) is some(trigger)
     and trigger.fires_on(sender, content)
     and trigger.rule.action == action
@@ -111,23 +129,8 @@ pub fn Triggers.remove(edit self, number: Int) {
 
 // Every trigger sees the message. A drop beats a hold, and otherwise the oldest trigger decides.
 pub fn Triggers.fire(edit self, id: MessageId, content: Content) -> Firing {
-  claim every number: Int { @by_number.has(number) == (old @by_number).has(number) }
-  claim every number, was in old @by_number {
-    @by_number.get(number) is some(now) and has_counted(was, now, id, content)
-  }
-
-  // Nothing is done to a message unless a trigger that fires on it says so.
-  claim if result.verdict is :hold(number) { (old self).orders(number, :hold, id.sender, content) }
-  claim if result.verdict is :drop(number) { (old self).orders(number, :drop, id.sender, content) }
-
-  // A trigger that fires is only overruled by another's hold or drop.
-  claim every _, trigger in old @by_number {
-    if trigger.fires_on(id.sender, content) {
-      (trigger.rule.action is not :hold or result.verdict is not :pass)
-        and (trigger.rule.action is not :drop or result.verdict is :drop(_))
-    }
-  }
-
+  claim @have_counted(old self, id, content)
+  claim (old self).call_for(result.verdict, id.sender, content)
   claim every cut: Cut {
     (any change in result.cut_changes { change.makes(cut) })
       == (old self).make(cut, id.sender, content)

@@ -6,7 +6,7 @@ import ./history { Step }
 import ./ledger { Fate, Ledger, Listed, Verdict, is_held, verdict_behind }
 import ./message { Content, Message, MessageId, Word }
 import ./queues { Queues }
-import ./replay { Comparison, Replay, Report, has_happened }
+import ./replay { Comparison, Replay, Report, happened_instead, has_happened }
 import ./triggers { Rule, Trigger, Triggers }
 
 const node_news = tasks.Notify.new()
@@ -122,6 +122,9 @@ pub type Relay {
       }
     }
   }
+
+  // Only a controller begins a replay.
+  claim every method except [start_replay] { old @replay is not none or @replay is none }
 
   // A replay stays in force until a controller ends it.
   claim every method except [start_replay, resume, reset] {
@@ -518,11 +521,19 @@ pub fn Relay.clock(self, id: MessageId) -> List<MessageId> fails Refusal {
 }
 
 pub fn Relay.start_replay(edit self, take steps: List<Step>, comparison: Comparison) fails Refusal {
+  claim succeeds == (old @ledger.entries).is_empty()
+  claim if fails { identical(self, old self) }
+  claim if succeeds {
+    @replay is some(replay) and replay.steps == steps and replay.comparison == comparison
+  }
+
   if not @ledger.entries.is_empty() { fail :run_has_begun }
   @replay = Replay(steps, comparison)
 }
 
 pub fn Relay.is_replay_waiting(self) -> Bool {
+  claim result == (@replay_report() returns report and report.status is :waiting(_))
+
   @replay is some(replay) and replay.status(@ledger) is :waiting(_)
 }
 
@@ -544,11 +555,22 @@ pub fn Relay.replay_report(self) -> Report fails Refusal {
       }
   }
 
+  // It has diverged just if something else happened in that step's place, and it says what.
+  claim if succeeds and @replay is some(replay) {
+    result.total == replay.steps.size and match result.status {
+      :finished => result.done == result.total
+      :waiting(step) => happened_instead(step, @ledger.entries, replay.comparison) is none
+      :diverged(step, got) => happened_instead(step, @ledger.entries, replay.comparison) == got
+    }
+  }
+
   (@replay else fail :no_replay).report(@ledger)
 }
 
 // Ends a replay, so that the messages which it kept back can go.
 pub fn Relay.resume(edit self) fails Refusal {
+  claim succeeds == (old @replay is not none) and @replay is none
+
   if @replay is none { fail :no_replay }
   @replay = none
   @wake_everyone()

@@ -42,6 +42,25 @@ pub spec fn has_happened(
   }
 }
 
+// What happened in place of a step, so that it never can: its message was sent with other
+// contents, or was dropped.
+pub spec fn happened_instead(
+  step: Step,
+  entries: Map<MessageId, Entry>,
+  comparison: Comparison,
+) -> Difference? {
+  if has_happened(step, entries, comparison) { return none }
+  match step {
+    :sent(recorded) =>
+      :sent(Message { id: recorded.id, content: (try entries.get(recorded.id)).content })
+    :delivered(id) => if entries.get(id)?.fate is some(:dropped(reason)) {
+      :dropped(reason)
+    } else {
+      none
+    }
+  }
+}
+
 // The steps that are counted as done have happened, and the next one hasn't.
 pub spec fn Replay.is_in_step(self, entries: Map<MessageId, Entry>) -> Bool {
   @has_followed(entries)
@@ -65,6 +84,8 @@ pub fn Replay.advance(edit self, ledger: Ledger) {
 
 fn outcome(step: Step, ledger: Ledger, comparison: Comparison) -> Outcome {
   claim (result is :happened) == has_happened(step, ledger.entries, comparison)
+  claim happened_instead(step, ledger.entries, comparison)
+    == if result is :differs(got) { got } else { none }
 
   match step {
     :sent(recorded) => {
@@ -95,6 +116,10 @@ pub fn Replay.due(self) -> MessageId? {
 pub fn Replay.status(self, ledger: Ledger) -> Status {
   claim (result is :finished) == (@done == @steps.size)
   claim if result is :waiting(step) | :diverged(step, _) { step == @steps[@done] }
+  claim if result is :waiting(step) { happened_instead(step, ledger.entries, @comparison) is none }
+  claim if result is :diverged(step, got) {
+    happened_instead(step, ledger.entries, @comparison) == got
+  }
 
   step = @steps.get(@done) else return :finished
   if outcome(step, ledger, @comparison) is :differs(got) {

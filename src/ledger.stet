@@ -279,6 +279,24 @@ pub fn Ledger.history(self, chosen: MessageId) -> List<Step>? {
     }
   }
 
+  // Each step is just as it happened, and they're in the order that they happened, so none is there
+  // twice.
+  claim if result is some(steps) {
+    every step in steps { @position_of(step) is not none }
+  }
+
+  claim if result is some(steps) {
+    every j in 0..steps.size {
+      every i in 0..j {
+        @position_of(steps[i]) is some(earlier)
+          and @position_of(steps[j]) is some(later)
+          and earlier < later
+      }
+    }
+  }
+
+  claim if result is some(steps) { steps.last() is some(:sent(last)) and last.id == chosen }
+
   past = @timeline.past((try @entries.get(chosen)).sent_at)
   past.map(at => @step_at(at))
 }
@@ -287,8 +305,20 @@ spec fn Ledger.could_influence(self, at: Size, chosen: MessageId) -> Bool {
   @entries.get(chosen) is some(entry) and leads_to(@timeline.events, at, entry.sent_at)
 }
 
+// Where a step is in the timeline, or none if it didn't happen with just these contents.
+spec fn Ledger.position_of(self, step: Step) -> Size? {
+  match step {
+    :sent(sent) => {
+      entry = try @entries.get(sent.id)
+      if entry.content == sent.content { entry.sent_at } else { none }
+    }
+    :delivered(id) => @entries.get(id)?.delivered_at
+  }
+}
+
 fn Ledger.step_at(self, at: Size) -> Step {
   proved require at < @timeline.events.size
+  claim @position_of(result) == at
 
   Event { message: id, source, .. } = @timeline.events[at]
   if source is none { :sent(Message { id, content: @entries[id].content }) } else { :delivered(id) }

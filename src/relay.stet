@@ -513,6 +513,9 @@ pub fn Relay.list_held(self) -> List<Listed> {
 }
 
 pub fn Relay.history(self, id: MessageId) -> List<Step> fails Refusal {
+  claim succeeds == @ledger.entries.has(id)
+  claim if succeeds { @ledger.history(id) == result }
+
   @ledger.history(id) else fail :no_such_message
 }
 

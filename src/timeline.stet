@@ -60,7 +60,11 @@ pub fn Timeline.record(edit self, node: Word, message: MessageId, source: Size?)
 pub fn Timeline.past(self, effect: Size) -> List<Size> {
   proved require effect < @events.size
   claim every cause: Size { result.has(cause) == leads_to(@events, cause, effect) }
-  claim every i in 1..result.size { result[i - 1] < result[i] }
+  claim every j in 0..result.size {
+    every i in 0..j { result[i] < result[j] }
+  }
+
+  claim result.last() == effect
 
   clock = @events[effect].clock
   var causes = List<Size>()

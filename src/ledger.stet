@@ -26,6 +26,13 @@ pub type Ledger {
   claim every id, _ in @entries { id.number <= (@sent_counts.get(id.sender) else 0) }
   claim every _, count in @sent_counts { count <= @entries.size }
 
+  // A node's messages are numbered in the order that it sent them.
+  claim every a, first in @entries {
+    every b, second in @entries {
+      if a.sender == b.sender and first.sent_at <= second.sent_at { a.number <= b.number }
+    }
+  }
+
   // The timeline has each send and each delivery once, at the right node, and nothing else.
   claim every id, entry in @entries { has_its_events(@timeline.events, id, entry) }
   claim every at, event in @timeline.events {
@@ -325,10 +332,30 @@ fn Ledger.step_at(self, at: Size) -> Step {
 }
 
 // A message's vector clock, as each node's latest message in its history.
-pub fn Ledger.clock(self, id: MessageId) -> List<MessageId>? {
-  clock = @timeline.events[(try @entries.get(id)).sent_at].clock
+pub fn Ledger.clock(self, chosen: MessageId) -> List<MessageId>? {
+  claim (result is none) == not @entries.has(chosen)
+  claim if result is some(clock) {
+    every id in clock {
+      @entries.get(id) is some(entry) and @could_influence(entry.sent_at, chosen)
+    }
+  }
 
-  // A time of 0 means that nothing is known of that node.
-  latest = clock.filter_map(time => @timeline.events.get(time - 1)?.message)
+  claim if result is some(clock) {
+    every id, entry in @entries {
+      if @could_influence(entry.sent_at, chosen) {
+        any latest in clock { latest.sender == id.sender and id.number <= latest.number }
+      }
+    }
+  }
+
+  // It has each node once, in the order of their names.
+  claim if result is some(clock) {
+    every j in 0..clock.size {
+      every i in 0..j { clock[i].sender < clock[j].sender }
+    }
+  }
+
+  causes = @timeline.latest_causes((try @entries.get(chosen)).sent_at)
+  latest = causes.map(at => @timeline.events[at].message)
   latest.sorted_by(each => each.sender[..])
 }

@@ -520,6 +520,9 @@ pub fn Relay.history(self, id: MessageId) -> List<Step> fails Refusal {
 }
 
 pub fn Relay.clock(self, id: MessageId) -> List<MessageId> fails Refusal {
+  claim succeeds == @ledger.entries.has(id)
+  claim if succeeds { @ledger.clock(id) == result }
+
   @ledger.clock(id) else fail :no_such_message
 }
 

@@ -14,6 +14,9 @@ pub data Event {
 pub type Timeline { pub readonly events: List<Event> = [], latest: Map<Word, Size> = Map() }
   claim every at in 0..@events.size { is_linked(@events, at) }
   claim every at in 0..@events.size { is_stamped(@events, at) }
+  claim every event in @events {
+    event.source is not some(sent_at) or is_send(@events, sent_at)
+  }
   claim every event in @events { event.column < @latest.size }
   claim every i in 0..@events.size {
     every j in 0..@events.size {
@@ -37,11 +40,15 @@ pub spec fn leads_to(events: [Event], cause: Int, effect: Int) -> Bool {
     })
 }
 
+pub spec fn is_send(events: [Event], at: Int) -> Bool {
+  events.get(at) is some(event) and event.source is none
+}
+
 pub fn Timeline.new() -> Timeline { Timeline {} }
 
 // Adds a send, or a delivery if there's a `source`, and returns its position.
 pub fn Timeline.record(edit self, node: Word, message: MessageId, source: Size?) -> Size {
-  proved require if source is some(sent_at) { sent_at < @events.size }
+  proved require if source is some(sent_at) { is_send(@events, sent_at) }
   claim result == old @events.size and @events.size == result + 1
   claim every at in 0..result { @events[at] == (old @events)[at] }
   claim @events[result].node == node and @events[result].message == message
@@ -78,6 +85,41 @@ pub fn Timeline.past(self, effect: Size) -> List<Size> {
   }
 
   causes
+}
+
+// The position of each node's latest event that leads to this send. They're all sends, since that's
+// the only way for a chain to leave a node.
+pub fn Timeline.latest_causes(self, effect: Size) -> List<Size> {
+  proved require is_send(@events, effect)
+  claim every cause in result { is_send(@events, cause) and leads_to(@events, cause, effect) }
+  claim every j in 0..result.size {
+    every i in 0..j { @events[result[i]].node != @events[result[j]].node }
+  }
+
+  claim every cause: Size {
+    if leads_to(@events, cause, effect) {
+      any latest in result {
+        @events[latest].node == @events[cause].node and cause <= latest
+      }
+    }
+  }
+
+  clock = @events[effect].clock
+  prove every column in 0..clock.size {
+    at = clock[column] - 1
+    at < 0 or (is_send(@events, at) and @events[at].column == column)
+  } by {
+    times_name_sends(self, effect, column)
+  }
+
+  prove every cause in 0..@events.size {
+    leads_to(@events, cause, effect) == (cause < time_in(clock, @events[cause].column))
+  } by {
+    clocks_are_exact(self, cause, effect)
+  }
+
+  // A time of 0 means that nothing is known of that node.
+  clock.filter_map(time => Size.of(time - 1))
 }
 
 // A clock has no place for a node that came later.
@@ -149,4 +191,22 @@ proof fn clocks_are_exact(timeline: Timeline, cause: Size, effect: Size) {
   event = events[effect]
   if event.previous is some(before) { clocks_are_exact(timeline, cause, before) }
   if event.source is some(sent_at) { clocks_are_exact(timeline, cause, sent_at) }
+}
+
+// A time on a clock stands for an event of that column's node: the clock's own, or else a send.
+proof fn times_name_sends(timeline: Timeline, effect: Size, column: Size) {
+  require effect < timeline.events.size
+
+  spec at = time_in(timeline.events[effect].clock, column) - 1
+  claim if at >= 0 {
+    at <= effect
+      and timeline.events[at].column == column
+      and (at == effect or is_send(timeline.events, at))
+  }
+
+  decreases effect
+
+  event = timeline.events[effect]
+  if event.previous is some(before) { times_name_sends(timeline, before, column) }
+  if event.source is some(sent_at) { times_name_sends(timeline, sent_at, column) }
 }

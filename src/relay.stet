@@ -79,7 +79,13 @@ pub type Relay {
 }
   claim @body_bytes == @ledger.entries.values().sum(entry => entry.content.body.size)
   claim @ledger.entries.size <= @quota.messages and @body_bytes <= @quota.body_bytes
+  claim @sessions.size <= @quota.nodes
   claim every method { @quota == old @quota }
+
+  // A session only ends by a newer one or a reset, and then it never comes back.
+  claim every _, number in @sessions { number <= @session_count }
+  claim every method { old @session_count <= @session_count }
+  claim every method except [join, reset] { identical(@sessions, old @sessions) }
 
   // Only a controller or a trigger makes or heals a cut. `send` says what a trigger may do.
   claim every method except [change_cuts, send, reset] { identical(@ledger.cuts, old @ledger.cuts) }
@@ -159,6 +165,16 @@ pub fn news_for(name: Word) -> tasks.Notify { node_news.derive_from_text(name) }
 
 // The newer connection wins, since a node that was killed may never have closed its old one.
 pub fn Relay.join(edit self, name: Word) -> Session fails Refusal {
+  claim succeeds == (old @sessions.size < @quota.nodes or (old @sessions).has(name))
+  claim if fails { identical(self, old self) }
+  claim if succeeds { result.name == name and result.number > old @session_count }
+  claim if succeeds {
+    every session: Session {
+      @is_current(session)
+        == if session.name == name { session == result } else { (old self).is_current(session) }
+    }
+  }
+
   if @sessions.size >= @quota.nodes and not @sessions.has(name) { fail :too_many_nodes }
   @session_count += 1
   @sessions[name] = @session_count
@@ -332,6 +348,9 @@ pub fn Relay.has_news(self, session: Session) -> Bool {
 // Takes one message out of this node's line, and returns it unless it has to be dropped or skipped.
 // A message counts as delivered from this call on, so make it only when ready to write the message.
 pub fn Relay.next_delivery(edit self, session: Session) -> Message? fails Refusal {
+  claim succeeds == (old self).is_current(session)
+  claim if fails { identical(self, old self) }
+
   // What a node is handed was sent to it, hasn't been delivered before, and crosses no cut.
   claim if succeeds and result is some(handed) {
     (old @ledger.entries).get(handed.id) is some(was)
@@ -597,6 +616,14 @@ pub fn Relay.reset(edit self) -> List<Listed> {
   claim every item in (old @ledger).list_held() {
     result.has(Listed { message: item.message, fate: :dropped(:reset) })
   }
+
+  claim result.size == (old @ledger).list_held().size
+
+  // Nothing of the old run is left to act on the new one.
+  claim @ledger.entries.is_empty() and @ledger.cuts.is_empty()
+  claim @triggers.by_number.is_empty() and @replay is none
+  claim every name: Word { @queues.line(name).is_empty() }
+  claim every session: Session { not @is_current(session) }
 
   dropped =
     @ledger.list_held().map(item => Listed { message: item.message, fate: :dropped(:reset) })

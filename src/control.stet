@@ -18,6 +18,8 @@ const chunk_size = 64 << 10
 data BadHistory { line_number: Int }
 
 pub fn handle_connection(edit connection: listener.Connection) {
+  claim never uses Hub except [run]
+
   loop {
     connection.mark_idle()
     line = connection.read_line(max_command_size)
@@ -39,6 +41,52 @@ pub fn handle_connection(edit connection: listener.Connection) {
 
 // Returns the end of the reply. A long reply's earlier lines are sent along the way.
 fn run(edit connection: listener.Connection, command: Command) -> Text {
+  // A controller can't act as a node.
+  claim never uses Hub.join
+  claim never uses Hub.send
+  claim never uses Hub.next_delivery
+
+  // A run is only changed as the command says.
+  claim before Hub.change_cuts(change) { command == :change_cuts(change) }
+  claim before Hub.add_trigger(rule) { command == :add_trigger(rule) }
+  claim before Hub.remove_trigger(number) { command == :remove_trigger(number) }
+  claim before Hub.release(id) { command == :release(id) or command is :release_all }
+  claim before Hub.drop(id) { command == :drop(id) }
+  claim before Hub.start_replay(_, comparison) { command == :replay(comparison) }
+  claim before Hub.resume { command is :resume }
+  claim before Hub.reset { command is :reset }
+
+  // A command is only answered with `ok` if the relay accepted it.
+  claim if succeeds {
+    match command {
+      :change_cuts(_) => Hub.change_cuts returned _
+      :add_trigger(_) => Hub.add_trigger returned _
+      :remove_trigger(_) => Hub.remove_trigger returned _
+      :release(_) => Hub.release returned _
+      :drop(_) => Hub.drop returned _
+      :replay(_) => Hub.start_replay returned _
+      :resume => Hub.resume returned _
+      :reset => Hub.reset returned _
+      else => true
+    }
+  }
+
+  // What's written out is the relay's answer to that very command.
+  claim before send_lines<history.Step>(_, steps, _) {
+    command is :history(id) and Hub.history(id) returned steps
+  }
+
+  claim before Hub.clock(id) { command == :clock(id) }
+  claim before send_listing(_, listing) {
+    match command {
+      :list_messages => Hub.list_messages returned listing
+      :list_held => Hub.list_held returned listing
+      else => Hub.reset returned listing
+    }
+  }
+
+  claim before send_report(_, report) { Hub.replay_report returned report }
+
   match command {
     :list_messages => return send_listing(edit connection, Hub.list_messages())
     :list_held => return send_listing(edit connection, Hub.list_held())

@@ -12,6 +12,9 @@ import ./nodes
 import ./relay { Hub, Relay }
 import ./wire
 
+// Nothing changes a run, except a node's connection or a controller's.
+claim never uses Hub except [nodes.handle_connection, control.handle_connection, Hub.list_held]
+
 data Options is cli.Cli {
   listen: net.Address,   // where nodes dial in
   control: net.Address,  // where controllers dial in

@@ -26,6 +26,19 @@ fn parse_request(line: [u8]) -> Request? {
 }
 
 pub fn handle_connection(edit connection: listener.Connection) {
+  // A node can't do what a controller does, and acts only under the name that it gave.
+  claim never uses Hub except [
+    Hub.join,
+    Hub.send,
+    Hub.next_delivery,
+    Hub.has_news,
+    Hub.memory_to_keep_free,
+  ]
+  claim before Hub.join(name) { parse_greeting returned some(name) }
+  claim Hub.join.calls.size <= 1
+  claim before Hub.send(session, _) { Hub.join returned session }
+  claim before Hub.next_delivery(session) { Hub.join returned session }
+
   // Once a write or a read has shown that the node has gone, nothing more is delivered to it.
   claim before Hub.next_delivery {
     listener.Connection.send_while_reading never failed

@@ -83,7 +83,7 @@ type Exit = closes | stops_reading
 
 // Has a write these lines while the relay is stuck in delivering b:1 to it. b:2 is next in line.
 // It's a plain socket, since a named connection reads whenever it writes.
-fn write_while_behind(lines: Str) -> net.Conn {
+fn write_while_behind(lines: [u8]) -> net.Conn {
   a = net.connect("127.0.0.1", 8090)
   a.add("node a\n")
   dial_in(["b"])
@@ -133,6 +133,83 @@ test "whatever a node wrote before it went is handled, and it's delivered no mor
 
     expect hear("b") == heard
     expect command("messages") == "{listing}ok {count + 2}\n"
+  })
+}
+
+type Presence = stays | goes
+
+// Has a write these bytes in a new run, and returns the messages that the relay made of them, with
+// their bodies. The lines of a node that goes are split by other code than those of one that stays.
+fn messages_made_of(written: [u8], presence: Presence) -> List<Text> {
+  _ = command("reset")
+  match presence {
+    :stays => _ = write_bytes("a", concat(["node a\n", written]), 1s)
+    :goes => Net.close(write_while_behind(written))
+  }
+
+  wait(1s)
+  count = command("messages").count("message a:")
+  if count == 0 { return [] }
+  history = command("history a:{count}").split('\n')
+  history.filter_map(line => line.strip_prefix("sent a:").map(rest => copy rest))
+}
+
+test "a line at a limit is taken or refused alike, whether its node stays or goes" with scenarios {
+  word = "w".repeat(64)
+  longest = "{word} {word} {"x".repeat(1 << 20)}"
+  cases: List<(List<u8>, Text?)> = [
+    (concat(["send {longest}\n"]), longest),
+    (concat(["send {longest}\r\n"]), longest),
+    (concat(["send {longest}x\n"]), none),
+    (concat(["send {longest}{"x".repeat(200)}\n"]), none),
+    (concat(["send {word}w k\n"]), none),
+    (concat(["send c k \t é\0 \r\n"]), "c k \t é\0 "),
+    (concat(["send c k x\r\r\n"]), none),
+    (concat(["send c k x\ry\n"]), none),
+    (concat(["send c k ", [0xff], "\n"]), none),
+    (concat(["send c k ", [0xc3], "\n"]), none),
+    (concat(["send c k ", [0xed, 0xa0, 0x80], "\n"]), none),
+    (concat([" send c k\n"]), none),
+    (concat(["ping \n"]), none),
+    (concat(["\n"]), none),
+    (concat(["\r\n"]), none),
+  ]
+
+  (line, content) = cases[each(0..cases.size)]
+  expected: List<Text> = if content is some(taken) {
+    ["1 c first", "2 {taken}", "3 c last"]
+  } else {
+    ["1 c first"]
+  }
+
+  with_relay(() => {
+    written = concat(["send c first\n", line, "send c last\n"])
+    for presence in Presence.all { expect messages_made_of(written, presence) == expected }
+  })
+}
+
+type Piece = send_line | start_of_send | ping_line | lf | cr | space | accent | byte(u8)
+
+test "any bytes make the same messages, whether their node stays or goes" (pieces: List<Piece>)
+    with scenarios {
+  var written = List<u8>()
+  for piece in pieces {
+    match piece {
+      :send_line => written.extend("send c k body\n")
+      :start_of_send => written.extend("send c k ")
+      :ping_line => written.extend("ping\n")
+      :lf => written.push('\n')
+      :cr => written.push('\r')
+      :space => written.push(' ')
+      :accent => written.extend("é")
+      :byte(byte) => written.push(byte)
+    }
+  }
+
+  // Most pieces are a bad line by themselves, so they begin in a body.
+  lines = concat(["send c first ", written])
+  with_relay(() => {
+    expect messages_made_of(lines, :goes) == messages_made_of(lines, :stays)
   })
 }
 

@@ -21,6 +21,9 @@ type Request = send(Content) | ping
 fn parse_greeting(line: [u8]) -> Word? { parse_word(try (try line.utf8()).strip_prefix("node ")) }
 
 fn parse_request(line: [u8]) -> Request? {
+  // The listener refuses a live node's line that's too long, and this refuses a departed node's.
+  claim if line.size > max_line_size or line.utf8() is none { result is none }
+
   if line == "ping" { return :ping }
   :send(try parse_content(try (try line.utf8()).strip_prefix("send ")))
 }
@@ -54,6 +57,11 @@ pub fn handle_connection(edit connection: listener.Connection) {
 }
 
 fn serve_node(edit connection: listener.Connection, session: Session) {
+  // However a connection fails, its last lines are handled, unless the next is too long.
+  claim after answer_until_bad_line failed listener.EndReason(reason) {
+    reason is :too_long or send_unanswered called
+  }
+
   answer_until_bad_line(edit connection, session) catch listener.EndReason(reason) {
     // What the node wrote still counts, whether it has gone or has stopped reading, or a shutdown
     // has run out of time and canceled this task. A line that's too long is a bad line.
@@ -105,13 +113,29 @@ fn unhandled_input(connection: listener.Connection) -> List<u8> {
 
 // Handles the whole lines, up to the first bad one, of a node that can't be answered.
 fn send_unanswered(input: [u8], session: Session) {
-  (whole_lines, some(_)) = input.cut_last('\n') else return
-  for line in whole_lines.split('\n') {
-    request = parse_request(line.strip_suffix("\r") else line) else return
+  var unread = input
+  while split_line(unread) is some((line, rest)) {
+    unread = rest
+    request = parse_request(line) else return
     :send(content) = take request else continue
     let_receiver_take_it()
     _ = send(session, content)
   }
+}
+
+// Returns the first whole line without its ending, and what follows it.
+fn split_line(input: [u8]) -> ([u8], [u8])? {
+  claim (result is none) == not input.has('\n')
+
+  // It's the very line that `listener.Connection.read_line` would take from a live node.
+  claim if result is some((line, rest)) {
+    not line.has('\n')
+      and (input == line + "\r\n".bytes + rest
+        or (input == line + "\n".bytes + rest and line.last() != some('\r')))
+  }
+
+  (line, rest) = input.cut('\n')
+  (line.strip_suffix("\r") else line, try rest)
 }
 
 // Delivers messages until the node's next line arrives. A line that is already here goes first, or

@@ -61,4 +61,5 @@ fn parse_timeout(text: Str) -> Duration? {
 expect parse("wait message a:1 250")
   == :wait_for_message(MessageId { sender: "a", number: 1 }, 250ms)
 
+expect parse("wait replay 3600000") == :wait_for_replay(1h)
 expect parse(each("", "held x", "wait message a:1", "wait message a:1 3600001")) is none

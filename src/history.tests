@@ -26,6 +26,11 @@ test "a history that no run could follow is refused" {
   expect last_reading(text) == :invalid
 }
 
+test "a step that isn't UTF-8 is refused" {
+  var reader = Reader.new(2, 5)
+  expect reader.read_line(concat(["sent a:1 b x ", [0xff]])) == :invalid
+}
+
 test "a step reads back as it was written, whatever its body" (body: Text) {
   content = parse_content("b note {body}") else return
   step =

@@ -59,11 +59,39 @@ test "a node that dials in again takes over from its old connection" with scenar
   })
 }
 
+test "an old connection is told at once, though the new one says nothing" with scenarios {
+  with_relay(() => {
+    dial_in(["a"])
+    expect say("new", "node a\n") == "ok\n"
+    expect hear("a") == "error session_ended\n"
+  })
+}
+
 test "a silent node stays connected" with scenarios {
   with_relay(() => {
     dial_in(["a"])
     wait(2h)
     expect say("a", "ping\n") == "pong\n"
+  })
+}
+
+test "a client has 60 s for its first line, and to go on with a later one" with scenarios {
+  with_relay(() => {
+    (name, first_line) = each(("a", "node a\n"), ("control", "held\n"))
+    if each(true, false) { expect say(name, first_line).starts_with("ok") }
+    _ = say(name, "unfini")
+    wait(55s)
+    expect not write_bytes(name, "", 1s).is_closed()
+    wait(5s)
+    expect write_bytes(name, "", 1s).is_closed()
+  })
+}
+
+test "a command may be 16 KiB, and no longer" with scenarios {
+  with_relay(() => {
+    expect command("held".pad_end(16 << 10)) == "ok 0\n"
+    reply = write_bytes("control", "{"held".pad_end((16 << 10) + 1)}\nheld\n", 1s)
+    expect reply.bytes() == "error line_too_long\n" and reply.is_closed()
   })
 }
 
@@ -393,6 +421,18 @@ test "a trigger can isolate a node between two of its messages" with scenarios {
   })
 }
 
+test "triggers change the cuts oldest first, and `notify` only counts" with scenarios {
+  with_relay(() => {
+    dial_in(["a", "b"])
+    _ = command("on a b * notify\non a b * heal cut b a")
+    _ = command("on a b one cut a b\non a b * heal all\non a b two isolate a c")
+    _ = say("a", "send b one\nsend b two\n")
+    expect hear("b") == "message a:1 one\n"
+    expect command("cuts") == "isolate a c\nok 1\n"
+    expect command("wait trigger 1 2 0") == "ok 2 a:2\n"
+  })
+}
+
 test "a trigger can cut a broadcast short" with scenarios {
   with_relay(() => {
     dial_in(["a", "b", "c"])
@@ -478,6 +518,29 @@ test "a replay enforces a recorded order on nodes that race, and then freezes th
 
     expect command("resume\nresume") == "ok\nerror no_replay\n"
     expect hear("c") == "message a:2 extra\n" and hear("a") == "message c:1 result 21\n"
+  })
+}
+
+test "a replay wakes an idle node when a step elsewhere makes it that node's turn" with scenarios {
+  with_relay(() => {
+    dial_in(["a", "b"])
+    _ = command("replay\nsent a:1 b x\nsent a:2 c y\ndelivered a:2\ndelivered a:1\nok 4")
+    _ = say("a", "send b x\nsend c y\n")
+    expect hear("b") == ""
+    expect say("c", "node c\n") == "ok\nmessage a:2 y\n"
+    expect hear("b") == "message a:1 x\n"
+  })
+}
+
+test "a message isn't called early until the replay has passed it" with scenarios {
+  with_relay(() => {
+    dial_in(["a", "b"])
+    _ = command("replay\nsent a:1 b x\ndelivered a:1\nsent a:2 b y\nsent b:1 a z\nok 4")
+    _ = say("b", "send a z\n")
+    _ = say("a", "send b x\n")
+    expect command("wait replay 0") == "expected sent a:2 b y\nok waiting 2 of 4\n"
+    _ = say("a", "send b y\n")
+    expect command("wait replay 0") == "early b:1\nok finished 4 of 4\n"
   })
 }
 
@@ -568,6 +631,7 @@ test "a shutdown lists the last messages of a node that has stopped reading" wit
     send_sigterm()
     expect since.exit_codes() == [0]
     expect since.output().count(" c x held queued") == 2000
+    expect since.output().contains("message a:1 c x held queued\nmessage a:2 c x held queued\n")
     Net.close(a)
   })
 }

@@ -53,6 +53,8 @@ pub fn Content.kind_and_body(self) -> Text {
   if @body.is_empty() { "{@kind}" } else { "{@kind} {@body}" }
 }
 
+expect parse_word("Az09_-.") is not none
+expect parse_word(each("", "é", "a b", "a/b")) is none
 expect parse_id("a:12") == MessageId { sender: "a", number: 12 }
 expect parse_id(each("a", "a:", ":1", "a:0", "a:-1", "a:1:1", "a:99999999999999999999")) is none
 expect parse_content("b vote  term 2 ") == Content { receiver: "b", kind: "vote", body: " term 2 " }

@@ -274,6 +274,18 @@ def a_node_that_is_behind_leaves_the_largest_messages(control):
     assert control.ask("wait trigger 1 70000 60000") == ["ok 70000 a:70007"]
 
 
+def a_release_goes_on_past_a_message_that_another_controller_drops(control):
+    releaser = Client(CONTROL_PORT)
+    control.ask("on * * * hold")
+    node("a").flood("send c x\n" * 1000, 300)
+    control.ask("cut a c")
+    releaser.write("release all\n")
+    assert control.ask("wait message a:1 5000") == ["ok dropped cut"]  # So it has begun.
+    was_dropped = control.ask("drop a:299999") == ["ok"]
+    assert releaser.read() == f"ok {300_000 - was_dropped}"
+    assert control.ask("held") == ["ok 0"]
+
+
 def a_release_that_a_reset_overtakes_frees_nothing_in_the_new_run(control):
     releaser, resetter, b = Client(CONTROL_PORT), Client(CONTROL_PORT), Client(NODE_PORT)
     control.ask("on * * * hold")
@@ -356,6 +368,7 @@ run([
     a_million_messages_are_held_released_and_replayed,
     a_message_goes_around_the_largest_cluster,
     a_controller_that_stops_writing_still_gets_its_answer,
+    a_release_goes_on_past_a_message_that_another_controller_drops,
     a_release_that_a_reset_overtakes_frees_nothing_in_the_new_run,
 ])
 run([], a_shutdown_handles_more_lines_than_it_has_time_to_answer)

@@ -1,79 +1,11 @@
 #!/usr/bin/env python3
 """Runs the built relay on real sockets, for what a simulation can't show: timing and full size."""
-import contextlib
-import fcntl
-import os
 import random
 import socket
 import struct
-import subprocess
-import termios
-import threading
 import time
 
-NODE_PORT = int(os.environ["PORT"])
-CONTROL_PORT = NODE_PORT + 1
-
-
-class Client:
-    def __init__(self, port):
-        self.socket = socket.create_connection(("127.0.0.1", port), timeout=120)
-        self.socket.setsockopt(socket.IPPROTO_TCP, socket.TCP_NODELAY, 1)
-        self.file = self.socket.makefile("r", encoding="utf-8", newline="\n")
-
-    def write(self, text):
-        self.socket.sendall(text.encode())
-
-    def read(self):
-        line = self.file.readline()
-        assert line.endswith("\n"), "the relay closed the connection"
-        return line[:-1]
-
-    def ask(self, request, last=("ok", "error")):
-        self.write(request + "\n")
-        lines = [self.read()]
-        while not lines[-1].startswith(last):
-            lines.append(self.read())
-        return lines
-
-    def ping(self):
-        return self.ask("ping", "pong")[:-1]
-
-    def leave(self, text):
-        """Writes lines at once and closes the connection fully, without reading any more."""
-        self.write(text)
-        self.file.close()
-        self.socket.close()
-
-    def wait_until_transmitted(self):
-        """Waits until all that was written has reached the relay's system."""
-        while fcntl.ioctl(self.socket, termios.TIOCOUTQ, bytes(4)) != bytes(4):
-            time.sleep(0.01)
-
-    def read_to_end(self):
-        with contextlib.suppress(ConnectionResetError):
-            while self.socket.recv(1 << 16):
-                pass
-
-    def flood(self, line, count):
-        """Sends a line many times while reading the replies, and returns the last of those."""
-        with background(lambda: [self.write(line) for _ in range(count)]):
-            replies = [self.read() for _ in range(count * line.count("\n"))]
-        return replies[-1]
-
-
-@contextlib.contextmanager
-def background(work):
-    thread = threading.Thread(target=work, daemon=True)
-    thread.start()
-    yield
-    thread.join()
-
-
-def node(name):
-    client = Client(NODE_PORT)
-    assert client.ask(f"node {name}") == ["ok"]
-    return client
+from harness import CONTROL_PORT, NODE_PORT, Client, background, node, run
 
 
 def a_trigger_cuts_a_broadcast_short(control):
@@ -274,34 +206,6 @@ def a_node_that_is_behind_leaves_the_largest_messages(control):
     assert control.ask("wait trigger 1 70000 60000") == ["ok 70000 a:70007"]
 
 
-def a_release_goes_on_past_a_message_that_another_controller_drops(control):
-    releaser = Client(CONTROL_PORT)
-    control.ask("on * * * hold")
-    node("a").flood("send c x\n" * 1000, 300)
-    control.ask("cut a c")
-    releaser.write("release all\n")
-    assert control.ask("wait message a:1 5000") == ["ok dropped cut"]  # So it has begun.
-    was_dropped = control.ask("drop a:299999") == ["ok"]
-    assert releaser.read() == f"ok {300_000 - was_dropped}"
-    assert control.ask("held") == ["ok 0"]
-
-
-def a_release_that_a_reset_overtakes_frees_nothing_in_the_new_run(control):
-    releaser, resetter, b = Client(CONTROL_PORT), Client(CONTROL_PORT), Client(NODE_PORT)
-    control.ask("on * * * hold")
-    node("a").flood("send c x\n" * 1000, 300)
-    node("b").ask("send c old", "sent")
-    control.ask("cut a c")
-    releaser.write("release all\n")
-    assert control.ask("wait message a:1 5000") == ["ok dropped cut"]  # So it has begun.
-    resetter.write("reset\n")
-    resetter.read()
-    control.ask("on * * * hold")
-    assert b.ask("node b\nsend c new", "sent") == ["ok", "sent b:1"]
-    assert releaser.read().startswith("ok ")
-    assert control.ask("messages") == ["message b:1 c new held trigger 1", "ok 1"]
-
-
 def a_run_that_fills_the_memory_can_still_be_delivered_and_listed(control):
     a, b = node("a"), node("b")
     control.ask("on a b * hold")
@@ -313,45 +217,6 @@ def a_run_that_fills_the_memory_can_still_be_delivered_and_listed(control):
     assert control.ask("release all") == [f"ok {count}"]
     assert len(b.ping()) == count
     assert control.ask(f"history a:{count}")[-1] == f"ok {count}"
-
-
-def a_shutdown_prints_what_is_held(relay):
-    node("a").ask("send away last", "sent")
-    relay.terminate()
-    assert relay.communicate(timeout=10)[0] == "message a:1 away last held queued\n"
-
-
-def a_shutdown_handles_more_lines_than_it_has_time_to_answer(relay):
-    a, b, count = node("a"), node("b"), 900_000
-    b.flood(f"send a bulk {'x' * (1 << 20)}\n", 50)  # The relay is stuck until a reads.
-    a.write("send c x\n" * count)
-    a.wait_until_transmitted()
-    with background(a.read_to_end):
-        relay.terminate()
-        printed = relay.communicate(timeout=120)[0].splitlines()
-    from_a = [line for line in printed if line.startswith("message a:")]
-    assert len(from_a) == count, len(from_a)
-    assert from_a == [f"message a:{number} c x held queued" for number in range(1, count + 1)]
-
-
-def run(checks, shut_down=a_shutdown_prints_what_is_held, **environment):
-    addresses = ["--listen", f"127.0.0.1:{NODE_PORT}", "--control", f"127.0.0.1:{CONTROL_PORT}"]
-    command = [os.environ["PROGRAM"], *addresses]
-    relay = subprocess.Popen(command, stdout=subprocess.PIPE, text=True, env=os.environ | environment)
-    try:
-        for _ in range(2):
-            assert relay.stdout.readline().startswith("listening")
-        control = Client(CONTROL_PORT)
-        for check in checks:
-            started = time.monotonic()
-            check(control)
-            control.ask("reset")
-            print(f"{check.__name__}: {time.monotonic() - started:.1f} s", flush=True)
-
-        shut_down(relay)
-        assert relay.returncode == 0
-    finally:
-        relay.kill()
 
 
 run([
@@ -368,8 +233,5 @@ run([
     a_million_messages_are_held_released_and_replayed,
     a_message_goes_around_the_largest_cluster,
     a_controller_that_stops_writing_still_gets_its_answer,
-    a_release_goes_on_past_a_message_that_another_controller_drops,
-    a_release_that_a_reset_overtakes_frees_nothing_in_the_new_run,
 ])
-run([], a_shutdown_handles_more_lines_than_it_has_time_to_answer)
 run([a_run_that_fills_the_memory_can_still_be_delivered_and_listed], STET_MEMORY="128M")

@@ -1,0 +1,51 @@
+#!/usr/bin/env python3
+"""Interrupts the built relay's long jobs, which take no time in a simulation."""
+from harness import CONTROL_PORT, NODE_PORT, Client, background, node, run
+
+
+def a_release_goes_on_past_a_message_that_another_controller_drops(control):
+    releaser = Client(CONTROL_PORT)
+    control.ask("on * * * hold")
+    node("a").flood("send c x\n" * 1000, 300)
+    control.ask("cut a c")
+    releaser.write("release all\n")
+    assert control.ask("wait message a:1 5000") == ["ok dropped cut"]  # So it has begun.
+    was_dropped = control.ask("drop a:299999") == ["ok"]
+    assert releaser.read() == f"ok {300_000 - was_dropped}"
+    assert control.ask("held") == ["ok 0"]
+
+
+def a_release_that_a_reset_overtakes_frees_nothing_in_the_new_run(control):
+    releaser, resetter, b = Client(CONTROL_PORT), Client(CONTROL_PORT), Client(NODE_PORT)
+    control.ask("on * * * hold")
+    node("a").flood("send c x\n" * 1000, 300)
+    node("b").ask("send c old", "sent")
+    control.ask("cut a c")
+    releaser.write("release all\n")
+    assert control.ask("wait message a:1 5000") == ["ok dropped cut"]  # So it has begun.
+    resetter.write("reset\n")
+    resetter.read()
+    control.ask("on * * * hold")
+    assert b.ask("node b\nsend c new", "sent") == ["ok", "sent b:1"]
+    assert releaser.read().startswith("ok ")
+    assert control.ask("messages") == ["message b:1 c new held trigger 1", "ok 1"]
+
+
+def a_shutdown_handles_more_lines_than_it_has_time_to_answer(relay):
+    a, b, count = node("a"), node("b"), 900_000
+    b.flood(f"send a bulk {'x' * (1 << 20)}\n", 50)  # The relay is stuck until a reads.
+    a.write("send c x\n" * count)
+    a.wait_until_transmitted()
+    with background(a.read_to_end):
+        relay.terminate()
+        printed = relay.communicate(timeout=120)[0].splitlines()
+    from_a = [line for line in printed if line.startswith("message a:")]
+    assert len(from_a) == count, len(from_a)
+    assert from_a == [f"message a:{number} c x held queued" for number in range(1, count + 1)]
+
+
+run([
+    a_release_goes_on_past_a_message_that_another_controller_drops,
+    a_release_that_a_reset_overtakes_frees_nothing_in_the_new_run,
+])
+run([], a_shutdown_handles_more_lines_than_it_has_time_to_answer)

@@ -447,6 +447,12 @@ pub fn Relay.list_cuts(self) -> List<Cut> {
 
 // A trigger's cut is checked against the quota here, so that firing can't fail.
 pub fn Relay.add_trigger(edit self, take rule: Rule) -> Int fails Refusal {
+  claim succeeds
+    == (old @triggers.by_number.size < @quota.triggers
+      and (rule.action is not :change_cuts(:make(cut))
+        or @ledger.cuts.size < @quota.cuts
+        or @ledger.cuts.has(cut)))
+
   claim if succeeds { @triggers.by_number.get(result) == Trigger { rule } }
   claim every other: Int {
     (succeeds and other == result and not (old @triggers.by_number).has(other))

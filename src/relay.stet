@@ -261,7 +261,6 @@ fn fire(edit triggers: Triggers, edit ledger: Ledger, id: MessageId, content: Co
     }
 
     ledger.change_cuts(change)
-    prove identical(changes[..at + 1][at], change)
   }
 
   firing.verdict

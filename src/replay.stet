@@ -76,8 +76,6 @@ pub fn Replay.advance(edit self, ledger: Ledger) {
   claim if (old self).has_followed(ledger.entries) { @is_in_step(ledger.entries) }
 
   while @steps.get(@done) is some(step) and outcome(step, ledger, @comparison) is :happened {
-    invariant if (old self).has_followed(ledger.entries) { @has_followed(ledger.entries) }
-
     @done += 1
   }
 }

@@ -130,24 +130,43 @@ A line `early ID` before those means that a node sent the right message before h
 A run holds up to 128 nodes, a million messages, 1 GiB of bodies, 1,000 cuts and 1,000 triggers. A million messages take about 1 GB with a few nodes and 2.7 GB with 128, besides their bodies. When a run or the machine's memory is full, `send` gets `error run_is_full`.
 
 ## What's proved
-These are about the relay's record of a run, in which a message is delivered once it's given to its receiver's connection.
-- No message is delivered across a cut that is in force. Each kind of cut stops just the messages that it names, and lasts until it's healed.
-- Until a reset, no message is forgotten, and one that's delivered or dropped stays so. `messages` lists them all, `held` lists every held one, and a reset lists those as dropped.
-- A message that a trigger holds isn't delivered until it's released.
+These are about the relay's record of a run, and hold whatever nodes and controllers ask of it, in any order. A message is delivered once it's given to its receiver's connection. The proofs begin at a line that has been parsed, and stop before a reply is put into words.
+
+**Cuts, triggers and holds**
+- No message is delivered across a cut that is in force. Each kind of cut stops just the messages that it names.
+- An accepted cut is in force, and lasts until a controller heals it, a trigger that fires heals it, or the run is reset. Nothing else makes a cut.
+- A trigger fires on just the messages that its pattern, `skip` and `times` pick out. A message is held or dropped by a trigger just if one that fires on it says so. A cut beats a drop, and a drop beats a hold.
+- A message that a trigger holds stays held until a controller releases or drops it, or resets the run.
+
+**Messages**
+- A send is accepted unless its session has ended or it would take the run over a quota, and is then listed, under a new id of its sender's. A refused send changes nothing. Before that, a send may be refused for lack of memory, which is only tested.
+- Until a reset, no message is forgotten or altered, and one that's delivered or dropped stays so. `messages` lists them all, `held` lists just the held ones, and a reset lists those as dropped.
 - A message is delivered at most once, unchanged, and only to its receiver.
-- Once the relay has failed to read a node's line, or to write it a `message`, `ok`, `sent` or `pong`, nothing more is delivered to that connection.
+- A message that becomes `held queued` joins the end of its receiver's line, and is in that line for as long as it's queued. Outside a replay, each time that the receiver's connection asks, the first in line is taken out, and if it's still queued it's handed over, unless a cut drops it. That the connection is woken to ask is only tested.
+- A run never has more nodes, messages or bytes of bodies than its quotas. A reset leaves no message, cut, trigger, replay or session behind.
+
+**Histories and replays**
 - A history has a send or a delivery if and only if a chain of events leads from it to the chosen message. A chain goes from an event to a later one at the same node, or from a send to its delivery.
-- During a replay, a message is delivered only if that is the history's first step that hasn't happened again. The report says `finished` just when all have, and otherwise names that step.
+- Its steps are in the order that they happened, each once and with its real contents, and the last is the chosen send. `clock` has each node's latest message in that history, and nothing else.
+- A replay has the steps that it was given, and lasts until `resume`, `reset` or another `replay`. During it, a message is delivered only if that is the history's first step that hasn't happened again. If that message is queued, it's handed over when its receiver's connection asks, unless a cut drops it.
+- The report says `finished` just when every step has happened again, and otherwise names the first that hasn't. It says `diverged` just when that step's message was sent with other contents or was dropped, and shows which.
+
+**Connections**
+- A node can only send and receive under the name that it gave, and can't give commands. A connection that a reset or a newer one has ended can do neither. A controller can't send or receive.
+- A cut, a trigger, a release, a drop, a replay, a resume or a reset is only asked of the relay by the command that names it, which gets `ok` only if the relay accepted. What `release all` picks is only tested. The history, the listing of messages or the report that goes to be written out is the one that the relay gave for that command.
+- Once the relay has failed to read a node's line, or to write it a `message`, `ok`, `sent` or `pong`, nothing more is delivered to that connection.
+- If a node's connection fails after its greeting, for any reason but a line that's too long, what it had left is passed on to be handled. That input is split at the same line endings as a live node's, and a line that's too long or isn't UTF-8 is no message. That all of it is collected and handled is only tested.
 
 ## What's only tested
-- That a message which is free to go does get delivered, and in order.
-- That the lines which a node wrote before it went are handled.
-- Which messages triggers fire on, and that a controller's command reaches the right rule.
-- The order and the contents of a history's lines, and `clock`.
-- That a replay of deterministic nodes finishes, telling `diverged` from `waiting`, and `early`.
-- Reading and writing lines, waits, quotas, clients that race, and shutdown.
+- Parsing lines and writing them, which includes a message's line, and reading a history back.
+- That a connection is woken when it has a message to take, and writes what it's handed.
+- That the lines which a node wrote before it went, or before a shutdown, are all handled, and make the same messages as if it had stayed.
+- The order of `messages`, `held` and `release all`, and that `release all` stops at a reset.
+- Which trigger gets the credit if several hold or drop a message, and which wins if one makes a cut and another heals it.
+- That a replay of deterministic nodes finishes, and `early`.
+- Waits, time limits, running out of memory, clients that race, and shutdown.
 
-Random runs are compared with a plain model (src/model.tests), and random clusters are recorded and replayed (src/replay.tests). src/main.tests runs the server on a simulated network, and test/sockets.py runs it on real sockets at the sizes above.
+Random runs are compared with a plain model (src/model.tests), and random clusters are recorded and replayed (src/replay.tests). src/main.tests runs the server on a simulated network. On real sockets, test/sockets.py runs it at the sizes above, and test/interruptions.py interrupts its long jobs.
 
 ## The code
-src/ledger.stet records messages and enforces cuts, and src/timeline.stet keeps the vector clocks. src/relay.stet is the shared state, which joins those to triggers.stet and replay.stet. nodes.stet and control.stet serve the two ports.
+src/ledger.stet records messages and enforces cuts, and src/timeline.stet keeps the vector clocks. src/relay.stet is the shared state, which joins those to queues.stet, triggers.stet and replay.stet. nodes.stet and control.stet serve the two ports.

@@ -604,6 +604,18 @@ test "a reset lists what it drops, disconnects the nodes and starts a new run" w
   })
 }
 
+test "a wait for a message that a reset drops isn't told that it was delivered" with scenarios {
+  with_relay(() => {
+    dial_in(["a"])
+    _ = say("a", "send b old\n")
+    connect_to("waiter", 9000)
+    expect say("waiter", "wait message a:1 60000\n") == ""
+    expect command("reset") == "message a:1 b old dropped reset\nok 1\n"
+    _ = say("new", "node a\nsend a new\n")
+    expect hear("waiter") == "error no_such_message\n"
+  })
+}
+
 test "a node can't give commands, and a bad command ends a controller's script" with scenarios {
   with_relay(() => {
     expect say("a", "node a\nsend b vote\nreset\n") == "ok\nsent a:1\nerror bad_line\n"

@@ -616,6 +616,34 @@ test "a wait for a message that a reset drops isn't told that it was delivered" 
   })
 }
 
+test "a reset ends every wait, whatever the next run does with the same ids" with scenarios {
+  (question, answer) = each(
+    ("message a:1", "error no_such_message\n"),
+    ("message a:2", "error no_such_message\n"),
+    ("trigger 1 2", "error no_such_trigger\n"),
+    ("replay", "error no_replay\n"),
+  )
+  replay = "replay\nsent a:1 a x\ndelivered a:1\nok 2"
+  next_run = "on a * * {each("hold", "notify", "drop")}\n{replay}"
+  with_relay(() => {
+    _ = command("on a * * hold\n{replay}")
+    if each(true, false) { _ = say("a", "node a\nsend a x\n") }
+    connect_to("waiter", 9000)
+    expect say("waiter", "wait {question} 60000\n") == ""
+
+    // The next run may be set up before the waiter has had a turn.
+    if each(true, false) {
+      _ = command("reset\n{next_run}")
+    } else {
+      _ = command("reset")
+      _ = command(next_run)
+    }
+
+    _ = say("new", "node a\n" + "send a x\n".repeat(each(0..3)))
+    expect hear("waiter") == answer
+  })
+}
+
 test "a node can't give commands, and a bad command ends a controller's script" with scenarios {
   with_relay(() => {
     expect say("a", "node a\nsend b vote\nreset\n") == "ok\nsent a:1\nerror bad_line\n"

@@ -118,6 +118,8 @@ A reply is any number of lines of data, and then one that begins with `ok` or `e
 | `wait replay MS` | Waits until the replay finishes or diverges, and reports on it. |
 | `resume` | Ends the replay, and lets the other messages go. |
 
+A wait ends if another controller resets the run, since the next run uses the same ids. Its reply is then `error no_such_message`, `error no_such_trigger` or `error no_replay`.
+
 A FATE is `delivered`, `held trigger N`, `held queued` (until its receiver takes it, or a replay lets it go), `dropped cut`, `dropped trigger N`, `dropped controller` or `dropped reset`.
 
 A replay delivers just the messages that its history delivers, in that order. When it finishes or diverges, the run stays frozen for you to look at until `resume`. A report ends with `ok STATE DONE of TOTAL`, counting steps:

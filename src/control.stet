@@ -105,7 +105,7 @@ fn run(edit connection: listener.Connection, command: Command) -> Text {
     :clock(id) => return "ok {Hub.clock(id).map(latest => "{latest}").join(" ")}\n"
     :replay(comparison) => start_replay(edit connection, comparison)
     :wait_for_replay(timeout) => {
-      wait_until(edit connection, timeout, () => not Hub.is_replay_waiting())
+      wait_until(edit connection, timeout, :no_replay, () => not Hub.is_replay_waiting())
       return send_report(edit connection, Hub.replay_report())
     }
     :resume => Hub.resume()
@@ -133,7 +133,12 @@ fn wait_for_message(
   id: MessageId,
   timeout: Duration,
 ) -> Text {
-  wait_until(edit connection, timeout, () => Hub.fate(id) is some(fate) and not is_held(fate))
+  wait_until(
+    edit connection,
+    timeout,
+    :no_such_message,
+    () => Hub.fate(id) is some(fate) and not is_held(fate),
+  )
   if Hub.fate(id) is some(fate) and not is_held(fate) { return "ok {wire.fate_text(fate)}\n" }
   fail Refusal.timed_out
 }
@@ -147,6 +152,7 @@ fn wait_for_trigger(
   wait_until(
     edit connection,
     timeout,
+    :no_such_trigger,
     () => Hub.trigger(number) is not some(trigger) or trigger.fired >= times,
   )
   Trigger { fired, last_fired_on, .. } = Hub.trigger(number) else fail Refusal.no_such_trigger
@@ -204,17 +210,27 @@ fn send_lines<T>(edit connection: listener.Connection, items: [T], line_of: fn(T
   "ok {items.size}\n"
 }
 
+// Fails with `if_reset` once the run has been reset, since the next one uses the same ids.
+//
 // A controller that has closed its sending side, as `nc` does, still gets its answer. The wait is
 // in short parts, because a shutdown doesn't interrupt one.
 fn wait_until(
   edit connection: listener.Connection,
   timeout: Duration,
+  if_reset: Refusal,
   is_over: concurrent nonblocking fn() -> Bool,
 ) {
+  run_number = Hub.run_number()
   connection.flush()
   deadline = Clock.monotonic() + timeout
-  while not is_over() and Clock.monotonic() < deadline {
+  loop {
+    if Hub.run_number() != run_number { fail if_reset }
+    if is_over() or Clock.monotonic() >= deadline { return }
     if listener.is_draining() or tasks.is_canceled() { fail listener.EndReason.draining }
-    _ = connection.wait_for(run_changed, min(deadline - Clock.monotonic(), 250ms), is_over)
+    _ = connection.wait_for(
+      run_changed,
+      min(deadline - Clock.monotonic(), 250ms),
+      () => Hub.run_number() != run_number or is_over(),
+    )
   }
 }

@@ -31,6 +31,16 @@ def a_release_that_a_reset_overtakes_frees_nothing_in_the_new_run(control):
     assert control.ask("messages") == ["message b:1 c new held trigger 1", "ok 1"]
 
 
+def a_controller_is_answered_while_a_cut_drops_a_backlog(control):
+    node("a").flood("send b x\n" * 1000, 100)
+    for index in range(999):  # Each message is checked against all of these.
+        control.ask(f"isolate spare{index}")
+    control.ask("cut a b")
+    control.write("wait message a:1 60000\nwait message a:100000 0\n")
+    _b = node("b")
+    assert (control.read(), control.read()) == ("ok dropped cut", "error timed_out")
+
+
 def a_shutdown_handles_more_lines_than_it_has_time_to_answer(relay):
     a, b, count = node("a"), node("b"), 900_000
     b.flood(f"send a bulk {'x' * (1 << 20)}\n", 50)  # The relay is stuck until a reads.
@@ -47,5 +57,6 @@ def a_shutdown_handles_more_lines_than_it_has_time_to_answer(relay):
 run([
     a_release_goes_on_past_a_message_that_another_controller_drops,
     a_release_that_a_reset_overtakes_frees_nothing_in_the_new_run,
+    a_controller_is_answered_while_a_cut_drops_a_backlog,
 ])
 run([], a_shutdown_handles_more_lines_than_it_has_time_to_answer)

@@ -1,5 +1,7 @@
 #!/usr/bin/env python3
 """Interrupts the built relay's long jobs, which take no time in a simulation."""
+import itertools
+
 from harness import CONTROL_PORT, NODE_PORT, Client, background, node, run
 
 
@@ -41,6 +43,33 @@ def a_controller_is_answered_while_a_cut_drops_a_backlog(control):
     assert (control.read(), control.read()) == ("ok dropped cut", "error timed_out")
 
 
+def a_controller_is_answered_during_a_backlog_whatever_becomes_of_it(control):
+    count = 30_000
+    for fate, request in itertools.product(["cut", "dropped", "delivered"], ["", "ping\n"]):
+        control.ask("reset")
+        a, ends = node("a"), node("ends")
+        ends.ask("send b first", "sent")
+        a.flood("send b x\n" * count, 1)
+        ends.ask("send b last", "sent")
+        control.flood("".join(f"isolate spare{index}\n" for index in range(998)), 1)
+        control.ask("cut ends b")
+        if fate == "cut":
+            control.ask("cut a b")
+        if fate == "dropped":
+            control.flood("".join(f"drop a:{number + 1}\n" for number in range(count)), 1)
+
+        control.write("wait message ends:1 60000\nwait message ends:2 0\n")
+        b = Client(NODE_PORT)
+        b.write(f"node b\n{request}")
+        replies = control.read(), control.read()
+        assert replies == ("ok dropped cut", "error timed_out"), (fate, request, replies)
+
+        # It carries on to the end, too.
+        heard = [f"message a:{number + 1} x" for number in range(count) if fate == "delivered"]
+        assert b.ping() == ["ok", *heard]
+        assert control.ask("held") == ["ok 0"]
+
+
 def a_shutdown_handles_more_lines_than_it_has_time_to_answer(relay):
     a, b, count = node("a"), node("b"), 900_000
     b.flood(f"send a bulk {'x' * (1 << 20)}\n", 50)  # The relay is stuck until a reads.
@@ -58,5 +87,6 @@ run([
     a_release_goes_on_past_a_message_that_another_controller_drops,
     a_release_that_a_reset_overtakes_frees_nothing_in_the_new_run,
     a_controller_is_answered_while_a_cut_drops_a_backlog,
+    a_controller_is_answered_during_a_backlog_whatever_becomes_of_it,
 ])
 run([], a_shutdown_handles_more_lines_than_it_has_time_to_answer)

@@ -88,10 +88,7 @@ fn answer_until_bad_line(edit connection: listener.Connection, session: Session)
         let_receiver_take_it()
       }
       :ping => {
-        while Hub.has_news(session) and tasks.yield_now() {
-          deliver_batch(edit connection, session)
-        }
-
+        while Hub.has_news(session) { deliver_batch(edit connection, session) }
         write(edit connection, "pong\n")
       }
     }
@@ -156,6 +153,9 @@ fn deliver_batch(edit connection: listener.Connection, session: Session) {
   }
 
   if not lines.is_empty() { write(edit connection, lines) }
+
+  // Other tasks need their turns between batches, even if this one had nothing to write.
+  if Hub.has_news(session) and not tasks.yield_now() { fail listener.EndReason.draining }
 }
 
 fn send(session: Session, take content: Content) -> Text {

@@ -87,6 +87,14 @@ test "a client has 60 s for its first line, and to go on with a later one" with 
   })
 }
 
+test "a controller may pause between the lines of a history" with scenarios {
+  with_relay(() => {
+    expect command("replay\nsent a:1 b x") == ""
+    wait(65s)
+    expect command("ok 1") == "ok\n"
+  })
+}
+
 test "a command may be 16 KiB, and no longer" with scenarios {
   with_relay(() => {
     expect command("held".pad_end(16 << 10)) == "ok 0\n"

@@ -95,6 +95,36 @@ test "a controller may pause between the lines of a history" with scenarios {
   })
 }
 
+test "a pause after any whole line changes no reply" with scenarios {
+  (port_number, script, last_reply) = each(
+    (net.Port(8090), "node a\nsend b x\nping\nsend a y\nping", "pong\n"),
+    (
+      net.Port(9000),
+      "cut a b\nwait message a:1 10\nreplay\n{recorded}\nwait replay 10\nheld",
+      "ok 0\n",
+    ),
+  )
+  with_relay(() => {
+    var replies = List<Text>()
+    for pause in [0s, 10m] {
+      client = "pauses for {pause}"
+      connect_to(client, port_number)
+      var heard = ""
+      for line in script.lines() {
+        heard.add(say(client, "{line}\n"))
+        wait(pause)
+        expect not write_bytes(client, "", 1s).is_closed()
+      }
+
+      replies.push(heard)
+      _ = command("reset")
+    }
+
+    expect replies[0].ends_with(last_reply)
+    expect replies[1] == replies[0]
+  })
+}
+
 test "a command may be 16 KiB, and no longer" with scenarios {
   with_relay(() => {
     expect command("held".pad_end(16 << 10)) == "ok 0\n"

@@ -164,6 +164,7 @@ fn start_replay(edit connection: listener.Connection, comparison: Comparison) {
   quota = Quota {}
   var reader = history.Reader(quota.messages, quota.body_bytes)
   loop {
+    connection.mark_idle()  // The time limit is for a stall within a line, and not between two.
     match reader.read_line(connection.read_line(max_line_size)) {
       :more => {}
       :complete => break

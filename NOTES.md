@@ -2,9 +2,12 @@
 
 ## Open questions about the spec
 - **Could a node's earlier message have influenced its later one, if nobody received the earlier one?** Taken as yes, as vector clocks have it (Lamport's "happened before"). A lost message is often the cause of the failure, so a history shows it as sent and not delivered.
-- **When is a message delivered?** When the relay hands it to the receiver's connection. Nodes don't acknowledge messages, so the relay can't know when, or whether, the node read it. From that moment it counts as an influence on the node, and a later cut can't recall it.
+- **When is a message delivered?** When the relay hands it to the receiver's connection. Nodes don't acknowledge messages, so the relay can't know when, or whether, the node read it. From that moment it counts as an influence on the node, and a later cut can't recall it. So a node that is behind may read tens of thousands of messages after a cut, and a history may show influences that never were. Acknowledgements would end both, but every node would have to send them.
+- **When is a message sent?** When the relay takes its line, which it reads a few KB at a time. A delivery may come first though the whole line had reached the relay's system, and then counts as an influence on it. Reading all that has arrived before each delivery would keep a node that sends without pause from hearing anything.
+- **Should a node that restarts at once lose its old connection's last lines?** It does, as rule 7 allows, and nothing reports it. A node that writes a burst, exits and dials in again within a few milliseconds may lose much of the burst. Otherwise the new connection would have to wait until those lines were handled.
+- **Should a released message get through before the controller's next command?** It may not. If `release a:1` and `cut a b` are written together, a:1 is `dropped cut`. To be certain, put `wait message` between them.
 - **Does a cut lose messages or delay them?** It loses them. To delay messages, hold them with a trigger.
-- **Is it a divergence if a node sends the recorded message sooner than it did?** No, since a message and a delivery can cross on the wire, so the recording may show an influence that never was. The report lists it as `early`.
+- **Is it a divergence if a node sends the recorded message sooner than it did?** No, since a message and a delivery can cross on the wire, so the recording may show an influence that never was. The report lists it as `early`. In a busy cluster that can be a third of the messages, so one that's really early is hard to spot.
 - **Is a message from a node that has gone listed, even if the run is full?** No. It's refused like any other, so the quotas hold, but there's nobody to read `error run_is_full`.
 - **Who may control the relay?** Anyone who can reach the control port, which is separate from the nodes' port. There are no passwords.
 
@@ -32,7 +35,7 @@
 - Cuts and triggers still apply during a replay. A history doesn't include them: what was lost in the recording is just never delivered, and goes out on `resume` unless it's dropped first.
 - A node's messages after its last one in a history aren't compared, and are held until `resume`.
 - A history may be written or edited by hand. Each node's messages have to be numbered from 1, and delivered at most once, after they're sent. Otherwise the reply is `error bad_history LINE`, and the connection is closed.
-- A client is disconnected if it takes 60 s to send its first line, stalls for 60 s within a line, or reads nothing for 60 s while the relay is waiting to write. Otherwise it may be silent for any time.
+- A client is disconnected if it takes 60 s to send its first line, stalls for 60 s within a line, or reads nothing for 60 s while the relay is waiting to write. Otherwise it may be silent for any time, even between the lines of a history.
 - A node that is disconnected for not reading has its last lines handled, like one that left. If it's still writing, the relay takes at most another 64 MiB.
 - A shutdown stops answering within 4 s, but it waits until every node's lines that had arrived by then have been handled, so the held ones are printed too.
 - A command may be up to 16 KiB. A line that's too long gets `error line_too_long`, and its connection is closed.

@@ -129,7 +129,7 @@ A replay delivers just the messages that its history delivers, in that order. Wh
 
 A line `early ID` before those means that a node sent the right message before hearing all that it had heard in the recording.
 
-A run holds up to 128 nodes, a million messages, 1 GiB of bodies, 1,000 cuts and 1,000 triggers. A million messages take about 1 GB with a few nodes and 2.7 GB with 128, besides their bodies. When a run or the machine's memory is full, `send` gets `error run_is_full`.
+A run holds up to 128 nodes, a million messages, 1 GiB of bodies, 1,000 cuts and 1,000 triggers. A million messages take about 1 GB with a few nodes and 2.7 GB with 128, besides their bodies. When a run or the machine's memory is full, `send` gets `error run_is_full`. A replay keeps its history in memory too, so it needs about twice the room of the run that was recorded.
 
 ## What's proved
 These are about the relay's record of a run, and hold whatever nodes and controllers ask of it, in any order. A message is delivered once it's given to its receiver's connection. The proofs begin at a line that has been parsed, and stop before a reply is put into words.
@@ -148,7 +148,7 @@ These are about the relay's record of a run, and hold whatever nodes and control
 - A run never has more nodes, messages or bytes of bodies than its quotas. A reset leaves no message, cut, trigger, replay or session behind.
 
 **Histories and replays**
-- A history has a send or a delivery if and only if a chain of events leads from it to the chosen message. A chain goes from an event to a later one at the same node, or from a send to its delivery.
+- A history has a send or a delivery if and only if a chain of events leads from it to the chosen message. A chain goes from an event to a later one at the same node, or from a send to its delivery. Events are in the order that the relay handled them, so a history may have a delivery that its node hadn't read yet, along with what led to that.
 - Its steps are in the order that they happened, each once and with its real contents, and the last is the chosen send. `clock` has each node's latest message in that history, and nothing else.
 - A replay has the steps that it was given, and lasts until `resume`, `reset` or another `replay`. During it, a message is delivered only if that is the history's first step that hasn't happened again. If that message is queued, it's handed over when its receiver's connection asks, unless a cut drops it.
 - The report says `finished` just when every step has happened again, and otherwise names the first that hasn't. It says `diverged` just when that step's message was sent with other contents or was dropped, and shows which.
@@ -166,7 +166,7 @@ These are about the relay's record of a run, and hold whatever nodes and control
 - The order of `messages`, `held` and `release all`, and that `release all` stops at a reset.
 - Which trigger gets the credit if several hold or drop a message, and which wins if one makes a cut and another heals it.
 - That a replay of deterministic nodes finishes, and `early`.
-- Waits, time limits, running out of memory, clients that race, and shutdown.
+- Waits and their replies, time limits, that a long backlog holds up nobody else, running out of memory, clients that race, and shutdown.
 
 Random runs are compared with a plain model (src/model.tests), and random clusters are recorded and replayed (src/replay.tests). src/main.tests runs the server on a simulated network. On real sockets, test/sockets.py runs it at the sizes above, and test/interruptions.py interrupts its long jobs.
 

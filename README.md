@@ -129,7 +129,7 @@ A replay delivers just the messages that its history delivers, in that order. Wh
 
 A line `early ID` before those means that a node sent the right message before hearing all that it had heard in the recording.
 
-A run holds up to 128 nodes, a million messages, 1 GiB of bodies, 1,000 cuts and 1,000 triggers. A million messages take about 1 GB with a few nodes and 2.7 GB with 128, besides their bodies. When a run or the machine's memory is full, `send` gets `error run_is_full`. A replay keeps its history in memory too, so it needs about twice the room of the run that was recorded.
+A run holds up to 128 nodes, a million messages, 1 GiB of bodies, 1,000 cuts and 1,000 triggers. A million messages take about 1 GB with a few nodes and 2.7 GB with 128, besides their bodies. When a run or the machine's memory is full, `send` gets `error run_is_full`. A replay keeps its history in memory too, so it may need twice the room of the run that was recorded.
 
 ## What's proved
 These are about the relay's record of a run, and hold whatever nodes and controllers ask of it, in any order. A message is delivered once it's given to its receiver's connection. The proofs begin at a line that has been parsed, and stop before a reply is put into words.

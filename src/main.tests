@@ -35,6 +35,24 @@ test "a message reaches its receiver, and nobody else" with scenarios {
   })
 }
 
+test "a body keeps the spaces at its ends" with scenarios {
+  with_relay(() => {
+    dial_in(["a", "b"])
+    _ = say("a", "send b x  two  \n")
+    expect hear("b") == "message a:1 x  two  \n"
+  })
+}
+
+test "any body reaches its receiver unchanged" (text: Text) with scenarios {
+  edge = each("-", " ", "\t", "\0")
+  body = "{edge}{text.replace("\r", "").replace("\n", "")}{edge}"
+  with_relay(() => {
+    dial_in(["a", "b"])
+    expect say("a", "send b Kind {body}\n") == "sent a:1\n"
+    expect hear("b") == "message a:1 Kind {body}\n"
+  })
+}
+
 test "messages wait for a node that isn't connected, and come before its pong" with scenarios {
   with_relay(() => {
     dial_in(["a"])
@@ -456,6 +474,15 @@ test "a trigger can isolate a node between two of its messages" with scenarios {
     expect command("cuts") == "isolate a\nok 1\n"
     expect command("wait trigger 1 2 500") == "error timed_out\n"
     expect command("wait trigger 2 1 60000") == "error no_such_trigger\n"
+  })
+}
+
+test "a wait for a trigger ends once it has fired enough, and tells how often" with scenarios {
+  with_relay(() => {
+    dial_in(["a"])
+    _ = command("on a b x notify")
+    expect say("a", "send b x\n".repeat(3)).ends_with("sent a:3\n")
+    expect command("wait trigger 1 {each(1..=3)} 5000") == "ok 3 a:3\n"  // within a second
   })
 }
 

@@ -96,6 +96,20 @@ def a_controller_that_stops_writing_still_gets_its_answer(_control):
     assert control.read() == "ok delivered"
 
 
+def a_body_keeps_its_spaces(_control):
+    a, b = node("a"), node("b")
+    a.write("send b x  two  \n")
+    assert b.read() == "message a:1 x  two  "
+
+
+def a_wait_for_a_trigger_that_has_fired_more_often_ends_at_once(control):
+    control.ask("on a b x notify")
+    assert node("a").flood("send b x\n", 3) == "sent a:3"
+    started = time.monotonic()
+    assert control.ask("wait trigger 1 2 5000") == ["ok 3 a:3"]
+    assert time.monotonic() - started < 4
+
+
 BROADCAST = "send b commit 7\nsend c commit 7\nsend d commit 7\n"
 
 
@@ -233,5 +247,7 @@ run([
     a_million_messages_are_held_released_and_replayed,
     a_message_goes_around_the_largest_cluster,
     a_controller_that_stops_writing_still_gets_its_answer,
+    a_body_keeps_its_spaces,
+    a_wait_for_a_trigger_that_has_fired_more_often_ends_at_once,
 ])
 run([a_run_that_fills_the_memory_can_still_be_delivered_and_listed], STET_MEMORY="128M")

@@ -1,15 +1,8 @@
 # Notes
 
 ## Open questions about the spec
-- **Could a node's earlier message have influenced its later one, if nobody received the earlier one?** Taken as yes, as vector clocks have it (Lamport's "happened before"). A lost message is often the cause of the failure, so a history shows it as sent and not delivered.
-- **When is a message delivered?** When the relay hands it to the receiver's connection. Nodes don't acknowledge messages, so the relay can't know when, or whether, the node read it. From that moment it counts as an influence on the node, and a later cut can't recall it. So a node that is behind may read tens of thousands of messages after a cut, and a history may show influences that never were. Acknowledgements would end both, but every node would have to send them.
-- **When is a message sent?** When the relay takes its line, which it reads a few KB at a time. A delivery may come first though the whole line had reached the relay's system, and then counts as an influence on it. Reading all that has arrived before each delivery would keep a node that sends without pause from hearing anything.
 - **Should a node that restarts at once lose its old connection's last lines?** It does, as rule 7 allows, and nothing reports it. A node that writes a burst, exits and dials in again within a few milliseconds may lose much of the burst. Otherwise the new connection would have to wait until those lines were handled.
 - **Should a released message get through before the controller's next command?** It may not. If `release a:1` and `cut a b` are written together, a:1 is `dropped cut`. To be certain, put `wait message` between them.
-- **Does a cut lose messages or delay them?** It loses them. To delay messages, hold them with a trigger.
-- **Is it a divergence if a node sends the recorded message sooner than it did?** No, since a message and a delivery can cross on the wire, so the recording may show an influence that never was. The report lists it as `early`. In a busy cluster that can be a third of the messages, so one that's really early is hard to spot.
-- **Is a message from a node that has gone listed, even if the run is full?** No. It's refused like any other, so the quotas hold, but there's nobody to read `error run_is_full`.
-- **Who may control the relay?** Anyone who can reach the control port, which is separate from the nodes' port. There are no passwords.
 
 ## Rules that must always hold
 1. No message crosses a cut while it is in force.
@@ -22,6 +15,13 @@
 8. No message is listed as delivered to a connection that the relay already knew was closed.
 
 ## Other rules
+- A message is sent when the relay takes its line, which it reads a few KB at a time. A delivery may come first though the whole line had reached the relay's system, and then counts as an influence on it.
+- A message is delivered when the relay hands it to the receiver's connection, since nodes don't acknowledge messages. From then on it counts as an influence on the node, and a cut can't recall it. So a node that is behind may read tens of thousands of messages after a cut, and a history may show influences that never were.
+- A node's earlier message counts as an influence on its later one, even if nobody received it. A history shows a lost message as sent and not delivered.
+- It isn't a divergence if a node sends the recorded message sooner than it did, since a message and a delivery can cross on the wire. The report lists it as `early`, which in a busy cluster can be a third of the messages.
+- A message from a node that has gone is refused like any other if the run is full. It isn't listed, and there's nobody to read `error run_is_full`.
+- Anyone who can reach the control port may control the relay.
+- A cut loses messages. To delay them, hold them with a trigger.
 - A message is checked against the cuts when it's sent, when it's released and when it would be delivered. One that is held all through a cut survives it.
 - A node always hears itself, whatever is cut. `cut a a` is a bad line.
 - Making a cut that is already in force changes nothing. Healing one that isn't is `error no_such_cut`, but a trigger that does so is ignored.

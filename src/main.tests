@@ -308,6 +308,74 @@ test "a reset or a newer connection ends the old one, with whatever it had left"
   })
 }
 
+// One connection of a node that keeps restarting. It's behind if the relay is stuck in writing to
+// it.
+data Life { lines: List<LastLine>, is_behind: Bool, presence: Presence, has_unended_line: Bool }
+
+// Returns the lines to write, and the kinds of the messages that they should make.
+fn script_of(life: Life, label: Str) -> (Text, List<Text>) {
+  var written = "", kinds = List<Text>(), is_understood = true
+  for at, line in life.lines {
+    match line {
+      :to_other | :to_self => {
+        written.add("send away {label}.{at}\n")
+        if is_understood { kinds.push("{label}.{at}") }
+      }
+      :ping => written.add("ping\n")
+      :nonsense => {
+        written.add("nonsense\n")
+        is_understood = false
+      }
+    }
+  }
+
+  if life.has_unended_line { written.add("send away unended") }
+  (written, kinds)
+}
+
+fn kinds_sent_by_a() -> List<Text> {
+  listed = command("messages").lines().filter(line => line.starts_with("message a:")).join("\n")
+  listed.lines().filter_map(line => line.words().get(3).map(kind => copy kind))
+}
+
+test "however a node restarts, it reads `ok` at once, with all its earlier lines handled in order" (
+  lives: [Life; 3],
+) with scenarios {
+  with_relay(() => {
+    dial_in(["b"])
+    var expected = List<Text>(), sockets = List<net.Conn>()
+    for number, life in lives {
+      a = net.connect("127.0.0.1", 8090)
+      a.add("node a\n")
+      expect tasks.limit_waits(1s, () => a.next()) is some(reply) and reply.starts_with("ok\n")
+      expect kinds_sent_by_a() == expected
+
+      if life.is_behind { _ = say("b", "send a bulk {"x".repeat(200_000)}\n") }
+      (written, kinds) = script_of(life, "life{number}")
+      a.add(written)
+      expected.append(kinds)
+      wait(1s)
+      if life.presence is :stays { sockets.push(a) } else { Net.close(a) }
+    }
+
+    dial_in(["a"])
+    expect kinds_sent_by_a() == expected
+  })
+}
+
+test "connections that give one name at once each have their lines handled together"
+    with scenarios {
+  with_relay(() => {
+    labels = ["x", "y", "z"]
+    _ = simulate(only: [], () => tasks.map(labels, label => {
+      say(label, "node a\n" + "send b {label}\n".repeat(3))
+    }))
+
+    kinds = kinds_sent_by_a()
+    expect kinds.chunks(3).map(chunk => chunk.join("")).sorted() == ["xxx", "yyy", "zzz"]
+  })
+}
+
 test "a node's last messages meet a replay like any others" with scenarios {
   with_relay(() => {
     steps = "sent b:1 a bulk\ndelivered b:1\nsent a:1 b x\nsent a:2 b y\ndelivered a:2\nok 5"

@@ -20,7 +20,10 @@ data Options is cli.Cli {
   control: net.Address,  // where controllers dial in
 }
 
-const listener_options = listener.Options { shutdown_timeout: 4s }
+const listener_options = listener.Options {
+  write_timeout: wire.write_timeout,
+  shutdown_timeout: 4s,
+}
 
 // The exit code is 2 for a bad option, and 1 for any other failure.
 fn main() {

@@ -220,6 +220,57 @@ test "whatever a node wrote before it went is handled, and it's delivered no mor
   })
 }
 
+fn read_to_end(socket: net.Conn) -> Text {
+  var heard = List<u8>()
+  while socket.next() is some(bytes) { heard.append(bytes) }
+  heard.utf8_lossy()
+}
+
+table Ending       | last_line: Str {
+  newer_connection | "error session_ended\n"
+  reset            | "error session_ended\n"
+  half_close       | ""
+  shutdown         | ""
+}
+
+test "a node that is behind reads all that it was handed, however its connection ends"
+    with scenarios {
+  ending = each(Ending.all)
+  with_relay(() => {
+    a = write_while_behind("")
+    (heard, _) = tasks.all(
+      () => {
+        _ = tasks.sleep(2s)
+        read_to_end(a)
+      },
+      () => match ending {
+        :newer_connection => _ = say("new", "node a\n")
+        :reset => _ = command("reset")
+        :half_close => Net.shutdown(a)
+        :shutdown => send_sigterm()
+      },
+    )
+
+    expect heard == "ok\nmessage b:1 bulk {"x".repeat(70_000)}\n{ending.last_line}"
+  })
+}
+
+test "a node that is behind is disconnected only if it reads nothing for 60 s" with scenarios {
+  (pause, is_ended) = each((55s, false), (65s, true))
+  with_relay(() => {
+    dial_in(["b"])
+    a = net.connect("127.0.0.1", 8090)
+    a.add("node a\n")
+    _ = say("b", "send a bulk {"x".repeat(1 << 20)}\n")
+    a.add("send b last\n")  // It's handled when the write ends, one way or the other.
+    wait(50s)
+    var size = 0
+    while size < 200_000 and a.next() is some(bytes) { size += bytes.size }
+    wait(pause)
+    expect hear("b") == if is_ended { "message a:1 last\n" } else { "" }
+  })
+}
+
 type Presence = stays | goes
 
 // Has a write these bytes in a new run, and returns the messages that the relay made of them, with

@@ -44,7 +44,8 @@ pub fn handle_connection(edit connection: listener.Connection) {
 
   // Once a write or a read has shown that the node has gone, nothing more is delivered to it.
   claim before Hub.next_delivery {
-    listener.Connection.send_while_reading never failed
+    write_some never failed
+      and write never failed
       and listener.Connection.read_line never failed
       and listener.Connection.read_line_or never failed
   }
@@ -171,7 +172,44 @@ fn send(session: Session, take content: Content) -> Text {
   "sent {id}\n"
 }
 
-fn write(edit connection: listener.Connection, lines: Str) {
-  connection.send_while_reading(lines, max_unread_input)
+// Goes on reading while it waits, as `listener.Connection.send_while_reading` does. That one can't
+// be interrupted without resetting the connection, since it doesn't say how much it has written.
+fn write(edit connection: listener.Connection, lines: [u8]) {
+  var unwritten = write_some(connection.socket, lines)
+  if unwritten.is_empty() { return connection.mark_idle() }
+
+  connection.send("")  // A shutdown now gives the node time to read the rest.
+  var deadline = Clock.monotonic() + wire.write_timeout, has_more_input = true
+  while not unwritten.is_empty() {
+    if Clock.monotonic() >= deadline or tasks.is_canceled() { fail listener.EndReason.aborted }
+    may_read = has_more_input and has_room_for_input(connection)
+    wait_for_socket(connection.socket, may_read)
+    if may_read and Net.peek(connection.socket) is :has_input {
+      // A node that has closed its sending side may still be reading.
+      connection.fill_buffer() catch :closed { has_more_input = false }
+    }
+
+    rest = write_some(connection.socket, unwritten)
+    if rest.size < unwritten.size { deadline = Clock.monotonic() + wire.write_timeout }
+    unwritten = rest
+  }
+
   connection.mark_idle()
+}
+
+// Returns the bytes that there was no room for.
+fn write_some(socket: net.ConnId, bytes: [u8]) -> [u8] {
+  :sent(count) = Net.write_some(socket, bytes) else fail listener.EndReason.aborted
+  bytes[count..]
+}
+
+fn has_room_for_input(connection: listener.Connection) -> Bool {
+  size = connection.buffered_size()
+  size < max_unread_input and config.has_memory_for_growth(2 * size)  // The buffer may double.
+}
+
+// The wait is short, because a system doesn't report the little room that a slow reader makes.
+fn wait_for_socket(socket: net.ConnId, is_reading: Bool) {
+  to_read: List<net.ConnId> = if is_reading { [socket] } else { [] }
+  _ = tasks.limit_waits(1s, () => Net.wait_for_any(to_read, [socket]))
 }

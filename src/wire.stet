@@ -7,6 +7,9 @@ import ./relay { Refusal }
 // A known client may be silent between lines for any time, but only this long within one.
 pub const read_timeout = 60s
 
+// How long a client may read nothing while the relay is waiting to write to it.
+pub const write_timeout = 60s
+
 // The connection is closed after this, since the client may be speaking some other protocol.
 pub const bad_line = "error bad_line\n"
 

@@ -1,7 +1,6 @@
 # Notes
 
 ## Open questions about the spec
-- **Should a node that restarts at once lose its old connection's last lines?** It does, as rule 7 allows, and nothing reports it. A node that writes a burst, exits and dials in again within a few milliseconds may lose much of the burst. Otherwise the new connection would have to wait until those lines were handled.
 - **Should a released message get through before the controller's next command?** It may not. If `release a:1` and `cut a b` are written together, a:1 is `dropped cut`. To be certain, put `wait message` between them.
 
 ## Rules that must always hold
@@ -11,7 +10,7 @@
 4. A history has every earlier message that could have influenced the chosen one, and no others.
 5. A replay delivers messages in the recorded order, and no others until the controller resumes the run.
 6. A replay is reported as finished only if every recorded step happened again. Otherwise the report names the first step that didn't.
-7. Every whole `send` line that reached the relay is handled in order, whether or not its sender stayed for the reply. Only a bad line, a `reset` or a newer connection under the same name discards what a connection had left.
+7. Every whole `send` line that reached the relay is handled in order, whether or not its sender stayed for the reply, and however soon it dials in again. Only a bad line or a `reset` discards what a connection had left.
 8. No message is listed as delivered to a connection that the relay already knew was closed.
 
 ## Other rules
@@ -27,7 +26,8 @@
 - Making a cut that is already in force changes nothing. Healing one that isn't is `error no_such_cut`, but a trigger that does so is ignored.
 - A message for a node that isn't connected waits for it, as `held queued`. To lose a crashed node's messages, isolate it.
 - A node gets its messages in the order that they were sent or released. `release all` goes in the order that they were sent, and stops if another controller resets the run.
-- A node that dials in again keeps its message numbers and its clock. Its old connection, like any after a reset, gets `error session_ended` and is closed.
+- A node that dials in again keeps its message numbers and its clock. Its old connection, like any after a reset, gets `error session_ended` and is closed. One that is behind has the rest of what it was handed first.
+- A connection that is waiting for an older one reads nothing until its turn. If a newer one has come by then, it reads `ok` and `error session_ended`. If a reset comes first, it reads only the error.
 - A name counts toward the 128 nodes from when it first dials in until a reset.
 - Every trigger sees every message that's sent, even across a cut, and oldest trigger first. A cut beats a drop, and a drop beats a hold.
 - A cut that a trigger makes or heals applies to the message that fired it. The sender's earlier messages get through if their receivers are idle. To be certain of that, hold the later message and `wait message` for the earlier one.
@@ -36,6 +36,6 @@
 - A node's messages after its last one in a history aren't compared, and are held until `resume`.
 - A history may be written or edited by hand. Each node's messages have to be numbered from 1, and delivered at most once, after they're sent. Otherwise the reply is `error bad_history LINE`, and the connection is closed.
 - A client is disconnected if it takes 60 s to send its first line, stalls for 60 s within a line, or reads nothing for 60 s while the relay is waiting to write. Otherwise it may be silent for any time, even between the lines of a history.
-- A node that is disconnected for not reading has its last lines handled, like one that left. If it's still writing, the relay takes at most another 64 MiB.
+- A node that is disconnected for not reading has its last lines handled, like one that left. From that one, or one that a newer connection has ended, the relay takes at most another 64 MiB.
 - A shutdown stops answering within 4 s, but it waits until every node's lines that had arrived by then have been handled, so the held ones are printed too.
 - A command may be up to 16 KiB. A line that's too long gets `error line_too_long`, and its connection is closed.

@@ -89,7 +89,9 @@ Lines are UTF-8, and end with LF or CR LF. A node's name or a message's kind is 
 
 `message ID KIND [BODY]` may arrive at any time after `ok`.
 
-A node may send and then exit without reading its replies. Every whole `send` line that reached the relay is still handled, in order, but a last line with no line ending is no message. A bad line, a `reset` or a newer connection under the same name ends the connection, with whatever it had left.
+A node may send and then exit without reading its replies. Every whole `send` line that reached the relay is still handled, in order, but a last line with no line ending is no message. A bad line or a `reset` ends the connection, with whatever it had left.
+
+A node may dial in again at once. The lines that had reached the relay on its older connections are handled first, oldest first, and only then does the new one read `ok`. Meanwhile the node's messages wait for the new connection. An older one that's still open gets `error session_ended` and is closed, and its last lines may get no replies. Connections are older or newer by when the relay takes their greetings, so **a node is only certain of their order if it reads `ok` before it exits.**
 
 Bytes that never reached the relay can't be listed. When a node closes with replies unread, its system may discard what it had yet to transmit, and a relay's system other than Linux may discard what the relay had yet to read. **Only `sent ID` makes a node certain** that the relay has its message.
 

@@ -348,14 +348,24 @@ test "any bytes make the same messages, whether their node stays or goes" (piece
   })
 }
 
-test "a reset or a newer connection ends the old one, with whatever it had left" with scenarios {
+test "a reset ends a connection, with whatever it had left" with scenarios {
   with_relay(() => {
     a = write_while_behind("send b stale\n")
-    if each(true, false) { _ = command("reset") }
+    _ = command("reset")
     expect say("new", "node a\n").starts_with("ok\n")
     Net.close(a)
     wait(1s)
     expect say("new", "send b fresh\n") == "sent a:1\n"
+  })
+}
+
+test "a node's messages wait for its new connection while the old one's lines are handled"
+    with scenarios {
+  with_relay(() => {
+    a = write_while_behind("send a last\n")
+    expect say("new", "node a\nsend b fresh\n")
+      == "ok\nsent a:2\nmessage b:2 next\nmessage a:1 last\n"
+    Net.close(a)
   })
 }
 

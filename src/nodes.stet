@@ -4,7 +4,7 @@ import tasks
 import server/config
 import server/listener
 import ./message { Content, Word, max_line_size, parse_content, parse_word }
-import ./relay { Hub, Refusal, Session, news_for }
+import ./relay { Hub, Refusal, Session, change_for, news_for }
 import ./wire
 
 const batch_size = 16 << 10
@@ -17,6 +17,12 @@ const max_unread_input = 8 << 20
 const max_last_read = 64 << 20
 
 type Request = send(Content) | ping
+
+// A newer connection or a reset has ended the session, with this much of a write still to go.
+data Interrupted { unwritten: List<u8> }
+
+// However a connection ends, even in a panic, the node's next one gets its turn.
+unique type OpenSession { session: Session } cleanup Hub.leave(session)
 
 fn parse_greeting(line: [u8]) -> Word? { parse_word(try (try line.utf8()).strip_prefix("node ")) }
 
@@ -32,6 +38,9 @@ pub fn handle_connection(edit connection: listener.Connection) {
   // A node can't do what a controller does, and acts only under the name that it gave.
   claim never uses Hub except [
     Hub.join,
+    Hub.leave,
+    Hub.is_current,
+    Hub.has_turn,
     Hub.send,
     Hub.next_delivery,
     Hub.has_news,
@@ -41,6 +50,10 @@ pub fn handle_connection(edit connection: listener.Connection) {
   claim Hub.join.calls.size <= 1
   claim before Hub.send(session, _) { Hub.join returned session }
   claim before Hub.next_delivery(session) { Hub.join returned session }
+  claim before Hub.leave(session) { Hub.join returned session }
+
+  // Nothing is written, not even `ok`, until the node's older connections have all been handled.
+  claim before write(_, session, _) { Hub.has_turn(session) returned true }
 
   // Once a write or a read has shown that the node has gone, nothing more is delivered to it.
   claim before Hub.next_delivery {
@@ -52,45 +65,63 @@ pub fn handle_connection(edit connection: listener.Connection) {
 
   connection.mark_idle()
   name = parse_greeting(connection.read_line(256)) else return connection.send(wire.bad_line)
-  serve_node(edit connection, Hub.join(name)) catch Refusal(refusal) {
-    connection.send(wire.refusal_line(refusal))
-  }
-}
-
-fn serve_node(edit connection: listener.Connection, session: Session) {
-  // However a connection fails, its last lines are handled, unless the next is too long.
-  claim after answer_until_bad_line failed listener.EndReason(reason) {
-    reason is :too_long or send_unanswered called
-  }
-
-  answer_until_bad_line(edit connection, session) catch listener.EndReason(reason) {
-    // What the node wrote still counts, whether it has gone or has stopped reading, or a shutdown
-    // has run out of time and canceled this task. A line that's too long is a bad line.
-    if reason is not :too_long {
-      input = unhandled_input(connection)
-      tasks.uncanceled(forever, () => send_unanswered(input, session))
+  serve_node(edit connection, Hub.join(name)) catch e {
+    return match e {
+      Refusal(refusal) => connection.send(wire.refusal_line(refusal))
+      Interrupted(write) =>
+        connection.send(concat([write.unwritten, wire.refusal_line(:session_ended)]))
+      listener.EndReason(reason) => fail reason
     }
-
-    fail reason
   }
 
   connection.send(wire.bad_line)
 }
 
+// Returns at a bad line. It leaves the goodbye to its caller, since a node that has stopped reading
+// mustn't keep its next connection waiting.
+fn serve_node(edit connection: listener.Connection, session: Session) {
+  // However a connection ends, its last lines are handled before it gives up its turn, unless the
+  // next is a bad line.
+  claim before Hub.leave {
+    answer_until_bad_line returned _
+      or answer_until_bad_line failed listener.EndReason(:too_long)
+      or send_unanswered called
+  }
+
+  _open = OpenSession { session }
+  answer_until_bad_line(edit connection, session) catch e {
+    // What the node wrote still counts, whether it has gone, has stopped reading or has dialed in
+    // again, or a shutdown has run out of time and canceled this task.
+    if e is not listener.EndReason(:too_long) {
+      input = unhandled_input(connection)
+      tasks.uncanceled(forever, () => {
+        send_unanswered(input, session) catch Refusal(_) {}  // A reset discards the rest.
+      })
+    }
+
+    fail e
+  }
+}
+
+fn wait_for_turn(session: Session) -> Bool {
+  change_for(session).wait_until(forever, () => Hub.has_turn(session))
+}
+
 fn answer_until_bad_line(edit connection: listener.Connection, session: Session) {
-  write(edit connection, "ok\n")
+  if not wait_for_turn(session) { fail listener.EndReason.draining }
+  write(edit connection, session, "ok\n")
   connection.read_timeout = wire.read_timeout
   connection.idle_timeout = forever  // A node that is cut off may have nothing to say for long.
   loop {
     line = next_line(edit connection, session) else continue
     match take (parse_request(line) else return) {
       :send(content) => {
-        write(edit connection, send(session, content))
+        write(edit connection, session, send(session, content))
         let_receiver_take_it()
       }
       :ping => {
         while Hub.has_news(session) { deliver_batch(edit connection, session) }
-        write(edit connection, "pong\n")
+        write(edit connection, session, "pong\n")
       }
     }
   }
@@ -111,13 +142,17 @@ fn unhandled_input(connection: listener.Connection) -> List<u8> {
 
 // Handles the whole lines, up to the first bad one, of a node that can't be answered.
 fn send_unanswered(input: [u8], session: Session) {
+  _ = wait_for_turn(session)  // A shutdown may have canceled the first wait.
   var unread = input
   while split_line(unread) is some((line, rest)) {
     unread = rest
-    request = parse_request(line) else return
-    :send(content) = take request else continue
-    let_receiver_take_it()
-    _ = send(session, content)
+    match take (parse_request(line) else return) {
+      :send(content) => {
+        let_receiver_take_it()
+        _ = send(session, content)
+      }
+      :ping => _ = tasks.yield_now()
+    }
   }
 }
 
@@ -153,7 +188,7 @@ fn deliver_batch(edit connection: listener.Connection, session: Session) {
     lines.add("message {delivered.id} {delivered.content.kind_and_body()}\n")
   }
 
-  if not lines.is_empty() { write(edit connection, lines) }
+  if not lines.is_empty() { write(edit connection, session, lines) }
 
   // Other tasks need their turns between batches, even if this one had nothing to write.
   if Hub.has_news(session) and not tasks.yield_now() { fail listener.EndReason.draining }
@@ -174,7 +209,8 @@ fn send(session: Session, take content: Content) -> Text {
 
 // Goes on reading while it waits, as `listener.Connection.send_while_reading` does. That one can't
 // be interrupted without resetting the connection, since it doesn't say how much it has written.
-fn write(edit connection: listener.Connection, lines: [u8]) {
+fn write(edit connection: listener.Connection, session: Session, lines: [u8]) {
+  stop_if_ended(session, lines)
   var unwritten = write_some(connection.socket, lines)
   if unwritten.is_empty() { return connection.mark_idle() }
 
@@ -183,7 +219,8 @@ fn write(edit connection: listener.Connection, lines: [u8]) {
   while not unwritten.is_empty() {
     if Clock.monotonic() >= deadline or tasks.is_canceled() { fail listener.EndReason.aborted }
     may_read = has_more_input and has_room_for_input(connection)
-    wait_for_socket(connection.socket, may_read)
+    stop_if_ended(session, unwritten)
+    tasks.cancel_on_wake(change_for(session), () => wait_for_socket(connection.socket, may_read))
     if may_read and Net.peek(connection.socket) is :has_input {
       // A node that has closed its sending side may still be reading.
       connection.fill_buffer() catch :closed { has_more_input = false }
@@ -195,6 +232,10 @@ fn write(edit connection: listener.Connection, lines: [u8]) {
   }
 
   connection.mark_idle()
+}
+
+fn stop_if_ended(session: Session, unwritten: [u8]) {
+  if not Hub.is_current(session) { fail Interrupted { unwritten: copy unwritten } }
 }
 
 // Returns the bytes that there was no room for.

@@ -10,6 +10,7 @@ import ./replay { Comparison, Replay, Report, happened_instead, has_happened }
 import ./triggers { Rule, Trigger, Triggers }
 
 const node_news = tasks.Notify.new()
+const session_changes = tasks.Notify.new()
 pub const run_changed = tasks.Notify.new()  // for controllers that are waiting
 
 // How much one run may hold. Each message has a vector clock, whose size is the number of nodes.
@@ -21,8 +22,9 @@ pub data Quota {
   triggers: Size = 1_000,
 }
 
-// One connection's hold on a node's name, which lasts until another connection gives that name
-// or the run is reset.
+// One connection's hold on a node's name. It's open until its lines have all been handled, or the
+// run is reset. A name's open sessions take turns at sending, oldest first, and only the newest is
+// delivered to.
 pub data Session { name: Word, number: Int }
 
 pub type Refusal =
@@ -41,6 +43,9 @@ pub type Refusal =
 
 pub shared port Hub = Relay {
   join,
+  leave,
+  is_current,
+  has_turn,
   send,
   next_delivery,
   has_news,
@@ -73,7 +78,8 @@ pub type Relay {
   replay: Replay? = none,  // stays in force after it finishes or diverges, until `resume`
   body_bytes: Size = 0,
   queues: Queues = Queues.new(),
-  sessions: Map<Word, Int> = Map(),
+  sessions: Map<Word, Int> = Map(),             // each name's newest
+  open_sessions: Map<Word, List<Int>> = Map(),  // oldest first
   session_count: Int = 0,
   reset_count: Int = 0,
 }
@@ -86,6 +92,14 @@ pub type Relay {
   claim every _, number in @sessions { number <= @session_count }
   claim every method { old @session_count <= @session_count }
   claim every method except [join, reset] { identical(@sessions, old @sessions) }
+
+  // Only its own connection or a reset closes a session.
+  claim every method except [join, leave, reset] { identical(@open_sessions, old @open_sessions) }
+  claim every _, numbers in @open_sessions {
+    every j in 0..numbers.size {
+      numbers[j] <= @session_count and every i in 0..j { numbers[i] < numbers[j] }
+    }
+  }
 
   // Only a controller or a trigger makes or heals a cut. `send` says what a trigger may do.
   claim every method except [change_cuts, send, reset] { identical(@ledger.cuts, old @ledger.cuts) }
@@ -163,6 +177,9 @@ pub fn Relay.new(quota: Quota = Quota {}) -> Relay { Relay { quota } }
 // Woken when `has_news` may have become true for this node.
 pub fn news_for(name: Word) -> tasks.Notify { node_news.derive_from_text(name) }
 
+// Woken when the session gets its turn, or stops being current.
+pub fn change_for(session: Session) -> tasks.Notify { session_changes.derive(session.number) }
+
 // The newer connection wins, since a node that was killed may never have closed its old one.
 pub fn Relay.join(edit self, name: Word) -> Session fails Refusal {
   claim succeeds == (old @sessions.size < @quota.nodes or (old @sessions).has(name))
@@ -175,23 +192,68 @@ pub fn Relay.join(edit self, name: Word) -> Session fails Refusal {
     }
   }
 
+  // The older sessions stay open, so that their last lines can be handled.
+  claim if succeeds {
+    every session: Session {
+      @is_open(session) == (session == result or (old self).is_open(session))
+    }
+  }
+
   if @sessions.size >= @quota.nodes and not @sessions.has(name) { fail :too_many_nodes }
+  if @sessions.get(name) is some(number) { change_for(Session { name, number }).wake_all() }
   @session_count += 1
   @sessions[name] = @session_count
+  @open_sessions.get_or_insert(name, []).push(@session_count)
   news_for(name).wake_all()
   Session { name, number: @session_count }
 }
 
-fn Relay.is_current(self, session: Session) -> Bool {
+// Closes a session, and gives the next its turn.
+pub fn Relay.leave(edit self, session: Session) {
+  claim every other: Session {
+    @is_open(other) == (other != session and (old self).is_open(other))
+  }
+
+  edit numbers = @open_sessions.get(session.name) else return
+  numbers.retain(number => number != session.number)
+  if numbers.first() is some(number) { change_for(Session { ..session, number }).wake_all() }
+}
+
+// Whether no newer connection has given the name, and the run hasn't been reset.
+pub fn Relay.is_current(self, session: Session) -> Bool {
   @sessions.get(session.name) == session.number
+}
+
+fn Relay.is_open(self, session: Session) -> Bool {
+  @open_sessions.get(session.name) is some(numbers) and numbers.has(session.number)
+}
+
+fn Relay.may_send(self, session: Session) -> Bool {
+  claim result
+    == (@is_open(session) and every other: Session {
+      if other.name == session.name and @is_open(other) { session.number <= other.number }
+    })
+
+  @open_sessions.get(session.name) is some(numbers) and numbers.first() == session.number
+}
+
+fn Relay.may_receive(self, session: Session) -> Bool { @is_current(session) and @may_send(session) }
+
+// Fails if its turn will never come.
+pub fn Relay.has_turn(self, session: Session) -> Bool fails Refusal {
+  claim succeeds == @is_open(session)
+  claim if succeeds { result == @may_send(session) }
+
+  if not @is_open(session) { fail :session_ended }
+  @may_send(session)
 }
 
 pub fn Relay.send(edit self, session: Session, content: Frozen<Content>) -> MessageId
     fails Refusal {
-  // It's refused only for an old session or a full run, and then nothing changes.
+  // It's refused only out of turn or in a full run, and then nothing changes.
   spec has_room = old @ledger.entries.size < old @quota.messages
     and old @body_bytes + content.body.size <= old @quota.body_bytes
-  claim if not (old self).is_current(session) {
+  claim if not (old self).may_send(session) {
     fails :session_ended
   } else if has_room {
     succeeds
@@ -227,7 +289,7 @@ pub fn Relay.send(edit self, session: Session, content: Frozen<Content>) -> Mess
     cuts_follow(old @triggers, session.name, content.value, old @ledger.cuts, @ledger.cuts)
   }
 
-  if not @is_current(session) { fail :session_ended }
+  if not @may_send(session) { fail :session_ended }
   if @ledger.entries.size >= @quota.messages
       or @body_bytes + content.body.size > @quota.body_bytes {
     fail :run_is_full
@@ -339,7 +401,7 @@ pub fn Relay.has_news(self, session: Session) -> Bool {
     }
   }
 
-  if not @is_current(session) { return true }
+  if not @may_receive(session) { return true }
   if @replay is not none { return @due_receiver() == session.name }
   @queues.has_any_for(session.name)
 }
@@ -347,7 +409,7 @@ pub fn Relay.has_news(self, session: Session) -> Bool {
 // Takes one message out of this node's line, and returns it unless it has to be dropped or skipped.
 // A message counts as delivered from this call on, so make it only when ready to write the message.
 pub fn Relay.next_delivery(edit self, session: Session) -> Message? fails Refusal {
-  claim succeeds == (old self).is_current(session)
+  claim succeeds == (old self).may_receive(session)
   claim if fails { identical(self, old self) }
 
   // What a node is handed was sent to it, hasn't been delivered before, and crosses no cut.
@@ -368,7 +430,7 @@ pub fn Relay.next_delivery(edit self, session: Session) -> Message? fails Refusa
   }
 
   // The message whose turn it is does get handed over, unless a cut stops it.
-  claim if (old self).is_current(session)
+  claim if (old self).may_receive(session)
       and (old self).next_for(session.name) is some(id)
       and (old @ledger).is_queued_for(id, session.name) {
     if (old @ledger).is_cut(id.sender, session.name) {
@@ -392,7 +454,7 @@ pub fn Relay.next_delivery(edit self, session: Session) -> Message? fails Refusa
     }
   }
 
-  if not @is_current(session) { fail :session_ended }
+  if not @may_receive(session) { fail :session_ended }
 
   // A line may still have messages that were dropped or replayed, which the ledger won't deliver.
   next = if @replay is none { @queues.pop(session.name) } else { @due_for(session.name) }
@@ -628,11 +690,15 @@ pub fn Relay.reset(edit self) -> List<Listed> {
   claim @ledger.entries.is_empty() and @ledger.cuts.is_empty()
   claim @triggers.by_number.is_empty() and @replay is none
   claim every name: Word { @queues.line(name).is_empty() }
-  claim every session: Session { not @is_current(session) }
+  claim every session: Session { not @is_current(session) and not @is_open(session) }
 
   dropped =
     @ledger.list_held().map(item => Listed { message: item.message, fate: :dropped(:reset) })
   @wake_everyone()
+  for name, numbers in @open_sessions {
+    for number in numbers { change_for(Session { name, number }).wake_all() }
+  }
+
   @reset_count += 1
 
   // Sessions go on counting, so that one from the old run can't pass for one from the new.

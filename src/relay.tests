@@ -28,6 +28,28 @@ test "a session from before a reset can't act in the new run" {
   expect relay.next_delivery(before) fails :session_ended
 }
 
+test "a name's sessions send in turn, oldest first, and only the newest receives" {
+  var relay = Relay.new()
+  sessions = List.filled_by(3, _ => relay.join("a"))
+  for turn, session in sessions {
+    for later in sessions[turn + 1..] {
+      expect not relay.has_turn(later)
+      expect relay.send(later, content_for("a")) fails :session_ended
+      expect relay.next_delivery(later) fails :session_ended
+    }
+
+    expect relay.send(session, content_for("a")).number == turn + 1
+    if turn < 2 {
+      expect relay.next_delivery(session) fails :session_ended
+    } else {
+      expect relay.next_delivery(session)?.id.number == 1
+    }
+
+    relay.leave(session)
+    expect relay.has_turn(session) fails :session_ended
+  }
+}
+
 test "a cut that is over the quota is refused, unless it's already in force" {
   var relay = Relay.new(Quota { cuts: 1 })
   relay.change_cuts(:make(:one_way(:exactly("a"), :anything)))

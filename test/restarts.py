@@ -1,6 +1,9 @@
 #!/usr/bin/env python3
 """Restarts nodes on real sockets, while the built relay is still busy with their last lines."""
-from harness import NODE_PORT, Client, node, run
+import contextlib
+import time
+
+from harness import CONTROL_PORT, NODE_PORT, Client, background, node, run
 
 
 def sends(first, last):
@@ -50,9 +53,83 @@ def an_older_connection_that_is_still_open_is_ended(_control):
     assert node("b").ping() == [*messages(1, 2), "message a:3 y"]
 
 
+def behind_with(count):
+    """Returns a connection of a's that has stopped reading, and has this many lines unhandled."""
+    a = node("a")
+    node("bulk").flood(f"send a bulk {'x' * (1 << 20)}\n", 50)
+    a.write("send c x\n" * count)
+    a.wait_until_transmitted()
+    return a
+
+
+def dial_in_during_a_long_handover(control, count):
+    """Returns the older connection and the waiting one, which has written a line of its own."""
+    control.flood("".join(f"isolate spare{index}\n" for index in range(200)), 1)  # to slow it down
+    control.ask("on a c x notify")
+    older, waiting = behind_with(count), Client(NODE_PORT)
+    waiting.write("node a\nsend c waiting\n")
+    assert control.ask("wait trigger 1 1 20000")[0].startswith("ok ")
+    return older, waiting
+
+
+def one_that_has_stopped_reading_delays_nobody_and_is_told_in_the_end(control):
+    older = behind_with(1000)
+    started = time.monotonic()
+    a = node("a")
+    assert time.monotonic() - started < 10
+    assert control.ask("clock a:1000")[0].startswith("ok a:1000 ")
+
+    *heard, goodbye = older.file.read().splitlines()
+    assert goodbye == "error session_ended"
+    body = "x" * (1 << 20)
+    assert heard + a.ping() == [f"message bulk:{number} bulk {body}" for number in range(1, 51)]
+
+
+def one_that_never_stops_writing_is_ended_too(control):
+    def write_until_closed():
+        with contextlib.suppress(OSError):
+            while not is_over:
+                older.write("send c x\n" + "ping\n" * 1000)
+
+    older, is_over = node("a"), False
+    control.ask("on a c x notify")
+    with background(write_until_closed), background(older.read_to_end):
+        assert control.ask("wait trigger 1 10 20000")[0].startswith("ok ")
+        a = node("a")
+        count = int(control.ask("wait trigger 1 1 0")[0].split()[1])
+        time.sleep(0.2)
+        assert a.ask("send c y", "sent") == [f"sent a:{count + 1}"]
+        is_over = True
+
+
+def others_are_served_during_a_handover_and_a_reset_ends_it(control):
+    older, waiting = dial_in_during_a_long_handover(control, 900_000)
+    assert node("d").ask("send d self", "message") == ["sent d:1", "message d:1 self"]
+    assert control.ask("wait trigger 1 900000 0") == ["error timed_out"]
+    control.ask("reset")
+    assert waiting.file.read() == "error session_ended\n"
+    assert older.file.read().endswith("x\nerror session_ended\n")
+    assert node("a").ask("send c fresh", "sent") == ["sent a:1"]
+    assert control.ask("messages") == ["message a:1 c fresh held queued", "ok 1"]
+
+
+def a_shutdown_during_a_handover_lists_both_connections_lines(relay):
+    count = 900_000
+    _connections = dial_in_during_a_long_handover(Client(CONTROL_PORT), count)
+    relay.terminate()
+    printed = relay.communicate(timeout=120)[0].splitlines()
+    assert [line for line in printed if line.startswith("message a:")] == [
+        *(f"message a:{number} c x held queued" for number in range(1, count + 1)),
+        f"message a:{count + 1} c waiting held queued",
+    ]
+
+
 run([
     a_node_reads_ok_once_its_last_lines_are_handled,
     a_node_restarts_fifty_times,
     a_node_restarts_fifty_times_without_reading_its_ok,
     an_older_connection_that_is_still_open_is_ended,
-])
+    one_that_has_stopped_reading_delays_nobody_and_is_told_in_the_end,
+    one_that_never_stops_writing_is_ended_too,
+    others_are_served_during_a_handover_and_a_reset_ends_it,
+], a_shutdown_during_a_handover_lists_both_connections_lines)

@@ -1,7 +1,7 @@
 # Notes
 
 ## Open questions about the spec
-- **Should a released message get through before the controller's next command?** It may not. If `release a:1` and `cut a b` are written together, a:1 is `dropped cut`. To be certain, put `wait message` between them.
+None.
 
 ## Rules that must always hold
 1. No message crosses a cut while it is in force.
@@ -26,6 +26,8 @@
 - Making a cut that is already in force changes nothing. Healing one that isn't is `error no_such_cut`, but a trigger that does so is ignored.
 - A message for a node that isn't connected waits for it, as `held queued`. To lose a crashed node's messages, isolate it.
 - A node gets its messages in the order that they were sent or released. `release all` goes in the order that they were sent, and stops if another controller resets the run.
+- A receiver is behind, and a release doesn't wait for it, while its connection has no room for a write, until the lines that it wrote meanwhile have been handled, or if 256 messages are ahead in its line. So a release of megabytes can leave even an idle receiver behind.
+- During a replay, a release waits for as long as the next step is a delivery that an idle receiver can take, whichever message that is.
 - A node that dials in again keeps its message numbers and its clock. Its old connection, like any after a reset, gets `error session_ended` and is closed. One that is behind has the rest of what it was handed first.
 - A connection that is waiting for an older one reads nothing until its turn. If a newer one has come by then, it reads `ok` and `error session_ended`. If a reset comes first, it reads only the error.
 - A name counts toward the 128 nodes from when it first dials in until a reset.

@@ -120,6 +120,8 @@ A reply is any number of lines of data, and then one that begins with `ok` or `e
 | `wait replay MS` | Waits until the replay finishes or diverges, and reports on it. |
 | `resume` | Ends the replay, and lets the other messages go. |
 
+`release`, `release all` and `resume` reply once idle receivers have been given the messages that were let go, unless a cut or a replay stops those. So the next command can't overtake them, even in the same write. A receiver that's absent or behind never holds up the controller. Its messages stay `held queued`, and a later cut may drop them.
+
 A wait ends if another controller resets the run, since the next run uses the same ids. Its reply is then `error no_such_message`, `error no_such_trigger` or `error no_replay`.
 
 A FATE is `delivered`, `held trigger N`, `held queued` (until its receiver takes it, or a replay lets it go), `dropped cut`, `dropped trigger N`, `dropped controller` or `dropped reset`.

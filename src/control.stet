@@ -45,6 +45,8 @@ fn run(edit connection: listener.Connection, command: Command) -> Text {
   claim never uses Hub.join
   claim never uses Hub.send
   claim never uses Hub.next_delivery
+  claim never uses Hub.leave
+  claim never uses Hub.set_ready
 
   // A run is only changed as the command says.
   claim before Hub.change_cuts(change) { command == :change_cuts(change) }
@@ -98,7 +100,10 @@ fn run(edit connection: listener.Connection, command: Command) -> Text {
     :remove_trigger(number) => Hub.remove_trigger(number)
     :wait_for_trigger(number, times, timeout) =>
       return wait_for_trigger(edit connection, number, times, timeout)
-    :release(id) => Hub.release(id)
+    :release(id) => {
+      Hub.release(id)
+      let_receivers_take([id])
+    }
     :release_all => return "ok {release_all()}\n"
     :drop(id) => Hub.drop(id)
     :history(id) => return send_lines(edit connection, Hub.history(id), step => "{step}\n")
@@ -108,7 +113,7 @@ fn run(edit connection: listener.Connection, command: Command) -> Text {
       wait_until(edit connection, timeout, :no_replay, () => not Hub.is_replay_waiting())
       return send_report(edit connection, Hub.replay_report())
     }
-    :resume => Hub.resume()
+    :resume => let_receivers_take(Hub.resume())
   }
 
   "ok\n"
@@ -117,15 +122,26 @@ fn run(edit connection: listener.Connection, command: Command) -> Text {
 // Returns how many it released. There may be a million, so other tasks get their turns meanwhile.
 fn release_all() -> Int {
   run_number = Hub.run_number()
+  ids = Hub.releasable()
   var count = 0
-  for id in Hub.releasable() {
+  for id in ids {
     if not tasks.yield_now() { fail listener.EndReason.draining }
     if Hub.run_number() != run_number { break }   // Another controller has reset the run.
     Hub.release(id) catch :not_held { continue }  // Another controller has dealt with it.
     count += 1
   }
 
+  let_receivers_take(ids)
   count
+}
+
+// Comes after messages are let go, or the next command could overtake them. It only waits for the
+// relay's own tasks, and never for a node that is absent or behind.
+fn let_receivers_take(ids: [MessageId]) {
+  for id in ids {
+    is_settled = run_changed.wait_until(forever, () => not Hub.is_about_to_deliver(id))
+    if not is_settled or not tasks.yield_now() { fail listener.EndReason.draining }
+  }
 }
 
 fn wait_for_message(

@@ -44,6 +44,7 @@ pub fn handle_connection(edit connection: listener.Connection) {
     Hub.send,
     Hub.next_delivery,
     Hub.has_news,
+    Hub.set_ready,
     Hub.memory_to_keep_free,
   ]
   claim before Hub.join(name) { parse_greeting returned some(name) }
@@ -93,6 +94,7 @@ fn serve_node(edit connection: listener.Connection, session: Session) {
     // What the node wrote still counts, whether it has gone, has stopped reading or has dialed in
     // again, or a shutdown has run out of time and canceled this task.
     if e is not listener.EndReason(:too_long) {
+      Hub.set_ready(session, false)
       input = unhandled_input(connection)
       tasks.uncanceled(forever, () => {
         send_unanswered(input, session) catch Refusal(_) {}  // A reset discards the rest.
@@ -116,8 +118,9 @@ fn answer_until_bad_line(edit connection: listener.Connection, session: Session)
     line = next_line(edit connection, session) else continue
     match take (parse_request(line) else return) {
       :send(content) => {
-        write(edit connection, session, send(session, content))
-        let_receiver_take_it()
+        reply = send(session, content)
+        let_receiver_take_it()  // This comes first, so that a node which has read `sent` is ready.
+        write(edit connection, session, reply)
       }
       :ping => {
         while Hub.has_news(session) { deliver_batch(edit connection, session) }
@@ -176,6 +179,9 @@ fn split_line(input: [u8]) -> ([u8], [u8])? {
 fn next_line(edit connection: listener.Connection, session: Session) -> List<u8>? {
   if connection.buffered().has('\n') { return connection.read_line(max_line_size) }
   deliver_batch(edit connection, session)
+
+  // Megabytes of lines may have arrived while the batch was being written, and they go first.
+  Hub.set_ready(session, not connection.buffered().has('\n'))
   connection.read_line_or(max_line_size, news_for(session.name), () => Hub.has_news(session))
 }
 
@@ -214,6 +220,7 @@ fn write(edit connection: listener.Connection, session: Session, lines: [u8]) {
   var unwritten = write_some(connection.socket, lines)
   if unwritten.is_empty() { return connection.mark_idle() }
 
+  Hub.set_ready(session, false)
   connection.send("")  // A shutdown now gives the node time to read the rest.
   var deadline = Clock.monotonic() + wire.write_timeout, has_more_input = true
   while not unwritten.is_empty() {

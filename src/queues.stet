@@ -1,4 +1,5 @@
 // Each receiver's line of messages, in the order that they became free to go.
+import ./ledger { Ledger }
 import ./message { MessageId, Word }
 
 pub type Queues { by_receiver: Map<Word, Deque<MessageId>> = Map() }
@@ -17,6 +18,27 @@ pub fn Queues.has_any_for(self, receiver: Word) -> Bool {
   claim result == (@line(receiver).size > 0)
 
   @by_receiver.get(receiver) is some(queue) and not queue.is_empty()
+}
+
+pub fn Queues.is_among_first(self, receiver: Word, count: Size, id: MessageId) -> Bool {
+  queue = @by_receiver.get(receiver) else return false
+  for at in 0..min(count, queue.size) {
+    if queue[at] == id { return true }
+  }
+
+  false
+}
+
+pub fn Queues.list(self, receiver: Word) -> List<MessageId> {
+  if @by_receiver.get(receiver) is some(queue) { queue.map(id => id) } else { [] }
+}
+
+pub fn Queues.retain_queued(edit self, ledger: Ledger) {
+  claim every name: Word {
+    @line(name) == (old self).line(name).filter(id => ledger.fate(id) == :queued)
+  }
+
+  for _, edit queue in @by_receiver { queue.retain(id => ledger.fate(id) == :queued) }
 }
 
 pub fn Queues.push(edit self, receiver: Word, id: MessageId) {

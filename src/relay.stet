@@ -13,6 +13,9 @@ const node_news = tasks.Notify.new()
 const session_changes = tasks.Notify.new()
 pub const run_changed = tasks.Notify.new()  // for controllers that are waiting
 
+// A node that has this many messages to take first is behind, however fast it reads.
+const backlog_size = 256
+
 // How much one run may hold. Each message has a vector clock, whose size is the number of nodes.
 pub data Quota {
   nodes: Size = 128,
@@ -49,6 +52,8 @@ pub shared port Hub = Relay {
   send,
   next_delivery,
   has_news,
+  set_ready,
+  is_about_to_deliver,
   memory_to_keep_free,
   fate,
   list_messages,
@@ -78,8 +83,9 @@ pub type Relay {
   replay: Replay? = none,  // stays in force after it finishes or diverges, until `resume`
   body_bytes: Size = 0,
   queues: Queues = Queues.new(),
-  sessions: Map<Word, Int> = Map(),             // each name's newest
+  sessions: Map<Word, Int> = Map(),  // each name's newest
   open_sessions: Map<Word, List<Int>> = Map(),  // oldest first
+  ready: Set<Word> = Set(),  // the nodes whose connections will take a message without delay
   session_count: Int = 0,
   reset_count: Int = 0,
 }
@@ -125,7 +131,7 @@ pub type Relay {
     if entry.fate is :queued { @queues.line(entry.content.receiver).has(id) }
   }
 
-  claim every method except [send, release, next_delivery, reset] {
+  claim every method except [send, release, next_delivery, resume, reset] {
     identical(@queues, old @queues)
   }
 
@@ -200,7 +206,12 @@ pub fn Relay.join(edit self, name: Word) -> Session fails Refusal {
   }
 
   if @sessions.size >= @quota.nodes and not @sessions.has(name) { fail :too_many_nodes }
-  if @sessions.get(name) is some(number) { change_for(Session { name, number }).wake_all() }
+  if @sessions.get(name) is some(number) {
+    older = Session { name, number }
+    @set_ready(older, false)
+    change_for(older).wake_all()
+  }
+
   @session_count += 1
   @sessions[name] = @session_count
   @open_sessions.get_or_insert(name, []).push(@session_count)
@@ -214,6 +225,7 @@ pub fn Relay.leave(edit self, session: Session) {
     @is_open(other) == (other != session and (old self).is_open(other))
   }
 
+  @set_ready(session, false)
   edit numbers = @open_sessions.get(session.name) else return
   numbers.retain(number => number != session.number)
   if numbers.first() is some(number) { change_for(Session { ..session, number }).wake_all() }
@@ -404,6 +416,27 @@ pub fn Relay.has_news(self, session: Session) -> Bool {
   if not @may_receive(session) { return true }
   if @replay is not none { return @due_receiver() == session.name }
   @queues.has_any_for(session.name)
+}
+
+// Controllers wait for a node that is ready, so its connection has to take that back before it does
+// anything that may be slow.
+pub fn Relay.set_ready(edit self, session: Session, is_ready: Bool) {
+  if not @is_current(session) { return }
+  if is_ready {
+    _ = @ready.add(session.name)
+  } else if @ready.swap_remove(session.name) {
+    run_changed.wake_all()
+  }
+}
+
+// Whether a message that was let go only needs a ready node's task to have its turn. In a replay,
+// that goes for whichever message is due, since each delivery may let the next one go.
+pub fn Relay.is_about_to_deliver(self, id: MessageId) -> Bool {
+  if @replay is not none { return @due_receiver() is some(name) and @ready.has(name) }
+  @ledger.entries.get(id) is some(entry)
+    and entry.fate is :queued
+    and @ready.has(entry.content.receiver)
+    and @queues.is_among_first(entry.content.receiver, backlog_size, id)
 }
 
 // Takes one message out of this node's line, and returns it unless it has to be dropped or skipped.
@@ -659,13 +692,26 @@ pub fn Relay.replay_report(self) -> Report fails Refusal {
   (@replay else fail :no_replay).report(@ledger)
 }
 
-// Ends a replay, so that the messages which it kept back can go.
-pub fn Relay.resume(edit self) fails Refusal {
+// Ends a replay, so that the messages which it kept back can go. Returns those that are for ready
+// nodes, in the order that each will take them.
+pub fn Relay.resume(edit self) -> List<MessageId> fails Refusal {
   claim succeeds == (old @replay is not none) and @replay is none
+
+  // The lines keep their order, and lose just the messages that are no longer queued.
+  claim if fails { identical(self, old self) }
+  claim if succeeds {
+    every name: Word {
+      @queues.line(name) == (old @queues).line(name).filter(id => @ledger.fate(id) == :queued)
+    }
+  }
 
   if @replay is none { fail :no_replay }
   @replay = none
+
+  // What the replay delivered is still in the lines, where it would pass for a backlog.
+  @queues.retain_queued(@ledger)
   @wake_everyone()
+  @ready.keys().flat_map(name => @queues.list(name))
 }
 
 fn Relay.wake_everyone(self) {

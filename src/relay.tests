@@ -50,6 +50,21 @@ test "a name's sessions send in turn, oldest first, and only the newest receives
   }
 }
 
+test "a message is about to be delivered only to a ready node that has no backlog" {
+  var relay = Relay.new()
+  a = relay.join("a")
+  b = relay.join("b")
+  ids = List.filled_by(257, _ => relay.send(a, content_for("b")))
+  expect not relay.is_about_to_deliver(ids[0])
+  relay.set_ready(b, true)
+  expect relay.is_about_to_deliver(ids[255]) and not relay.is_about_to_deliver(ids[256])
+  _ = relay.next_delivery(b)
+  expect relay.is_about_to_deliver(ids[256]) and not relay.is_about_to_deliver(ids[0])
+
+  if each(true, false) { relay.leave(b) } else { _ = relay.join("b") }
+  expect not relay.is_about_to_deliver(ids[1])
+}
+
 test "a cut that is over the quota is refused, unless it's already in force" {
   var relay = Relay.new(Quota { cuts: 1 })
   relay.change_cuts(:make(:one_way(:exactly("a"), :anything)))

@@ -1,5 +1,8 @@
 #!/usr/bin/env python3
 """Pipes scripts into the built relay, where a release and the next command come in one write."""
+import random
+import time
+
 from harness import node, run
 
 
@@ -29,7 +32,95 @@ def a_release_does_not_wait_for_an_absent_receiver(control):
     assert control.ask("wait message a:1 0") == ["ok dropped cut"]
 
 
+def a_script_does_the_same_typed_or_piped(control):
+    """A simulation lets a receiver have a turn between any two commands, so it misses some races."""
+
+    def outcome_of(script, is_replay, is_piped):
+        control.ask("reset")
+        a, b = node("a"), node("b")
+        control.ask("on a b x hold")
+        if is_replay:
+            steps = [f"sent a:{number} b x" for number in range(1, 7)]
+            control.ask("\n".join(["replay", *steps, "delivered a:3", "delivered a:1", "ok 8"]))
+        a.flood("send b x\n", 6)
+        if is_piped:
+            return pipe(control, script, len(script)), b.ping(), control.ask("messages")
+        replies, heard = [], []
+        for command in script:
+            replies += control.ask(command)
+            heard += b.ping()
+        return replies, heard, control.ask("messages")
+
+    commands = ["release a:{}"] * 4 + ["release all", "drop a:{}", "cut a b", "heal all", "resume"]
+    for seed in range(300):
+        draw = random.Random(seed)
+        script = [draw.choice(commands).format(draw.randint(1, 6)) for _ in range(8)]
+        assert outcome_of(script, seed % 2, True) == outcome_of(script, seed % 2, False), script
+
+
+def a_release_of_many_batches_comes_before_the_next_cut(control):
+    receivers = {name: node(name) for name in "bcd"}
+    control.ask("on a * x hold")
+    node("a").flood("send b x\nsend c x\nsend d x\n" * 1000, 3)
+    assert pipe(control, ["release all", "cut a *", "held"], 3) == ["ok 9000", "ok", "ok 0"]
+    for first, receiver in enumerate(receivers.values(), 1):
+        assert receiver.ping() == [f"message a:{number} x" for number in range(first, 9001, 3)]
+
+
+def a_node_is_idle_as_soon_as_it_has_read_its_reply(control):
+    a = node("a")
+    for number in range(1, 501):
+        control.ask("heal all")
+        control.ask("on a b x times 1 hold")
+        a.ask("send b x", "sent")
+        b = node("b")
+        if number % 2:
+            b.ask("send away hello", "sent")
+        pipe(control, [f"release a:{number}", "cut a b"], 2)
+        assert b.ping() == [f"message a:{number} x"]
+
+
+def a_receiver_that_has_caught_up_is_idle_again(control):
+    a, b = node("a"), node("b")
+    control.ask("on a b x hold")
+    a.ask("send b x", "sent")
+    a.flood(f"send b bulk {'x' * (1 << 20)}\n", 50)
+    for _ in range(50):  # It reads slowly, so that even the last write has to wait.
+        time.sleep(0.01)
+        assert b.read().endswith("x")
+    assert pipe(control, ["release a:1", "cut a b", "held"], 3) == ["ok", "ok", "ok 0"]
+    assert b.ping() == ["message a:1 x"]
+
+
+def a_release_does_not_wait_for_a_receiver_that_stops_reading(control):
+    _b = node("b")
+    control.ask("on a b x hold")
+    node("a").flood(f"send b x {'x' * (1 << 20)}\n", 50)
+    started = time.monotonic()
+    assert pipe(control, ["release all", "cut a b"], 2) == ["ok 50", "ok"]
+    assert time.monotonic() - started < 10
+    assert control.ask("held")[-2] == "message a:50 b x held queued"
+
+
+def a_release_does_not_wait_behind_a_backlog(control):
+    a, other = node("a"), node("other")
+    a.flood("send b x\n" * 1000, 100)
+    control.ask("on other b x hold")
+    other.ask("send b x", "sent")
+    control.flood("".join(f"isolate spare{index}\n" for index in range(999)), 1)  # to slow it down
+    control.ask("cut a b")
+    control.write("wait message a:1000 60000\nrelease other:1\nwait message a:100000 0\n")
+    _b = node("b")
+    assert [control.read() for _ in range(3)] == ["ok dropped cut", "ok", "error timed_out"]
+
+
 run([
     a_release_comes_before_the_next_cut,
     a_release_does_not_wait_for_an_absent_receiver,
+    a_script_does_the_same_typed_or_piped,
+    a_release_of_many_batches_comes_before_the_next_cut,
+    a_node_is_idle_as_soon_as_it_has_read_its_reply,
+    a_receiver_that_has_caught_up_is_idle_again,
+    a_release_does_not_wait_for_a_receiver_that_stops_reading,
+    a_release_does_not_wait_behind_a_backlog,
 ])

@@ -51,15 +51,13 @@ pub fn handle_connection(edit connection: listener.Connection) {
   claim Hub.join.calls.size <= 1
   claim before Hub.send(session, _) { Hub.join returned session }
   claim before Hub.next_delivery(session) { Hub.join returned session }
-  claim before Hub.leave(session) { Hub.join returned session }
 
   // Nothing is written, not even `ok`, until the node's older connections have all been handled.
   claim before write(_, session, _) { Hub.has_turn(session) returned true }
 
   // Once a write or a read has shown that the node has gone, nothing more is delivered to it.
   claim before Hub.next_delivery {
-    write_some never failed
-      and write never failed
+    write never failed
       and listener.Connection.read_line never failed
       and listener.Connection.read_line_or never failed
   }
@@ -81,12 +79,9 @@ pub fn handle_connection(edit connection: listener.Connection) {
 // Returns at a bad line. It leaves the goodbye to its caller, since a node that has stopped reading
 // mustn't keep its next connection waiting.
 fn serve_node(edit connection: listener.Connection, session: Session) {
-  // However a connection ends, its last lines are handled before it gives up its turn, unless the
-  // next is a bad line.
-  claim before Hub.leave {
-    answer_until_bad_line returned _
-      or answer_until_bad_line failed listener.EndReason(:too_long)
-      or send_unanswered called
+  // However a connection ends, its last lines are handled, unless the next is too long.
+  claim after answer_until_bad_line failed e {
+    e is listener.EndReason(:too_long) or send_unanswered called
   }
 
   _open = OpenSession { session }
@@ -216,6 +211,8 @@ fn send(session: Session, take content: Content) -> Text {
 // Goes on reading while it waits, as `listener.Connection.send_while_reading` does. That one can't
 // be interrupted without resetting the connection, since it doesn't say how much it has written.
 fn write(edit connection: listener.Connection, session: Session, lines: [u8]) {
+  claim if succeeds { Net.write_some never returned :closed }
+
   stop_if_ended(session, lines)
   var unwritten = write_some(connection.socket, lines)
   if unwritten.is_empty() { return connection.mark_idle() }

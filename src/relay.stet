@@ -241,10 +241,11 @@ fn Relay.is_open(self, session: Session) -> Bool {
 }
 
 fn Relay.may_send(self, session: Session) -> Bool {
+  // It's the oldest of its name's that are open.
   claim result
-    == (@is_open(session) and every other: Session {
-      if other.name == session.name and @is_open(other) { session.number <= other.number }
-    })
+    == (@open_sessions.get(session.name) is some(numbers)
+      and numbers.has(session.number)
+      and every number in numbers { session.number <= number })
 
   @open_sessions.get(session.name) is some(numbers) and numbers.first() == session.number
 }

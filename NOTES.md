@@ -29,7 +29,7 @@ None.
 - A receiver is behind, and a release doesn't wait for it, while its connection has no room for a write, until the lines that it wrote meanwhile have been handled, or if 256 messages are ahead in its line. So a release of megabytes can leave even an idle receiver behind.
 - During a replay, a release waits for as long as the next step is a delivery that an idle receiver can take, whichever message that is.
 - A node that dials in again keeps its message numbers and its clock. Its old connection, like any after a reset, gets `error session_ended` and is closed. One that is behind has the rest of what it was handed first.
-- A connection that is waiting for an older one reads nothing until its turn. If a newer one has come by then, it reads `ok` and `error session_ended`. If a reset comes first, it reads only the error.
+- A connection that is waiting for an older one reads nothing until its turn. If a newer one has come by then, it reads `ok` and `error session_ended`. If a reset comes first, it reads only the error. It counts toward the connections that the relay has room for, past which a client gets `error server_is_full`.
 - A name counts toward the 128 nodes from when it first dials in until a reset.
 - Every trigger sees every message that's sent, even across a cut, and oldest trigger first. A cut beats a drop, and a drop beats a hold.
 - A cut that a trigger makes or heals applies to the message that fired it. The sender's earlier messages get through if their receivers are idle. To be certain of that, hold the later message and `wait message` for the earlier one.

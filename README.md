@@ -145,7 +145,7 @@ These are about the relay's record of a run, and hold whatever nodes and control
 - A message that a trigger holds stays held until a controller releases or drops it, or resets the run.
 
 **Messages**
-- A send is accepted unless its session has ended or it would take the run over a quota, and is then listed, under a new id of its sender's. A refused send changes nothing. Before that, a send may be refused for lack of memory, which is only tested.
+- A send is accepted just if its connection has its turn (see Connections) and it wouldn't take the run over a quota, and is then listed, under a new id of its sender's. A refused send changes nothing. Before that, a send may be refused for lack of memory, which is only tested.
 - Until a reset, no message is forgotten or altered, and one that's delivered or dropped stays so. `messages` lists them all, `held` lists just the held ones, and a reset lists those as dropped.
 - A message is delivered at most once, unchanged, and only to its receiver.
 - A message that becomes `held queued` joins the end of its receiver's line, and is in that line for as long as it's queued. Outside a replay, each time that the receiver's connection asks, the first in line is taken out, and if it's still queued it's handed over, unless a cut drops it. That the connection is woken to ask is only tested.
@@ -158,21 +158,23 @@ These are about the relay's record of a run, and hold whatever nodes and control
 - The report says `finished` just when every step has happened again, and otherwise names the first that hasn't. It says `diverged` just when that step's message was sent with other contents or was dropped, and shows which.
 
 **Connections**
-- A node can only send and receive under the name that it gave, and can't give commands. A connection that a reset or a newer one has ended can do neither. A controller can't send or receive.
+- A node can only send and receive under the name that it gave, and can't give commands. A controller can't send or receive.
+- A node's connections take turns at sending, oldest first. One keeps its place until it gives that up or the run is reset, whoever dials in. Only the newest can receive, and no connection is written `ok`, `sent`, `pong` or a `message` before its turn. One that a reset has ended can neither send nor receive.
 - A cut, a trigger, a release, a drop, a replay, a resume or a reset is only asked of the relay by the command that names it, which gets `ok` only if the relay accepted. What `release all` picks is only tested. The history, the listing of messages or the report that goes to be written out is the one that the relay gave for that command.
 - Once the relay has failed to read a node's line, or to write it a `message`, `ok`, `sent` or `pong`, nothing more is delivered to that connection.
-- If a node's connection fails after its greeting, for any reason but a line that's too long, what it had left is passed on to be handled. That input is split at the same line endings as a live node's, and a line that's too long or isn't UTF-8 is no message. That all of it is collected and handled is only tested.
+- If a node's connection fails or is replaced after its greeting, for any reason but a line that's too long, what it had left is passed on to be handled. That input is split at the same line endings as a live node's, and a line that's too long or isn't UTF-8 is no message. That all of it is collected and handled, before the connection gives up its place, is only tested.
 
 ## What's only tested
-- Parsing lines and writing them, which includes a message's line, and reading a history back.
+- Parsing lines and writing them, which includes that a message's line has its body unchanged, and reading a history back.
 - That a connection is woken when it has a message to take, and writes what it's handed.
-- That the lines which a node wrote before it went, or before a shutdown, are all handled, and make the same messages as if it had stayed.
+- That the lines which a node wrote before it went or dialed in again, or before a shutdown, are all handled, and make the same messages as if it had stayed. That an older connection which has stopped reading doesn't delay the new one.
+- That the next command doesn't overtake a release or a `resume`, and that a receiver which is absent or behind doesn't hold those up.
 - The order of `messages`, `held` and `release all`, and that `release all` stops at a reset.
 - Which trigger gets the credit if several hold or drop a message, and which wins if one makes a cut and another heals it.
 - That a replay of deterministic nodes finishes, and `early`.
 - Waits and their replies, time limits, that a long backlog holds up nobody else, running out of memory, clients that race, and shutdown.
 
-Random runs are compared with a plain model (src/model.tests), and random clusters are recorded and replayed (src/replay.tests). src/main.tests runs the server on a simulated network. On real sockets, test/sockets.py runs it at the sizes above, and test/interruptions.py interrupts its long jobs.
+Random runs are compared with a plain model (src/model.tests), and random clusters are recorded and replayed (src/replay.tests). src/main.tests runs the server on a simulated network. On real sockets, test/sockets.py runs it at the sizes above, test/interruptions.py interrupts its long jobs, test/restarts.py restarts nodes, and test/releases.py compares piped scripts with typed ones.
 
 ## The code
 src/ledger.stet records messages and enforces cuts, and src/timeline.stet keeps the vector clocks. src/relay.stet is the shared state, which joins those to queues.stet, triggers.stet and replay.stet. nodes.stet and control.stet serve the two ports.

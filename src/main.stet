@@ -23,6 +23,7 @@ data Options is cli.Cli {
 const listener_options = listener.Options {
   write_timeout: wire.write_timeout,
   shutdown_timeout: 4s,
+  queues_new_callers: false,  // or nobody could dial in while a node's last lines are handled
 }
 
 // The exit code is 2 for a bad option, and 1 for any other failure.

@@ -113,6 +113,20 @@ def others_are_served_during_a_handover_and_a_reset_ends_it(control):
     assert control.ask("messages") == ["message a:1 c fresh held queued", "ok 1"]
 
 
+def another_node_dials_in_at_once_while_many_connections_wait(control):
+    def time_to_dial_in():
+        control.ask("reset")
+        _older = behind_with(900_000)
+        for _ in range(50):
+            Client(NODE_PORT).leave("node a\nsend c waiting\n")
+        started = time.monotonic()
+        node("d")
+        return time.monotonic() - started
+
+    times = sorted(time_to_dial_in() for _ in range(5))
+    assert times[2] < 0.1, times  # It takes a few ms, but a busy machine may stall a try.
+
+
 def a_shutdown_during_a_handover_lists_both_connections_lines(relay):
     count = 900_000
     _connections = dial_in_during_a_long_handover(Client(CONTROL_PORT), count)
@@ -132,4 +146,5 @@ run([
     one_that_has_stopped_reading_delays_nobody_and_is_told_in_the_end,
     one_that_never_stops_writing_is_ended_too,
     others_are_served_during_a_handover_and_a_reset_ends_it,
+    another_node_dials_in_at_once_while_many_connections_wait,
 ], a_shutdown_during_a_handover_lists_both_connections_lines)

@@ -8,10 +8,11 @@ None.
 2. No message goes missing from the list: each one is delivered, dropped or still held, and once it's delivered or dropped, that never changes.
 3. A message is delivered at most once, unchanged, and only to the node that it was sent to.
 4. A history has every earlier message that could have influenced the chosen one, and no others.
-5. A replay delivers messages in the recorded order, and no others until the controller resumes the run.
-6. A replay is reported as finished only if every recorded step happened again. Otherwise the report names the first step that didn't.
+5. Passing messages aside, a replay delivers just the counterparts of its history's deliveries, in the recorded order, until the controller resumes the run.
+6. A replay is reported as finished only if every recorded step that isn't set aside happened again. Otherwise the report names the first step that didn't.
 7. Every whole `send` line that reached the relay is handled in order, whether or not its sender stayed for the reply, and however soon it dials in again. Only a bad line or a `reset` discards what a connection had left.
 8. No message is listed as delivered to a connection that the relay already knew was closed.
+9. Timed and passing messages, however many and whenever sent, never change the counterparts of other kinds' messages. No message is the counterpart of two.
 
 ## Other rules
 - A message is sent when the relay takes its line, which it reads a few KB at a time. A delivery may come first though the whole line had reached the relay's system, and then counts as an influence on it.
@@ -27,7 +28,8 @@ None.
 - A message for a node that isn't connected waits for it, as `held queued`. To lose a crashed node's messages, isolate it.
 - A node gets its messages in the order that they were sent or released. `release all` goes in the order that they were sent, and stops if another controller resets the run.
 - A receiver is behind, and a release doesn't wait for it, while its connection has no room for a write, until the lines that it wrote meanwhile have been handled, or if 256 messages are ahead in its line. So a release of megabytes can leave even an idle receiver behind.
-- During a replay, a release waits for as long as the next step is a delivery that an idle receiver can take, whichever message that is.
+- During a replay, a release waits for a passing message as it would outside one. It also waits for as long as the next step is a delivery that an idle receiver can take, whichever message that is. Messages that the replay keeps back don't count toward the 256.
+- A passing message only overtakes what the replay is keeping back. If it and the next step's message are both waiting for one node, the one that was sent or released first goes first. After `resume`, the passing messages that are left keep their places among the rest.
 - A node that dials in again keeps its message numbers and its clock. Its old connection, like any after a reset, gets `error session_ended` and is closed. One that is behind has the rest of what it was handed first.
 - A connection that is waiting for an older one reads nothing until its turn. If a newer one has come by then, it reads `ok` and `error session_ended`. If a reset comes first, it reads only the error. It counts toward the connections that the relay has room for, past which a client gets `error server_is_full`.
 - A name counts toward the 128 nodes from when it first dials in until a reset.
@@ -35,7 +37,10 @@ None.
 - A cut that a trigger makes or heals applies to the message that fired it. The sender's earlier messages get through if their receivers are idle. To be certain of that, hold the later message and `wait message` for the earlier one.
 - A trigger's cut is checked against the quota when the trigger is added, so triggers can take a run past 1,000 cuts.
 - Cuts and triggers still apply during a replay. A history doesn't include them: what was lost in the recording is just never delivered, and goes out on `resume` unless it's dropped first.
-- A node's messages after its last one in a history aren't compared, and are held until `resume`.
+- `early` still counts a timed delivery as something that the sender had heard.
+- `expected` has the history's own id and body, and is written as `history` would write it. So a hand-written `a:01` is shown as `a:1`.
+- A kind that's named twice after `replay` is a bad line even with the same option both times, and so is `ignoring bodies` after an option. A kind that the history lacks may be named.
+- `error last_step_passes` comes only if there's no other refusal. A replay that was already in force stays so.
 - A history may be written or edited by hand. Each node's messages have to be numbered from 1, and delivered at most once, after they're sent. Otherwise the reply is `error bad_history LINE`, and the connection is closed.
 - A client is disconnected if it takes 60 s to send its first line, stalls for 60 s within a line, or reads nothing for 60 s while the relay is waiting to write. Otherwise it may be silent for any time, even between the lines of a history.
 - A node that is disconnected for not reading has its last lines handled, like one that left. From that one, or one that a newer connection has ended, the relay takes at most another 64 MiB.

@@ -1,7 +1,7 @@
 // The commands that a controller may give, and how they are read from a line.
+import ./counterparts { Comparison, Options, Treatment }
 import ./cuts { CutChange }
-import ./message { MessageId, parse_id, parse_positive }
-import ./replay { Comparison }
+import ./message { MessageId, Word, parse_id, parse_positive, parse_word }
 import ./triggers { Rule }
 
 const max_wait_ms = 3_600_000
@@ -21,7 +21,7 @@ pub type Command =
   | drop(MessageId)
   | history(MessageId)
   | clock(MessageId)
-  | replay(Comparison)
+  | replay(Options)
   | wait_for_replay(timeout: Duration)
   | resume
 
@@ -45,12 +45,27 @@ pub fn parse(line: [u8]) -> Command? {
     ["drop", id] => :drop(try parse_id(id))
     ["history", id] => :history(try parse_id(id))
     ["clock", id] => :clock(try parse_id(id))
-    ["replay"] => :replay(:exact)
-    ["replay", "ignoring", "bodies"] => :replay(:ignoring_bodies)
+    ["replay", "ignoring", "bodies", ..] => :replay(try parse_options(:ignoring_bodies, words[3..]))
+    ["replay", ..] => :replay(try parse_options(:exact, words[1..]))
     ["wait", "replay", ms] => :wait_for_replay(try parse_timeout(ms))
     ["resume"] => :resume
     else => :change_cuts(try cuts.parse_change(words))
   }
+}
+
+fn parse_options(comparison: Comparison, words: [Str]) -> Options? {
+  var kinds = Map<Word, Treatment>()
+  for option in words.chunks(2) {
+    (treatment, kind) = match option {
+      ["timed", word] => (Treatment.timed, try parse_word(word))
+      else => return none
+    }
+
+    if kinds.has(kind) { return none }
+    kinds[kind] = treatment
+  }
+
+  Options { comparison, kinds }
 }
 
 fn parse_timeout(text: Str) -> Duration? {
@@ -63,3 +78,20 @@ expect parse("wait message a:1 250")
 
 expect parse("wait replay 3600000") == :wait_for_replay(1h)
 expect parse(each("", "held x", "wait message a:1", "wait message a:1 3600001")) is none
+
+expect parse("replay ignoring bodies timed beat timed timed") == :replay(Options {
+  comparison: :ignoring_bodies,
+  kinds: Map.of_pairs([("beat", :timed), ("timed", :timed)]),
+})
+
+test "a replay's options each name one kind, which no other names" {
+  options = each(
+    "timed",
+    "timed *",
+    "timed x timed x",
+    "timed x y",
+    "compared x",
+    "timed x ignoring bodies",
+  )
+  expect parse("{each("replay", "replay ignoring bodies")} {options}") is none
+}

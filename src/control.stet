@@ -4,11 +4,12 @@ import tasks
 import server/config
 import server/listener
 import ./commands { Command }
+import ./counterparts { Options }
 import ./history
 import ./ledger { Listed, is_held }
 import ./message { MessageId, max_line_size }
 import ./relay { Hub, Quota, Refusal, run_changed }
-import ./replay { Comparison, Report }
+import ./replay { Report }
 import ./triggers { Trigger }
 import ./wire
 
@@ -54,7 +55,7 @@ fn run(edit connection: listener.Connection, command: Command) -> Text {
   claim before Hub.remove_trigger(number) { command == :remove_trigger(number) }
   claim before Hub.release(id) { command == :release(id) or command is :release_all }
   claim before Hub.drop(id) { command == :drop(id) }
-  claim before Hub.start_replay(_, comparison) { command == :replay(comparison) }
+  claim before Hub.start_replay(_, options) { command == :replay(options) }
   claim before Hub.resume { command is :resume }
   claim before Hub.reset { command is :reset }
 
@@ -108,7 +109,7 @@ fn run(edit connection: listener.Connection, command: Command) -> Text {
     :drop(id) => Hub.drop(id)
     :history(id) => return send_lines(edit connection, Hub.history(id), step => "{step}\n")
     :clock(id) => return "ok {Hub.clock(id).map(latest => "{latest}").join(" ")}\n"
-    :replay(comparison) => start_replay(edit connection, comparison)
+    :replay(options) => start_replay(edit connection, options)
     :wait_for_replay(timeout) => {
       wait_until(edit connection, timeout, :no_replay, () => not Hub.is_replay_waiting())
       return send_report(edit connection, Hub.replay_report())
@@ -176,7 +177,7 @@ fn wait_for_trigger(
   fail Refusal.timed_out
 }
 
-fn start_replay(edit connection: listener.Connection, comparison: Comparison) {
+fn start_replay(edit connection: listener.Connection, options: Options) {
   quota = Quota {}
   var reader = history.Reader(quota.messages, quota.body_bytes)
   loop {
@@ -189,7 +190,7 @@ fn start_replay(edit connection: listener.Connection, comparison: Comparison) {
   }
 
   if not config.has_memory_for_growth() { fail Refusal.run_is_full }
-  Hub.start_replay(reader.into_steps(), comparison)
+  Hub.start_replay(reader.into_steps(), options)
 }
 
 fn send_report(edit connection: listener.Connection, report: Report) -> Text {

@@ -3,6 +3,13 @@ import ./message { Message, MessageId, Word, parse_content, parse_id }
 
 pub type Step = sent(Message) | delivered(MessageId)
 
+pub fn Step.id(self) -> read MessageId {
+  match self {
+    :sent(sent) => sent.id
+    :delivered(id) => id
+  }
+}
+
 pub Step is Shown {
   fn text(self) -> Text {
     match self {

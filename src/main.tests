@@ -880,6 +880,88 @@ test "a replay needs a new run and a sound history" with scenarios {
   })
 }
 
+const beat_and_write = """
+  sent a:1 b beat 1
+  delivered a:1
+  sent a:2 b write x
+  delivered a:2
+  sent b:1 a ack x
+  ok 5
+  """
+
+fn with_replay(options: Str, history: Str, scenario: fn()) {
+  with_relay(() => {
+    dial_in(["a", "b", "c"])
+    expect command("replay {options}\n{history}") == "ok\n"
+    scenario()
+  })
+}
+
+// Has a node send these, one at a time.
+fn send_each(name: Str, contents: [Str]) {
+  for content in contents {
+    expect say(name, "send {content}\n").starts_with("sent {name}:")
+  }
+}
+
+test "extra timed messages shift no others, and are kept back until `resume`" with scenarios {
+  with_replay("timed beat", beat_and_write, () => {
+    send_each("a", ["b beat 7", "b beat 8", "b beat 9", "b write x"])
+    expect hear("b") == "message a:1 beat 7\nmessage a:4 write x\n"
+    send_each("b", ["a ack x"])
+    expect command("wait replay 0") == "ok finished 5 of 5\n"
+    expect command("held").lines() == [
+      "message a:2 b beat held queued",
+      "message a:3 b beat held queued",
+      "message b:1 a ack held queued",
+      "ok 3",
+    ]
+
+    expect command("resume") == "ok\n"
+    expect hear("b") == "message a:2 beat 8\nmessage a:3 beat 9\n"
+  })
+}
+
+test "a timed message that comes late keeps its recorded place" with scenarios {
+  with_replay("timed beat", beat_and_write, () => {
+    send_each("a", ["b write x"])
+    expect command("wait replay 0") == "expected sent a:1 b beat 1\nok waiting 0 of 5\n"
+    send_each("a", ["b beat 7"])
+    expect hear("b") == "message a:2 beat 7\nmessage a:1 write x\n"
+    send_each("b", ["c nack x"])
+    expect command("wait replay 0").lines()
+      == ["expected sent b:1 a ack x", "got sent b:1 c nack x", "ok diverged 4 of 5"]
+  })
+}
+
+test "timed messages are counted for each receiver, and a lost one stays lost" with scenarios {
+  history = """
+    sent a:1 b beat
+    sent a:2 c beat
+    delivered a:2
+    sent a:3 b beat
+    delivered a:3
+    sent b:1 c vote
+    ok 6
+    """
+  with_replay("timed beat", history, () => {
+    send_each("a", ["c beat", "c beat", "b beat", "b beat"])
+    expect hear("c") == "message a:1 beat\n" and hear("b") == "message a:4 beat\n"
+    send_each("b", ["c vote"])
+    expect command("wait replay 0") == "ok finished 6 of 6\n"
+  })
+}
+
+test "a dropped counterpart isn't replaced by the next message" with scenarios {
+  with_replay("timed beat", beat_and_write, () => {
+    _ = command("on a b beat times 1 drop")
+    send_each("a", ["b beat 7", "b beat 8", "b write x"])
+    expect hear("b") == ""
+    expect command("wait replay 0").lines()
+      == ["expected delivered a:1", "got dropped trigger 1", "ok diverged 1 of 5"]
+  })
+}
+
 test "a reset lists what it drops, disconnects the nodes and starts a new run" with scenarios {
   with_relay(() => {
     dial_in(["a"])

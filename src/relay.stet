@@ -1,12 +1,13 @@
 // The state that all connections share: which nodes are connected, and which message goes next.
 // It's edited in place, where a panic would end the process, so main.stet rules panics out.
 import tasks
+import ./counterparts { Options }
 import ./cuts { Cut, CutChange }
 import ./history { Step }
 import ./ledger { Fate, Ledger, Listed, Verdict, is_held, verdict_behind }
 import ./message { Content, Message, MessageId, Word }
 import ./queues { Queues }
-import ./replay { Comparison, Replay, Report, happened_instead, has_happened }
+import ./replay { Replay, Report, happened_instead, has_happened }
 import ./triggers { Rule, Trigger, Triggers }
 
 const node_news = tasks.Notify.new()
@@ -138,12 +139,12 @@ pub type Relay {
   // A replay is at the first step that hasn't happened again.
   claim if @replay is some(replay) { replay.is_in_step(@ledger.entries) }
 
-  // That step's message is the only one that may be delivered.
+  // That step's counterpart is the only one that may be delivered.
   claim every method {
     if old @replay is some(replay) {
       every id, now in @ledger.entries {
         if now.fate == :delivered and (old @ledger.entries).get(id)?.fate != :delivered {
-          replay.steps.get(replay.done) == :delivered(id)
+          replay.delivers_next(id)
         }
       }
     }
@@ -155,7 +156,9 @@ pub type Relay {
   // A replay stays in force until a controller ends it.
   claim every method except [start_replay, resume, reset] {
     if old @replay is some(was) {
-      @replay is some(now) and now.steps == was.steps and now.comparison == was.comparison
+      @replay is some(now)
+        and now.steps == was.steps
+        and identical(now.counterparts.options, was.counterparts.options)
     }
   }
 
@@ -315,7 +318,11 @@ pub fn Relay.send(edit self, session: Session, content: Frozen<Content>) -> Mess
   verdict = fire(edit @triggers, edit @ledger, id, content.value)
   @ledger.send(session.name, content, verdict)
   line_up(edit @queues, @ledger, id)
-  if edit @replay is some(replay) { replay.advance(@ledger) }
+  if edit @replay is some(replay) {
+    replay.note_send(id, content.value)
+    replay.advance(@ledger)
+  }
+
   @announce_progress()
   id
 }
@@ -409,7 +416,7 @@ pub fn Relay.has_news(self, session: Session) -> Bool {
   // A message that is free to go is always news to its receiver.
   claim every id: MessageId {
     if @ledger.is_queued_for(id, session.name)
-        and (@replay is not some(replay) or replay.steps.get(replay.done) == :delivered(id)) {
+        and (@replay is not some(replay) or replay.delivers_next(id)) {
       result
     }
   }
@@ -501,7 +508,8 @@ pub fn Relay.next_delivery(edit self, session: Session) -> Message? fails Refusa
 // The message whose turn it is: the one that a replay delivers next, or else the first in line.
 spec fn Relay.next_for(self, name: Word) -> MessageId? {
   replay = @replay else return @queues.line(name).first()
-  if replay.steps.get(replay.done) is some(:delivered(id)) { id } else { none }
+  some(:delivered(recorded)) = replay.steps.get(replay.done) else return none
+  replay.counterparts.of(recorded)
 }
 
 fn Relay.due_for(self, name: Word) -> MessageId? {
@@ -646,15 +654,17 @@ pub fn Relay.clock(self, id: MessageId) -> List<MessageId> fails Refusal {
   @ledger.clock(id) else fail :no_such_message
 }
 
-pub fn Relay.start_replay(edit self, take steps: List<Step>, comparison: Comparison) fails Refusal {
+pub fn Relay.start_replay(edit self, take steps: List<Step>, take options: Options) fails Refusal {
   claim succeeds == (old @ledger.entries).is_empty()
   claim if fails { identical(self, old self) }
   claim if succeeds {
-    @replay is some(replay) and replay.steps == steps and replay.comparison == comparison
+    @replay is some(replay)
+      and replay.steps == steps
+      and identical(replay.counterparts.options, options)
   }
 
   if not @ledger.entries.is_empty() { fail :run_has_begun }
-  @replay = Replay(steps, comparison)
+  @replay = Replay(steps, options)
 }
 
 pub fn Relay.is_replay_waiting(self) -> Bool {
@@ -667,7 +677,7 @@ pub fn Relay.replay_report(self) -> Report fails Refusal {
   claim succeeds == (@replay is not none)
   claim if succeeds and @replay is some(replay) {
     (result.status is :finished)
-      == every step in replay.steps { has_happened(step, @ledger.entries, replay.comparison) }
+      == every step in replay.steps { has_happened(step, @ledger.entries, replay.counterparts) }
   }
 
   // Otherwise it names the first step that hasn't happened.
@@ -675,9 +685,9 @@ pub fn Relay.replay_report(self) -> Report fails Refusal {
       and @replay is some(replay)
       and result.status is :waiting(step) | :diverged(step, _) {
     replay.steps.get(result.done) == step
-      and not has_happened(step, @ledger.entries, replay.comparison)
+      and not has_happened(step, @ledger.entries, replay.counterparts)
       and every at in 0..result.done {
-        has_happened(replay.steps[at], @ledger.entries, replay.comparison)
+        has_happened(replay.steps[at], @ledger.entries, replay.counterparts)
       }
   }
 
@@ -685,8 +695,8 @@ pub fn Relay.replay_report(self) -> Report fails Refusal {
   claim if succeeds and @replay is some(replay) {
     result.total == replay.steps.size and match result.status {
       :finished => result.done == result.total
-      :waiting(step) => happened_instead(step, @ledger.entries, replay.comparison) is none
-      :diverged(step, got) => happened_instead(step, @ledger.entries, replay.comparison) == got
+      :waiting(step) => happened_instead(step, @ledger.entries, replay.counterparts) is none
+      :diverged(step, got) => happened_instead(step, @ledger.entries, replay.counterparts) == got
     }
   }
 

@@ -1,15 +1,13 @@
 // Follows a recorded history through a new run. It only reads the ledger: the relay asks it which
 // message is due, and delivers no other.
+import ./counterparts { Counterparts, Options }
 import ./history { Step }
 import ./ledger { DropReason, Entry, Ledger }
 import ./message { Content, Message, MessageId, Word }
 
-// Bodies are left out of the comparison if they hold times or random numbers.
-pub type Comparison = exact | ignoring_bodies
-
 pub type Replay {
   pub readonly steps: List<Step>,
-  pub readonly comparison: Comparison,
+  pub readonly counterparts: Counterparts,
   pub readonly done: Size = 0,  // how many steps, from the first, have happened again
 }
   claim @done <= @steps.size
@@ -23,75 +21,91 @@ pub type Status = finished | waiting(expected: Step) | diverged(expected: Step, 
 
 pub data Report { status: Status, done: Size, total: Size, early: List<MessageId> }
 
-pub fn Replay.new(take steps: List<Step>, comparison: Comparison) -> Replay {
-  Replay { steps, comparison }
+pub fn Replay.new(take steps: List<Step>, take options: Options) -> Replay {
+  counterparts = Counterparts(steps, options)
+  Replay { steps, counterparts }
 }
 
 // What it means for a step to have happened again, stated without the code that follows a run.
 pub spec fn has_happened(
   step: Step,
   entries: Map<MessageId, Entry>,
-  comparison: Comparison,
+  counterparts: Counterparts,
 ) -> Bool {
+  options = counterparts.options
   match step {
-    :sent(recorded) => entries.get(recorded.id) is some(entry)
+    :sent(recorded) => counterparts.of(recorded.id) is some(id)
+      and entries.get(id) is some(entry)
       and entry.content.receiver == recorded.content.receiver
       and entry.content.kind == recorded.content.kind
-      and (comparison == :ignoring_bodies or entry.content.body == recorded.content.body)
-    :delivered(id) => entries.get(id) is some(entry) and entry.fate == :delivered
+      and (options.comparison == :ignoring_bodies
+        or options.kinds.get(recorded.content.kind) == :timed
+        or entry.content.body == recorded.content.body)
+    :delivered(recorded) => counterparts.of(recorded) is some(id)
+      and entries.get(id) is some(entry)
+      and entry.fate == :delivered
   }
 }
 
-// What happened in place of a step, so that it never can: its message was sent with other
+// What happened in place of a step, so that it never can: its counterpart was sent with other
 // contents, or was dropped.
 pub spec fn happened_instead(
   step: Step,
   entries: Map<MessageId, Entry>,
-  comparison: Comparison,
+  counterparts: Counterparts,
 ) -> Difference? {
-  if has_happened(step, entries, comparison) { return none }
+  if has_happened(step, entries, counterparts) { return none }
+  id = try counterparts.of(step.id())
+  entry = try entries.get(id)
   match step {
-    :sent(recorded) =>
-      :sent(Message { id: recorded.id, content: (try entries.get(recorded.id)).content })
-    :delivered(id) => if entries.get(id)?.fate is some(:dropped(reason)) {
-      :dropped(reason)
-    } else {
-      none
-    }
+    :sent(_) => :sent(Message { id, content: entry.content })
+    :delivered(_) => if entry.fate is :dropped(reason) { :dropped(reason) } else { none }
   }
 }
 
 // The steps that are counted as done have happened, and the next one hasn't.
 pub spec fn Replay.is_in_step(self, entries: Map<MessageId, Entry>) -> Bool {
   @has_followed(entries)
-    and (@done == @steps.size or not has_happened(@steps[@done], entries, @comparison))
+    and (@done == @steps.size or not has_happened(@steps[@done], entries, @counterparts))
 }
 
 pub spec fn Replay.has_followed(self, entries: Map<MessageId, Entry>) -> Bool {
-  every at in 0..@done { has_happened(@steps[at], entries, @comparison) }
+  every at in 0..@done { has_happened(@steps[at], entries, @counterparts) }
+}
+
+pub spec fn Replay.delivers_next(self, id: MessageId) -> Bool {
+  @steps.get(@done) is some(:delivered(recorded)) and @counterparts.of(recorded) == id
+}
+
+pub fn Replay.note_send(edit self, id: MessageId, content: Content) {
+  @counterparts.note_send(id, content)
 }
 
 // Moves past the steps that have happened. Call it after each send or delivery.
 pub fn Replay.advance(edit self, ledger: Ledger) {
   claim if (old self).has_followed(ledger.entries) { @is_in_step(ledger.entries) }
 
-  while @steps.get(@done) is some(step) and outcome(step, ledger, @comparison) is :happened {
+  while @steps.get(@done) is some(step) and outcome(step, ledger, @counterparts) is :happened {
     @done += 1
   }
 }
 
-fn outcome(step: Step, ledger: Ledger, comparison: Comparison) -> Outcome {
-  claim (result is :happened) == has_happened(step, ledger.entries, comparison)
-  claim happened_instead(step, ledger.entries, comparison)
+fn outcome(step: Step, ledger: Ledger, counterparts: Counterparts) -> Outcome {
+  claim (result is :happened) == has_happened(step, ledger.entries, counterparts)
+  claim happened_instead(step, ledger.entries, counterparts)
     == if result is :differs(got) { got } else { none }
 
+  id = counterparts.of(step.id()) else return :pending
+  entry = ledger.entries.get(id) else return :pending
   match step {
     :sent(recorded) => {
-      content = (ledger.entries.get(recorded.id) else return :pending).content
-      if is_alike(recorded.content.value, content.value, comparison) { return :happened }
-      :differs(:sent(Message { id: recorded.id, content }))
+      if is_alike(recorded.content.value, entry.content.value, counterparts.options) {
+        return :happened
+      }
+
+      :differs(:sent(Message { id, content: entry.content }))
     }
-    :delivered(id) => match ledger.fate(id) else return :pending {
+    :delivered(_) => match entry.fate {
       :delivered => :happened
       :dropped(reason) => :differs(:dropped(reason))
       :held(_) | :queued => :pending
@@ -99,28 +113,29 @@ fn outcome(step: Step, ledger: Ledger, comparison: Comparison) -> Outcome {
   }
 }
 
-fn is_alike(a: Content, b: Content, comparison: Comparison) -> Bool {
-  match comparison {
-    :exact => a == b
-    :ignoring_bodies => a.receiver == b.receiver and a.kind == b.kind
-  }
+fn is_alike(a: Content, b: Content, options: Options) -> Bool {
+  if options.comparison is :exact and options.treatment(a.kind) is not :timed { return a == b }
+  a.receiver == b.receiver and a.kind == b.kind
 }
 
 // The message that the next step delivers, if it's a delivery.
 pub fn Replay.due(self) -> MessageId? {
-  if @steps.get(@done) is some(:delivered(id)) { id } else { none }
+  if @steps.get(@done) is some(:delivered(recorded)) { @counterparts.of(recorded) } else { none }
 }
 
 pub fn Replay.status(self, ledger: Ledger) -> Status {
   claim (result is :finished) == (@done == @steps.size)
   claim if result is :waiting(step) | :diverged(step, _) { step == @steps[@done] }
-  claim if result is :waiting(step) { happened_instead(step, ledger.entries, @comparison) is none }
+  claim if result is :waiting(step) {
+    happened_instead(step, ledger.entries, @counterparts) is none
+  }
+
   claim if result is :diverged(step, got) {
-    happened_instead(step, ledger.entries, @comparison) == got
+    happened_instead(step, ledger.entries, @counterparts) == got
   }
 
   step = @steps.get(@done) else return :finished
-  if outcome(step, ledger, @comparison) is :differs(got) {
+  if outcome(step, ledger, @counterparts) is :differs(got) {
     :diverged(step, got)
   } else {
     :waiting(step)
@@ -136,12 +151,11 @@ pub fn Replay.report(self, ledger: Ledger) -> Report {
 fn Replay.early_sends(self, ledger: Ledger) -> List<MessageId> {
   var last_heard = Map<Word, Size>(), early = List<MessageId>()
   for step in @steps[..@done] {
+    id = @counterparts.of(step.id()) else continue
+    entry = ledger.entries.get(id) else continue
     match step {
-      :delivered(id) => if ledger.entries.get(id) is some(entry)
-          and entry.delivered_at is some(at) {
-        last_heard[entry.content.receiver] = at
-      }
-      :sent(Message { id, .. }) => if ledger.entries.get(id) is some(entry)
+      :delivered(_) => if entry.delivered_at is some(at) { last_heard[entry.content.receiver] = at }
+      :sent(_) => if @counterparts.options.treatment(entry.content.kind) is :compared
           and last_heard.get(id.sender) is some(heard_at)
           and entry.sent_at < heard_at {
         early.push(id)

@@ -23,6 +23,7 @@ pub type Command =
   | clock(MessageId)
   | replay(Options)
   | wait_for_replay(timeout: Duration)
+  | counterpart(MessageId)
   | resume
 
 pub fn parse(line: [u8]) -> Command? {
@@ -48,6 +49,7 @@ pub fn parse(line: [u8]) -> Command? {
     ["replay", "ignoring", "bodies", ..] => :replay(try parse_options(:ignoring_bodies, words[3..]))
     ["replay", ..] => :replay(try parse_options(:exact, words[1..]))
     ["wait", "replay", ms] => :wait_for_replay(try parse_timeout(ms))
+    ["counterpart", id] => :counterpart(try parse_id(id))
     ["resume"] => :resume
     else => :change_cuts(try cuts.parse_change(words))
   }

@@ -80,6 +80,7 @@ fn run(edit connection: listener.Connection, command: Command) -> Text {
   }
 
   claim before Hub.clock(id) { command == :clock(id) }
+  claim before Hub.counterpart(id) { command == :counterpart(id) }
   claim before send_listing(_, listing) {
     match command {
       :list_messages => Hub.list_messages returned listing
@@ -114,6 +115,7 @@ fn run(edit connection: listener.Connection, command: Command) -> Text {
       wait_until(edit connection, timeout, :no_replay, () => not Hub.is_replay_waiting())
       return send_report(edit connection, Hub.replay_report())
     }
+    :counterpart(id) => return "ok {Hub.counterpart(id)}\n"
     :resume => let_receivers_take(Hub.resume())
   }
 

@@ -64,6 +64,8 @@ pub fn Counterparts.note_send(edit self, id: MessageId, content: Content) {
   @sent.get_or_insert(@options.track(id.sender, content), []).push(id.number)
 }
 
+pub fn Counterparts.is_recorded(self, id: MessageId) -> Bool { @places.get(id) is not none }
+
 // The counterpart of a recorded message, once that has been sent.
 pub fn Counterparts.of(self, recorded: MessageId) -> MessageId? {
   place = try @places.get(recorded)

@@ -910,6 +910,7 @@ test "extra timed messages shift no others, and are kept back until `resume`" wi
     expect hear("b") == "message a:1 beat 7\nmessage a:4 write x\n"
     send_each("b", ["a ack x"])
     expect command("wait replay 0") == "ok finished 5 of 5\n"
+    expect command("counterpart a:2") == "ok a:4\n"
     expect command("held").lines() == [
       "message a:2 b beat held queued",
       "message a:3 b beat held queued",
@@ -919,6 +920,7 @@ test "extra timed messages shift no others, and are kept back until `resume`" wi
 
     expect command("resume") == "ok\n"
     expect hear("b") == "message a:2 beat 8\nmessage a:3 beat 9\n"
+    expect command("counterpart a:2") == "error no_replay\n"
   })
 }
 
@@ -926,6 +928,8 @@ test "a timed message that comes late keeps its recorded place" with scenarios {
   with_replay("timed beat", beat_and_write, () => {
     send_each("a", ["b write x"])
     expect command("wait replay 0") == "expected sent a:1 b beat 1\nok waiting 0 of 5\n"
+    expect command("counterpart a:1\ncounterpart a:2\ncounterpart a:3").lines()
+      == ["error not_yet_sent", "ok a:1", "error no_such_message"]
     send_each("a", ["b beat 7"])
     expect hear("b") == "message a:2 beat 7\nmessage a:1 write x\n"
     send_each("b", ["c nack x"])
@@ -949,6 +953,7 @@ test "timed messages are counted for each receiver, and a lost one stays lost" w
     expect hear("c") == "message a:1 beat\n" and hear("b") == "message a:4 beat\n"
     send_each("b", ["c vote"])
     expect command("wait replay 0") == "ok finished 6 of 6\n"
+    expect command("counterpart a:1") == "ok a:3\n"
   })
 }
 
@@ -959,6 +964,15 @@ test "a dropped counterpart isn't replaced by the next message" with scenarios {
     expect hear("b") == ""
     expect command("wait replay 0").lines()
       == ["expected delivered a:1", "got dropped trigger 1", "ok diverged 1 of 5"]
+  })
+}
+
+test "a plain replay has counterparts too, whatever their contents, until it ends" with scenarios {
+  with_replay("", beat_and_write, () => {
+    send_each("a", [each("b beat 1", "c other")])
+    expect command("counterpart a:1\ncounterpart z:1") == "ok a:1\nerror no_such_message\n"
+    _ = command(each("resume", "reset"))
+    expect command("counterpart a:1") == "error no_replay\n"
   })
 }
 

@@ -44,6 +44,7 @@ pub type Refusal =
   | no_such_message
   | run_has_begun
   | no_replay
+  | not_yet_sent
 
 pub shared port Hub = Relay {
   join,
@@ -74,6 +75,7 @@ pub shared port Hub = Relay {
   start_replay,
   is_replay_waiting,
   replay_report,
+  counterpart,
   resume,
 }
 
@@ -701,6 +703,12 @@ pub fn Relay.replay_report(self) -> Report fails Refusal {
   }
 
   (@replay else fail :no_replay).report(@ledger)
+}
+
+pub fn Relay.counterpart(self, recorded: MessageId) -> MessageId fails Refusal {
+  replay = @replay else fail :no_replay
+  if not replay.counterparts.is_recorded(recorded) { fail :no_such_message }
+  replay.counterparts.of(recorded) else fail :not_yet_sent
 }
 
 // Ends a replay, so that the messages which it kept back can go. Returns those that are for ready

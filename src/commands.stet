@@ -60,6 +60,7 @@ fn parse_options(comparison: Comparison, words: [Str]) -> Options? {
   for option in words.chunks(2) {
     (treatment, kind) = match option {
       ["timed", word] => (Treatment.timed, try parse_word(word))
+      ["passing", word] => (Treatment.passing, try parse_word(word))
       else => return none
     }
 
@@ -81,9 +82,9 @@ expect parse("wait message a:1 250")
 expect parse("wait replay 3600000") == :wait_for_replay(1h)
 expect parse(each("", "held x", "wait message a:1", "wait message a:1 3600001")) is none
 
-expect parse("replay ignoring bodies timed beat timed timed") == :replay(Options {
+expect parse("replay ignoring bodies timed beat passing timed") == :replay(Options {
   comparison: :ignoring_bodies,
-  kinds: Map.of_pairs([("beat", :timed), ("timed", :timed)]),
+  kinds: Map.of_pairs([("beat", :timed), ("timed", :passing)]),
 })
 
 test "a replay's options each name one kind, which no other names" {
@@ -91,6 +92,9 @@ test "a replay's options each name one kind, which no other names" {
     "timed",
     "timed *",
     "timed x timed x",
+    "passing",
+    "passing *",
+    "passing x timed x",
     "timed x y",
     "compared x",
     "timed x ignoring bodies",

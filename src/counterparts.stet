@@ -6,19 +6,20 @@ import ./message { Content, Message, MessageId, Word }
 // Bodies are left out of the comparison if they hold times or random numbers.
 pub type Comparison = exact | ignoring_bodies
 
-pub type Treatment = compared | timed
+pub type Treatment = compared | timed | passing
 
 // The words after `replay`.
 pub data Options { comparison: Comparison = :exact, kinds: Map<Word, Treatment> = Map() }
 
 pub fn Options.treatment(self, kind: Word) -> Treatment { @kinds.get(kind) else :compared }
 
-type Track = compared(sender: Word) | timed(sender: Word, receiver: Word, kind: Word)
+type Track = compared(sender: Word) | timed(sender: Word, receiver: Word, kind: Word) | passing
 
 fn Options.track(self, sender: Word, content: Content) -> Track {
   match @treatment(content.kind) {
     :compared => :compared(sender)
     :timed => :timed(sender, content.receiver, content.kind)
+    :passing => :passing
   }
 }
 
@@ -26,18 +27,17 @@ fn Options.track(self, sender: Word, content: Content) -> Track {
 data Place { track: Frozen<Track>, index: Size }
 
 // Each sender's are in a list, by number. A map of ids took far more time and memory.
-type Places { by_sender: Map<Word, List<Place?>> = Map() }
+type Places { by_sender: Map<Word, List<Place>> = Map() }
 
 fn Places.get(self, id: MessageId) -> read Place? {
   if id.number < 1 { return none }
-  try (try @by_sender.get(id.sender)).get(id.number - 1)
+  (try @by_sender.get(id.sender)).get(id.number - 1)
 }
 
-fn Places.set(edit self, id: MessageId, take place: Place) {
-  if id.number < 1 { panic("a history's messages are numbered from 1") }
+fn Places.add(edit self, id: MessageId, take place: Place) {
   edit places = @by_sender.get_or_insert(id.sender, [])
-  places.grow_to(id.number, none)
-  places[id.number - 1] = place
+  if id.number != places.size + 1 { panic("a history's reader has checked its numbers") }
+  places.push(place)
 }
 
 pub type Counterparts {
@@ -53,7 +53,7 @@ pub fn Counterparts.new(steps: [Step], take options: Options) -> Counterparts {
     track = options.track(recorded.id.sender, recorded.content.value)
     edit next =
       next_places.get_or_insert_by(track, () => Place { track: Frozen.of(track), index: 0 })
-    places.set(recorded.id, next)
+    places.add(recorded.id, next)
     next.index += 1
   }
 
@@ -61,10 +61,15 @@ pub fn Counterparts.new(steps: [Step], take options: Options) -> Counterparts {
 }
 
 pub fn Counterparts.note_send(edit self, id: MessageId, content: Content) {
-  @sent.get_or_insert(@options.track(id.sender, content), []).push(id.number)
+  track = @options.track(id.sender, content)
+  if track is not :passing { @sent.get_or_insert(track, []).push(id.number) }
 }
 
 pub fn Counterparts.is_recorded(self, id: MessageId) -> Bool { @places.get(id) is not none }
+
+pub fn Counterparts.is_set_aside(self, id: MessageId) -> Bool {
+  @places.get(id) is some(place) and place.track.value is :passing
+}
 
 // The counterpart of a recorded message, once that has been sent.
 pub fn Counterparts.of(self, recorded: MessageId) -> MessageId? {

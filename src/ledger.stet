@@ -12,8 +12,14 @@ pub type DropReason = cut | trigger(Int) | controller | reset
 // What the triggers decided for a message, and which of them decided it.
 pub type Verdict = pass | hold(trigger: Int) | drop(trigger: Int)
 
-// `sent_at` and `delivered_at` are positions in the timeline.
-pub data Entry { content: Frozen<Content>, fate: Fate, sent_at: Size, delivered_at: Size? = none }
+// `sent_at` and `delivered_at` are positions in the timeline, which has no releases.
+pub data Entry {
+  content: Frozen<Content>,
+  fate: Fate,
+  sent_at: Size,
+  delivered_at: Size? = none,
+  turn: Int,  // counts up in the order that messages were sent or released
+}
 
 pub data Listed { message: Message, fate: Fate }
 
@@ -22,6 +28,7 @@ pub type Ledger {
   pub readonly cuts: List<Cut> = [],                    // those in force
   pub readonly timeline: Timeline = Timeline.new(),
   sent_counts: Map<Word, Size> = Map(),
+  turn_count: Int = 0,
 }
   claim every id, _ in @entries { id.number <= (@sent_counts.get(id.sender) else 0) }
   claim every _, count in @sent_counts { count <= @entries.size }
@@ -172,7 +179,9 @@ pub fn Ledger.send(edit self, sender: Word, content: Frozen<Content>, verdict: V
 
   new_id = @next_id(sender)
   fate = first_fate(@is_cut(sender, content.receiver), verdict)
-  @entries[new_id] = Entry { content, fate, sent_at: @timeline.record(sender, new_id, none) }
+  sent_at = @timeline.record(sender, new_id, none)
+  @turn_count += 1
+  @entries[new_id] = Entry { content, fate, sent_at, turn: @turn_count }
   @sent_counts[sender] = new_id.number
 }
 
@@ -191,6 +200,8 @@ pub fn Ledger.release(edit self, id: MessageId) -> Bool {
   if entry.fate is not :held(_) { return false }
   is_cut = @cuts.any(cut => cut.stops(id.sender, entry.content.receiver))
   entry.fate = first_fate(is_cut, :pass)
+  @turn_count += 1
+  entry.turn = @turn_count
   true
 }
 

@@ -976,6 +976,89 @@ test "a plain replay has counterparts too, whatever their contents, until it end
   })
 }
 
+test "a passing message overtakes those that are kept back, even after a divergence"
+    with scenarios {
+  with_replay("passing beat", beat_and_write, () => {
+    send_each("a", ["b write y", "b beat 7"])
+    expect hear("b") == "message a:2 beat 7\n"
+    expect command("wait replay 0").lines()
+      == ["expected sent a:2 b write x", "got sent a:1 b write y", "ok diverged 0 of 3"]
+    expect command("counterpart a:1\ncounterpart a:2") == "error no_such_message\nok a:1\n"
+  })
+}
+
+test "timed and passing messages are never early, and passing ones go on after the finish"
+    with scenarios {
+  history = """
+    sent a:1 b write x
+    delivered a:1
+    sent b:1 a beat
+    sent b:2 a gossip
+    sent b:3 a ack x
+    ok 5
+    """
+  with_replay("ignoring bodies passing gossip timed beat", history, () => {
+    send_each("b", ["a beat", "a beat", "a beat", "a ack y"])
+    send_each("a", ["b write z"])
+    expect command("wait replay 0") == "early b:4\nok finished 4 of 4\n"
+    send_each("c", ["a gossip"])
+    expect hear("a") == "message c:1 gossip\n"
+  })
+}
+
+test "a message is early if it didn't wait for a timed one, but not for a passing one"
+    with scenarios {
+  (option, report) =
+    each(("timed", "early b:1\nok finished 3 of 3\n"), ("passing", "ok finished 1 of 1\n"))
+  with_replay("{option} beat", "sent a:1 b beat\ndelivered a:1\nsent b:1 a ack\nok 3", () => {
+    send_each("b", ["a ack"])
+    send_each("a", ["b beat"])
+    expect command("wait replay 0") == report
+  })
+}
+
+test "a node that comes late gets passing and due messages in the order sent or released"
+    with scenarios {
+  with_replay("passing beat", "sent a:1 d write\ndelivered a:1\nok 2", () => {
+    _ = command("on a d * containing slow hold")
+    send_each("a", ["d beat slow", "d beat", "d write", "d extra", "d beat"])
+    expect command("release a:1") == "ok\n"
+    is_resumed = each(true, false)
+    if is_resumed { _ = command("resume") }
+    extra = if is_resumed { "message a:4 extra\n" } else { "" }
+    expect say("d", "node d\nping\n")
+      == "ok\nmessage a:2 beat\nmessage a:3 write\n{extra}message a:5 beat\nmessage a:1 beat slow\npong\n"
+  })
+}
+
+test "a history whose last step would be set aside is refused, and changes nothing" with scenarios {
+  with_relay(() => {
+    refused = each(
+      "replay passing ack\n{beat_and_write}",
+      "replay passing x\nsent a:1 b x\nsent a:2 b y\ndelivered a:1\nok 3",
+    )
+    expect command("{refused}\nwait replay 0") == "error last_step_passes\nerror no_replay\n"
+    expect command("replay\n{recorded}\n{refused}\nwait replay 0").lines()
+      == ["ok", "error last_step_passes", "expected sent a:1 c vote 1", "ok waiting 0 of 5"]
+
+    _ = say("a", "node a\nsend b x\n")
+    expect command(refused) == "error run_has_begun\n"
+  })
+}
+
+test "a bad option, or a bad step of a passing kind, closes the connection" with scenarios {
+  (lines, refusal) = each(
+    ("replay timed", "bad_line"),
+    ("replay timed *", "bad_line"),
+    ("replay timed beat passing beat", "bad_line"),
+    ("replay passing beat\nsent a:2 b beat", "bad_history 1"),
+  )
+  with_relay(() => {
+    reply = write_bytes("control", "{lines}\n", 1s)
+    expect reply.bytes() == "error {refusal}\n" and reply.is_closed()
+  })
+}
+
 test "a reset lists what it drops, disconnects the nodes and starts a new run" with scenarios {
   with_relay(() => {
     dial_in(["a"])

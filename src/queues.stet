@@ -20,6 +20,12 @@ pub fn Queues.has_any_for(self, receiver: Word) -> Bool {
   @by_receiver.get(receiver) is some(queue) and not queue.is_empty()
 }
 
+pub fn Queues.get(self, receiver: Word, at: Size) -> read MessageId? {
+  claim result == @line(receiver).get(at)
+
+  (try @by_receiver.get(receiver)).get(at)
+}
+
 pub fn Queues.is_among_first(self, receiver: Word, count: Size, id: MessageId) -> Bool {
   queue = @by_receiver.get(receiver) else return false
   for at in 0..min(count, queue.size) {

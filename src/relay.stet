@@ -43,6 +43,7 @@ pub type Refusal =
   | not_held
   | no_such_message
   | run_has_begun
+  | last_step_passes
   | no_replay
   | not_yet_sent
 
@@ -141,12 +142,12 @@ pub type Relay {
   // A replay is at the first step that hasn't happened again.
   claim if @replay is some(replay) { replay.is_in_step(@ledger.entries) }
 
-  // That step's counterpart is the only one that may be delivered.
+  // That step's counterpart is the only message that may be delivered, besides passing ones.
   claim every method {
     if old @replay is some(replay) {
       every id, now in @ledger.entries {
         if now.fate == :delivered and (old @ledger.entries).get(id)?.fate != :delivered {
-          replay.delivers_next(id)
+          replay.delivers_next(id) or replay.lets_pass(now.content.value)
         }
       }
     }
@@ -322,6 +323,7 @@ pub fn Relay.send(edit self, session: Session, content: Frozen<Content>) -> Mess
   line_up(edit @queues, @ledger, id)
   if edit @replay is some(replay) {
     replay.note_send(id, content.value)
+    replay.line_up(@ledger, id)
     replay.advance(@ledger)
   }
 
@@ -409,8 +411,7 @@ fn Relay.announce_progress(self) {
 
 // The node that a replay's next message is for, if that message is ready to go.
 fn Relay.due_receiver(self) -> read Word? {
-  entry = try @ledger.entries.get(try (try @replay).due())
-  if entry.fate is :queued { entry.content.receiver } else { none }
+  (try (try @replay).due_entry(@ledger)).content.receiver
 }
 
 // Whether this node's connection has a reason to call `next_delivery`.
@@ -424,7 +425,10 @@ pub fn Relay.has_news(self, session: Session) -> Bool {
   }
 
   if not @may_receive(session) { return true }
-  if @replay is not none { return @due_receiver() == session.name }
+  if @replay is some(replay) {
+    return @due_receiver() == session.name or replay.passing.has_any_for(session.name)
+  }
+
   @queues.has_any_for(session.name)
 }
 
@@ -500,7 +504,12 @@ pub fn Relay.next_delivery(edit self, session: Session) -> Message? fails Refusa
   if not @may_receive(session) { fail :session_ended }
 
   // A line may still have messages that were dropped or replayed, which the ledger won't deliver.
-  next = if @replay is none { @queues.pop(session.name) } else { @due_for(session.name) }
+  next = if edit @replay is some(replay) {
+    replay.take_next(@ledger, session.name)
+  } else {
+    @queues.pop(session.name)
+  }
+
   delivered = @ledger.deliver(try next, session.name)
   if edit @replay is some(replay) { replay.advance(@ledger) }
   @announce_progress()
@@ -512,10 +521,6 @@ spec fn Relay.next_for(self, name: Word) -> MessageId? {
   replay = @replay else return @queues.line(name).first()
   some(:delivered(recorded)) = replay.steps.get(replay.done) else return none
   replay.counterparts.of(recorded)
-}
-
-fn Relay.due_for(self, name: Word) -> MessageId? {
-  if @due_receiver() == name { (try @replay).due() } else { none }
 }
 
 pub fn Relay.change_cuts(edit self, change: CutChange) fails Refusal {
@@ -603,6 +608,7 @@ pub fn Relay.release(edit self, id: MessageId) fails Refusal {
 
   if not @ledger.release(id) { fail :not_held }
   line_up(edit @queues, @ledger, id)
+  if edit @replay is some(replay) { replay.line_up(@ledger, id) }
   @announce_progress()
 }
 
@@ -666,7 +672,7 @@ pub fn Relay.start_replay(edit self, take steps: List<Step>, take options: Optio
   }
 
   if not @ledger.entries.is_empty() { fail :run_has_begun }
-  @replay = Replay(steps, options)
+  @replay = Replay.of(steps, options) else fail :last_step_passes
 }
 
 pub fn Relay.is_replay_waiting(self) -> Bool {
@@ -707,8 +713,12 @@ pub fn Relay.replay_report(self) -> Report fails Refusal {
 
 pub fn Relay.counterpart(self, recorded: MessageId) -> MessageId fails Refusal {
   replay = @replay else fail :no_replay
-  if not replay.counterparts.is_recorded(recorded) { fail :no_such_message }
-  replay.counterparts.of(recorded) else fail :not_yet_sent
+  counterparts = replay.counterparts
+  if not counterparts.is_recorded(recorded) or counterparts.is_set_aside(recorded) {
+    fail :no_such_message
+  }
+
+  counterparts.of(recorded) else fail :not_yet_sent
 }
 
 // Ends a replay, so that the messages which it kept back can go. Returns those that are for ready

@@ -1,14 +1,19 @@
 // Follows a recorded history through a new run. It only reads the ledger: the relay asks it which
-// message is due, and delivers no other.
+// message a node may have next, and delivers no other.
 import ./counterparts { Counterparts, Options }
 import ./history { Step }
 import ./ledger { DropReason, Entry, Ledger }
 import ./message { Content, Message, MessageId, Word }
+import ./queues { Queues }
 
 pub type Replay {
-  pub readonly steps: List<Step>,
+  pub readonly steps: List<Step>,  // those that aren't set aside
   pub readonly counterparts: Counterparts,
   pub readonly done: Size = 0,  // how many steps, from the first, have happened again
+
+  // Passing messages are in these lines as well as the relay's, so that they can be found without
+  // going past those that are kept back.
+  pub readonly passing: Queues = Queues.new(),
 }
   claim @done <= @steps.size
 
@@ -21,8 +26,11 @@ pub type Status = finished | waiting(expected: Step) | diverged(expected: Step, 
 
 pub data Report { status: Status, done: Size, total: Size, early: List<MessageId> }
 
-pub fn Replay.new(take steps: List<Step>, take options: Options) -> Replay {
+// Returns none if the last step would be set aside, since that's the one to be reproduced.
+pub fn Replay.of(take steps: List<Step>, take options: Options) -> Replay? {
   counterparts = Counterparts(steps, options)
+  if steps.last() is some(last) and counterparts.is_set_aside(last.id()) { return none }
+  steps.retain(step => not counterparts.is_set_aside(step.id()))
   Replay { steps, counterparts }
 }
 
@@ -77,8 +85,21 @@ pub spec fn Replay.delivers_next(self, id: MessageId) -> Bool {
   @steps.get(@done) is some(:delivered(recorded)) and @counterparts.of(recorded) == id
 }
 
+pub spec fn Replay.lets_pass(self, content: Content) -> Bool {
+  @counterparts.options.kinds.get(content.kind) == :passing
+}
+
 pub fn Replay.note_send(edit self, id: MessageId, content: Content) {
   @counterparts.note_send(id, content)
+}
+
+// Call it after a message is sent or released.
+pub fn Replay.line_up(edit self, ledger: Ledger, id: MessageId) {
+  if ledger.entries.get(id) is some(entry)
+      and entry.fate is :queued
+      and @counterparts.options.treatment(entry.content.kind) is :passing {
+    @passing.push(entry.content.receiver, id)
+  }
 }
 
 // Moves past the steps that have happened. Call it after each send or delivery.
@@ -119,8 +140,32 @@ fn is_alike(a: Content, b: Content, options: Options) -> Bool {
 }
 
 // The message that the next step delivers, if it's a delivery.
-pub fn Replay.due(self) -> MessageId? {
+fn Replay.due(self) -> MessageId? {
   if @steps.get(@done) is some(:delivered(recorded)) { @counterparts.of(recorded) } else { none }
+}
+
+// That message's entry, if it's ready to go.
+pub fn Replay.due_entry(self, ledger: Ledger) -> read Entry? {
+  entry = try ledger.entries.get(try @due())
+  if entry.fate is :queued { entry } else { none }
+}
+
+// Whether more than `count` passing messages for the same node were sent or released before this.
+fn Replay.is_behind(self, ledger: Ledger, entry: Entry, count: Size) -> Bool {
+  @passing.get(entry.content.receiver, count) is some(id)
+    and ledger.entries.get(id) is some(other)
+    and other.turn < entry.turn
+}
+
+// A passing message doesn't overtake one that is due, so a flood of them can't hold up the replay.
+pub fn Replay.take_next(edit self, ledger: Ledger, receiver: Word) -> MessageId? {
+  if @due_entry(ledger) is some(entry)
+      and entry.content.receiver == receiver
+      and not @is_behind(ledger, entry, 0) {
+    return @due()
+  }
+
+  @passing.pop(receiver)
 }
 
 pub fn Replay.status(self, ledger: Ledger) -> Status {

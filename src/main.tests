@@ -1031,6 +1031,41 @@ test "a node that comes late gets passing and due messages in the order sent or 
   })
 }
 
+test "triggers, releases, cuts and histories treat a passing message like any other"
+    with scenarios {
+  with_replay("passing beat", beat_and_write, () => {
+    _ = command("on a b beat times 1 hold")
+    send_each("a", ["b beat 7", "b beat 8", "b write x"])
+    expect command("release a:1\ncut a b") == "ok\nok\n"
+    expect hear("b") == "message a:2 beat 8\nmessage a:3 write x\nmessage a:1 beat 7\n"
+    send_each("a", ["b beat 9"])
+    expect command("wait message a:4 0") == "ok dropped cut\n"
+    send_each("b", ["a ack x"])
+    expect command("wait replay 0") == "ok finished 3 of 3\n"
+    expect command("history b:1").lines() == [
+      "sent a:1 b beat 7",
+      "sent a:2 b beat 8",
+      "delivered a:2",
+      "sent a:3 b write x",
+      "delivered a:3",
+      "delivered a:1",
+      "sent b:1 a ack x",
+      "ok 7",
+    ]
+  })
+}
+
+test "a cut overtakes no passing or due message that was let go, however many there are"
+    with scenarios {
+  with_replay("passing beat", "sent a:1 b write\ndelivered a:1\nok 2", () => {
+    _ = command("on a * * hold")
+    beats = "send b beat\n".repeat(900)
+    _ = say("a", each("{beats}send b write\n", "send b write\n{beats}"))
+    expect command("release all\ncut a b\nheld") == "ok 901\nok\nok 0\n"
+    expect hear("b").count("message") == 901
+  })
+}
+
 test "a history whose last step would be set aside is refused, and changes nothing" with scenarios {
   with_relay(() => {
     refused = each(

@@ -444,13 +444,20 @@ pub fn Relay.set_ready(edit self, session: Session, is_ready: Bool) {
 }
 
 // Whether a message that was let go only needs a ready node's task to have its turn. In a replay,
-// that goes for whichever message is due, since each delivery may let the next one go.
+// that also goes for whichever message is due, since each delivery may let the next one go.
 pub fn Relay.is_about_to_deliver(self, id: MessageId) -> Bool {
-  if @replay is not none { return @due_receiver() is some(name) and @ready.has(name) }
+  replay = @replay else return @is_nearly_taken(@queues, id)
+  @is_nearly_taken(replay.passing, id)
+    or (replay.due_entry(@ledger) is some(due)
+      and @ready.has(due.content.receiver)
+      and not replay.is_behind(@ledger, due, backlog_size - 1))
+}
+
+fn Relay.is_nearly_taken(self, queues: Queues, id: MessageId) -> Bool {
   @ledger.entries.get(id) is some(entry)
     and entry.fate is :queued
     and @ready.has(entry.content.receiver)
-    and @queues.is_among_first(entry.content.receiver, backlog_size, id)
+    and queues.is_among_first(entry.content.receiver, backlog_size, id)
 }
 
 // Takes one message out of this node's line, and returns it unless it has to be dropped or skipped.

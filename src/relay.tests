@@ -65,6 +65,23 @@ test "a message is about to be delivered only to a ready node that has no backlo
   expect not relay.is_about_to_deliver(ids[1])
 }
 
+test "in a replay, passing messages make a backlog, and those that are kept back don't" {
+  ahead = each(255, 256)
+  is_due = each(true, false)
+  var relay = Relay.new()
+  a = relay.join("a")
+  relay.set_ready(relay.join("b"), true)
+  write = Frozen.of(Content { receiver: "b", kind: "write", body: "" })
+  beat = Frozen.of(Content { receiver: "b", kind: "beat", body: "" })
+  id = MessageId { sender: "a", number: 1 }
+  options = Options { kinds: Map.of_pairs([("note", :passing), ("beat", :timed)]) }
+  relay.start_replay([:sent(Message { id, content: write }), :delivered(id)], options)
+  for _ in 0..300 { expect not relay.is_about_to_deliver(relay.send(a, beat)) }
+  for _ in 0..ahead { _ = relay.send(a, content_for("b")) }
+  last = relay.send(a, if is_due { write } else { content_for("b") })
+  expect relay.is_about_to_deliver(last) == (ahead == 255)
+}
+
 test "a cut that is over the quota is refused, unless it's already in force" {
   var relay = Relay.new(Quota { cuts: 1 })
   relay.change_cuts(:make(:one_way(:exactly("a"), :anything)))

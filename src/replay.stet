@@ -151,7 +151,7 @@ pub fn Replay.due_entry(self, ledger: Ledger) -> read Entry? {
 }
 
 // Whether more than `count` passing messages for the same node were sent or released before this.
-fn Replay.is_behind(self, ledger: Ledger, entry: Entry, count: Size) -> Bool {
+pub fn Replay.is_behind(self, ledger: Ledger, entry: Entry, count: Size) -> Bool {
   @passing.get(entry.content.receiver, count) is some(id)
     and ledger.entries.get(id) is some(other)
     and other.turn < entry.turn

@@ -35,14 +35,15 @@ def a_release_does_not_wait_for_an_absent_receiver(control):
 def a_script_does_the_same_typed_or_piped(control):
     """A simulation lets a receiver have a turn between any two commands, so it misses some races."""
 
-    def outcome_of(script, is_replay, is_piped):
+    def outcome_of(script, replay, is_piped):
         control.ask("reset")
         a, b = node("a"), node("b")
-        control.ask("on a b x hold")
-        if is_replay:
-            steps = [f"sent a:{number} b x" for number in range(1, 7)]
-            control.ask("\n".join(["replay", *steps, "delivered a:3", "delivered a:1", "ok 8"]))
-        a.flood("send b x\n", 6)
+        control.ask("on a b * hold")
+        if replay:
+            steps = [f"sent a:{number} b {kind}" for number, kind in enumerate("xy" * 3, 1)]
+            lines = [replay, *steps, "delivered a:3", "delivered a:1", "ok 8"]
+            assert control.ask("\n".join(lines)) == ["ok"]
+        a.flood("send b x\nsend b y\n", 3)
         if is_piped:
             return pipe(control, script, len(script)), b.ping(), control.ask("messages")
         replies, heard = [], []
@@ -52,10 +53,11 @@ def a_script_does_the_same_typed_or_piped(control):
         return replies, heard, control.ask("messages")
 
     commands = ["release a:{}"] * 4 + ["release all", "drop a:{}", "cut a b", "heal all", "resume"]
-    for seed in range(300):
+    for seed in range(600):
         draw = random.Random(seed)
+        replay = [None, "replay", "replay passing y", "replay timed x passing y"][seed % 4]
         script = [draw.choice(commands).format(draw.randint(1, 6)) for _ in range(8)]
-        assert outcome_of(script, seed % 2, True) == outcome_of(script, seed % 2, False), script
+        assert outcome_of(script, replay, True) == outcome_of(script, replay, False), (replay, script)
 
 
 def a_release_of_many_batches_comes_before_the_next_cut(control):

@@ -40,6 +40,19 @@ pub type Ledger {
     }
   }
 
+  // A message that's sent or released takes a turn after all the others.
+  claim every _, entry in @entries { entry.turn <= @turn_count }
+  claim every method {
+    every id, now in @entries {
+      if (old @entries).get(id) is some(was)
+          and not (was.fate is :held(_) and now.fate is :queued | :dropped(:cut)) {
+        now.turn == was.turn
+      } else {
+        now.turn > old @turn_count
+      }
+    }
+  }
+
   // The timeline has each send and each delivery once, at the right node, and nothing else.
   claim every id, entry in @entries { has_its_events(@timeline.events, id, entry) }
   claim every at, event in @timeline.events {
@@ -118,6 +131,10 @@ pub fn Ledger.fate(self, id: MessageId) -> Fate? { @entries.get(id)?.fate }
 
 pub spec fn Ledger.is_queued_for(self, id: MessageId, receiver: Word) -> Bool {
   @entries.get(id) is some(entry) and entry.fate is :queued and entry.content.receiver == receiver
+}
+
+pub spec fn Ledger.came_first(self, a: MessageId, b: MessageId) -> Bool {
+  @entries.get(a) is some(first) and @entries.get(b) is some(second) and first.turn < second.turn
 }
 
 pub fn Ledger.is_cut(self, sender: Word, receiver: Word) -> Bool {

@@ -1,13 +1,13 @@
 // The state that all connections share: which nodes are connected, and which message goes next.
 // It's edited in place, where a panic would end the process, so main.stet rules panics out.
 import tasks
-import ./counterparts { Options }
+import ./counterparts { Options, a_send_keeps_the_count }
 import ./cuts { Cut, CutChange }
 import ./history { Step }
 import ./ledger { Fate, Ledger, Listed, Verdict, is_held, verdict_behind }
 import ./message { Content, Message, MessageId, Word }
 import ./queues { Queues }
-import ./replay { Replay, Report, happened_instead, has_happened }
+import ./replay { Replay, Report, happened_instead, has_happened, is_passing }
 import ./triggers { Rule, Trigger, Triggers }
 
 const node_news = tasks.Notify.new()
@@ -139,6 +139,30 @@ pub type Relay {
     identical(@queues, old @queues)
   }
 
+  // A replay's passing lines have the queued passing messages, and none of another kind.
+  claim if @replay is some(replay) {
+    every id, entry in @ledger.entries {
+      if entry.fate is :queued and replay.lets_pass(entry.content.value) {
+        replay.passing.line(entry.content.receiver).has(id)
+      }
+    }
+  }
+
+  claim if @replay is some(replay) {
+    every name: Word {
+      every id in replay.passing.line(name) {
+        @ledger.entries.get(id) is some(entry) and replay.lets_pass(entry.content.value)
+      }
+    }
+  }
+
+  claim every method except [start_replay, send, release, next_delivery, resume, reset] {
+    identical(@replay?.passing, old @replay?.passing)
+  }
+
+  // A replay has counted every new message, so `no_message_stands_for_two` applies to it.
+  claim if @replay is some(replay) { replay.counterparts.have_counted(@ledger.entries) }
+
   // A replay is at the first step that hasn't happened again.
   claim if @replay is some(replay) { replay.is_in_step(@ledger.entries) }
 
@@ -162,7 +186,13 @@ pub type Relay {
       @replay is some(now)
         and now.steps == was.steps
         and identical(now.counterparts.options, was.counterparts.options)
+        and identical(now.counterparts.places, was.counterparts.places)
     }
+  }
+
+  // Only a send gives a recorded message its counterpart.
+  claim every method except [start_replay, resume, reset, send] {
+    identical(@replay?.counterparts, old @replay?.counterparts)
   }
 
   claim every method except [reset] { @reset_count == old @reset_count }
@@ -308,6 +338,11 @@ pub fn Relay.send(edit self, session: Session, content: Frozen<Content>) -> Mess
     cuts_follow(old @triggers, session.name, content.value, old @ledger.cuts, @ledger.cuts)
   }
 
+  claim if succeeds and old @replay is some(was) and @replay is some(now) {
+    now.counterparts.differ_only_by(was.counterparts, result, content.value)
+      and now.has_lined_up(was.passing, @ledger, result)
+  }
+
   if not @may_send(session) { fail :session_ended }
   if @ledger.entries.size >= @quota.messages
       or @body_bytes + content.body.size > @quota.body_bytes {
@@ -322,7 +357,16 @@ pub fn Relay.send(edit self, session: Session, content: Frozen<Content>) -> Mess
   @ledger.send(session.name, content, verdict)
   line_up(edit @queues, @ledger, id)
   if edit @replay is some(replay) {
+    spec was = replay.counterparts
     replay.note_send(id, content.value)
+    proof a_send_keeps_the_count(
+      was,
+      replay.counterparts,
+      old @ledger.entries,
+      @ledger.entries,
+      id,
+      content.value,
+    )
     replay.line_up(@ledger, id)
     replay.advance(@ledger)
   }
@@ -419,7 +463,9 @@ pub fn Relay.has_news(self, session: Session) -> Bool {
   // A message that is free to go is always news to its receiver.
   claim every id: MessageId {
     if @ledger.is_queued_for(id, session.name)
-        and (@replay is not some(replay) or replay.delivers_next(id)) {
+        and (@replay is not some(replay)
+          or replay.delivers_next(id)
+          or replay.lets_pass(@ledger.entries[id].content.value)) {
       result
     }
   }
@@ -508,6 +554,18 @@ pub fn Relay.next_delivery(edit self, session: Session) -> Message? fails Refusa
     }
   }
 
+  // In one, so does its line of passing messages, unless it was the next step's turn.
+  claim if succeeds and old @replay is some(was) and @replay is some(now) {
+    every name: Word {
+      line = was.passing.line(name)
+      if name == session.name and line.size > 0 and (old self).next_for(name) == line[0] {
+        now.passing.line(name) == line[1..]
+      } else {
+        now.passing.line(name) == line
+      }
+    }
+  }
+
   if not @may_receive(session) { fail :session_ended }
 
   // A line may still have messages that were dropped or replayed, which the ledger won't deliver.
@@ -523,11 +581,19 @@ pub fn Relay.next_delivery(edit self, session: Session) -> Message? fails Refusa
   delivered
 }
 
-// The message whose turn it is: the one that a replay delivers next, or else the first in line.
+// The message whose turn it is: the first in line. In a replay, it's the one that the next step
+// delivers or the first passing one, whichever was sent or released first.
 spec fn Relay.next_for(self, name: Word) -> MessageId? {
   replay = @replay else return @queues.line(name).first()
-  some(:delivered(recorded)) = replay.steps.get(replay.done) else return none
-  replay.counterparts.of(recorded)
+  first_passing = replay.passing.line(name).first()
+  if replay.steps.get(replay.done) is some(:delivered(recorded))
+      and replay.counterparts.of(recorded) is some(due)
+      and @ledger.is_queued_for(due, name)
+      and not (first_passing is some(other) and @ledger.came_first(other, due)) {
+    return due
+  }
+
+  first_passing
 }
 
 pub fn Relay.change_cuts(edit self, change: CutChange) fails Refusal {
@@ -612,6 +678,9 @@ pub fn Relay.release(edit self, id: MessageId) fails Refusal {
   }
 
   claim if succeeds { has_lined_up(old @queues, @queues, @ledger, id) }
+  claim if succeeds and old @replay is some(was) and @replay is some(now) {
+    now.has_lined_up(was.passing, @ledger, id)
+  }
 
   if not @ledger.release(id) { fail :not_held }
   line_up(edit @queues, @ledger, id)
@@ -670,13 +739,16 @@ pub fn Relay.clock(self, id: MessageId) -> List<MessageId> fails Refusal {
 }
 
 pub fn Relay.start_replay(edit self, take steps: List<Step>, take options: Options) fails Refusal {
-  claim succeeds == (old @ledger.entries).is_empty()
-  claim if fails { identical(self, old self) }
-  claim if succeeds {
-    @replay is some(replay)
-      and replay.steps == steps
-      and identical(replay.counterparts.options, options)
+  claim if not (old @ledger.entries).is_empty() {
+    fails :run_has_begun
+  } else if steps.last() is some(last) and is_passing(last, steps, options) {
+    fails :last_step_passes
+  } else {
+    succeeds
   }
+
+  claim if fails { identical(self, old self) }
+  claim if succeeds { @replay is some(replay) and replay.is_for(steps, options) }
 
   if not @ledger.entries.is_empty() { fail :run_has_begun }
   @replay = Replay.of(steps, options) else fail :last_step_passes
@@ -719,6 +791,16 @@ pub fn Relay.replay_report(self) -> Report fails Refusal {
 }
 
 pub fn Relay.counterpart(self, recorded: MessageId) -> MessageId fails Refusal {
+  claim if @replay is not some(replay) {
+    fails :no_replay
+  } else if replay.counterparts.places.get(recorded)?.track.lane is none | some(:passing) {
+    fails :no_such_message
+  } else if replay.counterparts.of(recorded) is some(id) {
+    succeeds and result == id
+  } else {
+    fails :not_yet_sent
+  }
+
   replay = @replay else fail :no_replay
   counterparts = replay.counterparts
   if not counterparts.is_recorded(recorded) or counterparts.is_set_aside(recorded) {

@@ -28,10 +28,32 @@ pub data Report { status: Status, done: Size, total: Size, early: List<MessageId
 
 // Returns none if the last step would be set aside, since that's the one to be reproduced.
 pub fn Replay.of(take steps: List<Step>, take options: Options) -> Replay? {
+  claim (result is none) == (steps.last() is some(last) and is_passing(last, steps, options))
+  claim if result is some(replay) { replay.is_for(steps, options) }
+
   counterparts = Counterparts(steps, options)
   if steps.last() is some(last) and counterparts.is_set_aside(last.id()) { return none }
+  prove every step in steps {
+    counterparts.is_set_aside(step.id()) == is_passing(step, steps, counterparts.options)
+  }
+
   steps.retain(step => not counterparts.is_set_aside(step.id()))
   Replay { steps, counterparts }
+}
+
+// It has all the history's steps but those of passing messages, and counts messages by its options.
+pub spec fn Replay.is_for(self, history: [Step], options: Options) -> Bool {
+  @steps == history.filter(step => not is_passing(step, history, options))
+    and identical(@counterparts.options, options)
+    and @counterparts.places.are_for(history, options)
+}
+
+pub spec fn is_passing(step: Step, history: [Step], options: Options) -> Bool {
+  any other in history {
+    other is :sent(sent)
+      and sent.id == step.id()
+      and options.kinds.get(sent.content.kind) == :passing
+  }
 }
 
 // What it means for a step to have happened again, stated without the code that follows a run.
@@ -93,8 +115,22 @@ pub fn Replay.note_send(edit self, id: MessageId, content: Content) {
   @counterparts.note_send(id, content)
 }
 
+// If it's a queued passing message, it has joined the end of its receiver's line. No other line has
+// changed.
+pub spec fn Replay.has_lined_up(self, was: Queues, ledger: Ledger, id: MessageId) -> Bool {
+  every name: Word {
+    if ledger.is_queued_for(id, name) and @lets_pass(ledger.entries[id].content.value) {
+      @passing.line(name) == was.line(name) + [id]
+    } else {
+      @passing.line(name) == was.line(name)
+    }
+  }
+}
+
 // Call it after a message is sent or released.
 pub fn Replay.line_up(edit self, ledger: Ledger, id: MessageId) {
+  claim @has_lined_up(old @passing, ledger, id)
+
   if ledger.entries.get(id) is some(entry)
       and entry.fate is :queued
       and @counterparts.options.treatment(entry.content.kind) is :passing {

@@ -1066,6 +1066,22 @@ test "a cut overtakes no passing or due message that was let go, however many th
   })
 }
 
+test "nodes that race send any number of timed and passing messages without shifting others" (
+  extras: [Few; 2],
+) with scenarios {
+  with_replay("timed beat passing gossip", recorded, () => {
+    sends = [("a", 1), ("b", 2)]
+    _ = simulate(only: [], () => tasks.map(sends, ((name, vote)) => {
+      say(name, "send c beat\nsend c gossip\n".repeat(extras[vote - 1]) + "send c vote {vote}\n")
+    }))
+
+    heard = hear("c").lines()
+    expect heard.filter(line => not line.ends_with("gossip"))
+      == ["message b:{2 * extras[1] + 1} vote 2", "message a:{2 * extras[0] + 1} vote 1"]
+    expect heard.size == extras[0] + extras[1] + 2
+  })
+}
+
 test "a history whose last step would be set aside is refused, and changes nothing" with scenarios {
   with_relay(() => {
     refused = each(

@@ -116,8 +116,9 @@ A reply is any number of lines of data, and then one that begins with `ok` or `e
 | `history ID` | Lists the sends and deliveries that could have influenced a message, in order, and then its own send. |
 | `clock ID` | Shows its vector clock, as each node's latest message in that history: `ok a:2 b:1 c:1`. |
 | `reset` | Starts a new run, with no messages, cuts, triggers or replay, and disconnects the nodes. Lists the held messages, as dropped. |
-| `replay`, `replay ignoring bodies` | Followed by a history and its `ok COUNT`, enforces it on a run that has no messages yet. Ignore bodies if they hold times or random numbers. |
+| `replay`, `replay ignoring bodies` | Followed by a history and its `ok COUNT`, enforces it on a run that has no messages yet. Ignore bodies if they hold times or random numbers. Any number of `timed KIND` and `passing KIND` may follow on the same line (see Heartbeats and chatter). |
 | `wait replay MS` | Waits until the replay finishes or diverges, and reports on it. |
+| `counterpart ID` | Takes an id from the replay's history, and replies `ok NEW_ID` with the new message that stands for it. The errors are `no_replay`, `no_such_message` (also if it was set aside) and `not_yet_sent`. |
 | `resume` | Ends the replay, and lets the other messages go. |
 
 `release`, `release all` and `resume` reply once idle receivers have been given the messages that were let go, unless a cut or a replay stops those. So the next command can't overtake them, even in the same write. A receiver that's absent or behind never holds up the controller. Its messages stay `held queued`, and a later cut may drop them.
@@ -126,7 +127,7 @@ A wait ends if another controller resets the run, since the next run uses the sa
 
 A FATE is `delivered`, `held trigger N`, `held queued` (until its receiver takes it, or a replay lets it go), `dropped cut`, `dropped trigger N`, `dropped controller` or `dropped reset`.
 
-A replay delivers just the messages that its history delivers, in that order. When it finishes or diverges, the run stays frozen for you to look at until `resume`. A report ends with `ok STATE DONE of TOTAL`, counting steps:
+Passing messages aside, a replay delivers just the counterparts of the messages that its history delivers, in that order. When it finishes or diverges, the others stay held for you to look at until `resume`. A report ends with `ok STATE DONE of TOTAL`, counting steps:
 - `finished`: every step happened again.
 - `diverged`: the lines `expected …` and `got …` show the first step that went differently.
 - `waiting`: time ran out, and `expected …` shows the step that hasn't happened.
@@ -134,6 +135,52 @@ A replay delivers just the messages that its history delivers, in that order. Wh
 A line `early ID` before those means that a node sent the right message before hearing all that it had heard in the recording.
 
 A run holds up to 128 nodes, a million messages, 1 GiB of bodies, 1,000 cuts and 1,000 triggers. A million messages take about 1 GB with a few nodes and 2.7 GB with 128, besides their bodies. When a run or the machine's memory is full, `send` gets `error run_is_full`. A replay keeps its history in memory too, so it may need twice the room of the run that was recorded.
+
+### Heartbeats and chatter
+A replay pairs each recorded message with a new one, its *counterpart*. Without options, that's the one with the same id, so one heartbeat more or less shifts all that follow, and the replay diverges. Name each kind that your nodes send on a timer, once:
+
+| Choose | If the kind | In the replay |
+|-|-|-|
+| `timed KIND` | matters to the failure, like heartbeats that a follower misses before it takes over | They keep their recorded places in the order of delivery. Those that the recording lost stay undelivered until `resume`, as do extra ones. Their bodies aren't compared. |
+| `passing KIND` | doesn't matter, like gossip or metrics | The history's steps of that kind are set aside, and aren't counted. New ones go as they would outside a replay, overtaking what it keeps back, even after it finishes or diverges. |
+
+Here a sends one more heartbeat than it did, and some gossip. b gets the gossip, the one heartbeat that it had in the recording, and the write.
+
+```text
+ctl > replay timed beat passing gossip
+ctl > sent a:1 b beat 1
+ctl > delivered a:1
+ctl > sent a:2 b write x
+ctl > delivered a:2
+ctl > sent b:1 a ack x
+ctl > ok 5
+ctl < ok
+a   > send b beat 7
+a   < sent a:1
+b   < message a:1 beat 7
+a   > send b beat 8
+a   < sent a:2
+a   > send b gossip
+a   < sent a:3
+b   < message a:3 gossip
+a   > send b write x
+a   < sent a:4
+b   < message a:4 write x
+b   > send a ack x
+b   < sent b:1
+ctl > wait replay 5000
+ctl < ok finished 5 of 5
+ctl > counterpart a:2
+ctl < ok a:4
+```
+
+**The relay doesn't control nodes' clocks, so a timeout can still fire at another moment.** A follower may take over sooner or later than it did, or because the replay is keeping a heartbeat back. The replay may then diverge or wait, though nothing in your code has changed.
+
+- The Nth recorded message of a timed kind, from one node to another, has the Nth new one of that kind between them as its counterpart. A sender's messages that are neither timed nor passing are counted together, whatever their receivers and kinds.
+- A dropped counterpart isn't replaced. A new message that's neither passing nor a counterpart isn't compared, and is held until `resume`.
+- `expected` and the argument of `counterpart` use the history's ids. Everything else uses the new run's.
+- `early` never lists a timed message, and takes no account of passing ones. Cuts, triggers and the other commands treat both like any message.
+- A history whose last step would be set aside gets `error last_step_passes`, and nothing changes.
 
 ## What's proved
 These are about the relay's record of a run, and hold whatever nodes and controllers ask of it, in any order. A message is delivered once it's given to its receiver's connection. The proofs begin at a line that has been parsed, and stop before a reply is put into words.
@@ -154,8 +201,11 @@ These are about the relay's record of a run, and hold whatever nodes and control
 **Histories and replays**
 - A history has a send or a delivery if and only if a chain of events leads from it to the chosen message. A chain goes from an event to a later one at the same node, or from a send to its delivery. Events are in the order that the relay handled them, so a history may have a delivery that its node hadn't read yet, along with what led to that.
 - Its steps are in the order that they happened, each once and with its real contents, and the last is the chosen send. `clock` has each node's latest message in that history, and nothing else.
-- A replay has the steps that it was given, and lasts until `resume`, `reset` or another `replay`. During it, a message is delivered only if that is the history's first step that hasn't happened again. If that message is queued, it's handed over when its receiver's connection asks, unless a cut drops it.
-- The report says `finished` just when every step has happened again, and otherwise names the first that hasn't. It says `diverged` just when that step's message was sent with other contents or was dropped, and shows which.
+- A replay has the steps that it was given, less those of passing messages, and lasts until `resume`, `reset` or another `replay`. It's refused just if the run has messages or its last step would be set aside. Before that, it may be refused for a bad history or lack of memory, which is only tested.
+- The Nth recorded message has the Nth new one as its counterpart, counting as described above, and `counterpart` gives that one. Timed and passing messages never change the counterparts of other kinds' messages. A counterpart is never replaced, and no message is the counterpart of two.
+- During a replay, a message that isn't passing is delivered only if it's the counterpart in the history's first step that hasn't happened again, and that step is a delivery.
+- A queued passing message is in its receiver's line of passing messages, which it joined at the end. Each time that the receiver's connection asks, the first in that line or the next step's queued counterpart has its turn, whichever was sent or released first. If it's still queued it's handed over, unless a cut drops it.
+- The report says `finished` just when every step has happened again, and otherwise names the first that hasn't. It says `diverged` just when that step's counterpart was sent with other contents or was dropped, and shows which. A timed message's body is never compared.
 
 **Connections**
 - A node can only send and receive under the name that it gave, and can't give commands. A controller can't send or receive.
@@ -171,10 +221,10 @@ These are about the relay's record of a run, and hold whatever nodes and control
 - That the next command doesn't overtake a release or a `resume`, and that a receiver which is absent or behind doesn't hold those up.
 - The order of `messages`, `held` and `release all`, and that `release all` stops at a reset.
 - Which trigger gets the credit if several hold or drop a message, and which wins if one makes a cut and another heals it.
-- That a replay of deterministic nodes finishes, and `early`.
+- That a replay of deterministic nodes finishes, with or without heartbeats, and `early`. That the messages which a replay keeps back slow nothing else.
 - Waits and their replies, time limits, that a long backlog holds up nobody else, running out of memory, clients that race, and shutdown.
 
-Random runs are compared with a plain model (src/model.tests), and random clusters are recorded and replayed (src/replay.tests). src/main.tests runs the server on a simulated network. On real sockets, test/sockets.py runs it at the sizes above, test/interruptions.py interrupts its long jobs, test/restarts.py restarts nodes, and test/releases.py compares piped scripts with typed ones.
+Random runs and replays are compared with a plain model (src/model.tests), and random clusters are recorded and replayed (src/replay.tests). src/main.tests runs the server on a simulated network. On real sockets, test/sockets.py runs it at the sizes above, test/interruptions.py interrupts its long jobs, test/restarts.py restarts nodes, test/releases.py compares piped scripts with typed ones, and test/timers.py replays a cluster with real heartbeats.
 
 ## The code
-src/ledger.stet records messages and enforces cuts, and src/timeline.stet keeps the vector clocks. src/relay.stet is the shared state, which joins those to queues.stet, triggers.stet and replay.stet. nodes.stet and control.stet serve the two ports.
+src/ledger.stet records messages and enforces cuts, and src/timeline.stet keeps the vector clocks. src/relay.stet is the shared state, which joins those to queues.stet, triggers.stet and replay.stet. counterparts.stet pairs a replay's recorded messages with new ones. nodes.stet and control.stet serve the two ports.

@@ -9,7 +9,7 @@ import ./history
 import ./ledger { Listed, is_held }
 import ./message { MessageId, max_line_size }
 import ./relay { Hub, Quota, Refusal, run_changed }
-import ./replay { Report }
+import ./replay { Recording, Report }
 import ./triggers { Trigger }
 import ./wire
 
@@ -55,7 +55,7 @@ fn run(edit connection: listener.Connection, command: Command) -> Text {
   claim before Hub.remove_trigger(number) { command == :remove_trigger(number) }
   claim before Hub.release(id) { command == :release(id) or command is :release_all }
   claim before Hub.drop(id) { command == :drop(id) }
-  claim before Hub.start_replay(_, options) { command == :replay(options) }
+  claim before Hub.start_replay(recording) { command == :replay(recording.counterparts.options) }
   claim before Hub.resume { command is :resume }
   claim before Hub.reset { command is :reset }
 
@@ -191,8 +191,9 @@ fn start_replay(edit connection: listener.Connection, options: Options) {
     }
   }
 
+  recording = Recording(reader.into_steps(), options)
   if not config.has_memory_for_growth() { fail Refusal.run_is_full }
-  Hub.start_replay(reader.into_steps(), options)
+  Hub.start_replay(recording)
 }
 
 fn send_report(edit connection: listener.Connection, report: Report) -> Text {

@@ -116,9 +116,13 @@ pub spec fn Counterparts.have_counted(self, entries: Map<MessageId, Entry>) -> B
   }
 }
 
+pub spec fn Counterparts.have_counted_none(self) -> Bool {
+  every track: Track { @sent_on(track).is_empty() }
+}
+
 pub fn Counterparts.new(steps: [Step], take options: Options) -> Counterparts {
   claim identical(result.options, options) and result.places.are_for(steps, options)
-  claim every track: Track { result.sent_on(track).is_empty() }
+  claim result.have_counted_none()
 
   var places = Places {}, next_places = Map<Track, Place>()
   for at, step in steps {

@@ -6,6 +6,7 @@ import ./cuts { Cut, CutChange }
 import ./history { Step }
 import ./message { Content, Message, MessageId, Word }
 import ./relay { Refusal, Relay, Session }
+import ./replay { Recording }
 import ./triggers { Pattern, Rule }
 import ./wire
 
@@ -340,7 +341,7 @@ test "a replay's deliveries, counterparts and reports agree with the model" (see
   script = pick_script(edit rng)
   var model = Model { script }, unsent = script.messages()
   sessions = start_run(edit relay)
-  relay.start_replay(script.steps, script.options)
+  relay.start_replay(Recording(script.steps, script.options))
   is_unruly = rng.below(3) == 0
   for time in 0..120 {
     model.time = time

@@ -1,13 +1,13 @@
 // The state that all connections share: which nodes are connected, and which message goes next.
 // It's edited in place, where a panic would end the process, so main.stet rules panics out.
 import tasks
-import ./counterparts { Options, a_send_keeps_the_count }
+import ./counterparts { a_send_keeps_the_count }
 import ./cuts { Cut, CutChange }
 import ./history { Step }
 import ./ledger { Fate, Ledger, Listed, Verdict, is_held, verdict_behind }
 import ./message { Content, Message, MessageId, Word }
 import ./queues { Queues }
-import ./replay { Replay, Report, happened_instead, has_happened, is_passing }
+import ./replay { Recording, Replay, Report, happened_instead, has_happened }
 import ./triggers { Rule, Trigger, Triggers }
 
 const node_news = tasks.Notify.new()
@@ -738,20 +738,20 @@ pub fn Relay.clock(self, id: MessageId) -> List<MessageId> fails Refusal {
   @ledger.clock(id) else fail :no_such_message
 }
 
-pub fn Relay.start_replay(edit self, take steps: List<Step>, take options: Options) fails Refusal {
+pub fn Relay.start_replay(edit self, take recording: Recording) fails Refusal {
   claim if not (old @ledger.entries).is_empty() {
     fails :run_has_begun
-  } else if steps.last() is some(last) and is_passing(last, steps, options) {
+  } else if recording.steps.last() is some(last) and recording.is_passing(last) {
     fails :last_step_passes
   } else {
     succeeds
   }
 
   claim if fails { identical(self, old self) }
-  claim if succeeds { @replay is some(replay) and replay.is_for(steps, options) }
+  claim if succeeds { @replay is some(replay) and replay.is_for(recording) }
 
   if not @ledger.entries.is_empty() { fail :run_has_begun }
-  @replay = Replay.of(steps, options) else fail :last_step_passes
+  @replay = Replay.of(recording) else fail :last_step_passes
 }
 
 pub fn Relay.is_replay_waiting(self) -> Bool {

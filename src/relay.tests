@@ -1,3 +1,5 @@
+import ./counterparts { Options }
+
 fn content_for(receiver: Word, body: Str = "") -> Frozen<Content> {
   Frozen.of(Content { receiver, kind: "note", body })
 }
@@ -75,7 +77,7 @@ test "in a replay, passing messages make a backlog, and those that are kept back
   beat = Frozen.of(Content { receiver: "b", kind: "beat", body: "" })
   id = MessageId { sender: "a", number: 1 }
   options = Options { kinds: Map.of_pairs([("note", :passing), ("beat", :timed)]) }
-  relay.start_replay([:sent(Message { id, content: write }), :delivered(id)], options)
+  relay.start_replay(Recording([:sent(Message { id, content: write }), :delivered(id)], options))
   for _ in 0..300 { expect not relay.is_about_to_deliver(relay.send(a, beat)) }
   for _ in 0..ahead { _ = relay.send(a, content_for("b")) }
   last = relay.send(a, if is_due { write } else { content_for("b") })

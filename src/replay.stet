@@ -6,6 +6,12 @@ import ./ledger { DropReason, Entry, Ledger }
 import ./message { Content, Message, MessageId, Word }
 import ./queues { Queues }
 
+// A history whose messages have been counted. That may take more memory than there is, so it's done
+// in the controller's task: running out in the shared state would end the process.
+pub type Recording { pub readonly steps: List<Step>, pub readonly counterparts: Counterparts }
+  claim @counterparts.places.are_for(@steps, @counterparts.options)
+  claim @counterparts.have_counted_none()
+
 pub type Replay {
   pub readonly steps: List<Step>,  // those that aren't set aside
   pub readonly counterparts: Counterparts,
@@ -26,34 +32,40 @@ pub type Status = finished | waiting(expected: Step) | diverged(expected: Step, 
 
 pub data Report { status: Status, done: Size, total: Size, early: List<MessageId> }
 
-// Returns none if the last step would be set aside, since that's the one to be reproduced.
-pub fn Replay.of(take steps: List<Step>, take options: Options) -> Replay? {
-  claim (result is none) == (steps.last() is some(last) and is_passing(last, steps, options))
-  claim if result is some(replay) { replay.is_for(steps, options) }
+pub fn Recording.new(take steps: List<Step>, take options: Options) -> Recording {
+  claim result.steps == steps and identical(result.counterparts.options, options)
 
   counterparts = Counterparts(steps, options)
-  if steps.last() is some(last) and counterparts.is_set_aside(last.id()) { return none }
-  prove every step in steps {
-    counterparts.is_set_aside(step.id()) == is_passing(step, steps, counterparts.options)
+  Recording { steps, counterparts }
+}
+
+pub spec fn Recording.is_passing(self, step: Step) -> Bool {
+  any other in @steps {
+    other is :sent(sent)
+      and sent.id == step.id()
+      and @counterparts.options.kinds.get(sent.content.kind) == :passing
+  }
+}
+
+// Returns none if the last step would be set aside, since that's the one to be reproduced.
+pub fn Replay.of(take recording: Recording) -> Replay? {
+  claim (result is none) == (recording.steps.last() is some(last) and recording.is_passing(last))
+  claim if result is some(replay) { replay.is_for(recording) }
+
+  prove every step in recording.steps {
+    recording.counterparts.is_set_aside(step.id()) == recording.is_passing(step)
   }
 
+  counterparts = take recording.counterparts
+  var steps = take recording.steps
+  if steps.last() is some(last) and counterparts.is_set_aside(last.id()) { return none }
   steps.retain(step => not counterparts.is_set_aside(step.id()))
   Replay { steps, counterparts }
 }
 
-// It has all the history's steps but those of passing messages, and counts messages by its options.
-pub spec fn Replay.is_for(self, history: [Step], options: Options) -> Bool {
-  @steps == history.filter(step => not is_passing(step, history, options))
-    and identical(@counterparts.options, options)
-    and @counterparts.places.are_for(history, options)
-}
-
-pub spec fn is_passing(step: Step, history: [Step], options: Options) -> Bool {
-  any other in history {
-    other is :sent(sent)
-      and sent.id == step.id()
-      and options.kinds.get(sent.content.kind) == :passing
-  }
+pub spec fn Replay.is_for(self, recording: Recording) -> Bool {
+  @steps == recording.steps.filter(step => not recording.is_passing(step))
+    and identical(@counterparts, recording.counterparts)
 }
 
 // What it means for a step to have happened again, stated without the code that follows a run.

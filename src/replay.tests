@@ -45,7 +45,7 @@ fn record(edit relay: Relay, edit rng: Rng) -> List<Step> {
 }
 
 fn run_again(edit relay: Relay, edit rng: Rng, steps: List<Step>, faulty: MessageId?) -> Report {
-  relay.start_replay(steps, Options {})
+  relay.start_replay(Recording(steps, Options {}))
   var nodes = start_nodes(edit relay)
   for _ in 0..3000 {
     if not relay.is_replay_waiting() { break }

@@ -1,5 +1,6 @@
 #!/usr/bin/env python3
 """Runs the built relay on real sockets, for what a simulation can't show: timing and full size."""
+import contextlib
 import random
 import socket
 import struct
@@ -233,6 +234,16 @@ def a_run_that_fills_the_memory_can_still_be_delivered_and_listed(control):
     assert control.ask(f"history a:{count}")[-1] == f"ok {count}"
 
 
+def a_history_that_fills_the_memory_ends_only_its_own_connection(control):
+    steps = "".join(f"sent n{index}:1 b beat\n" for index in range(260_000))  # each counted apart
+    greedy = Client(CONTROL_PORT)
+    with contextlib.suppress(ConnectionError):
+        greedy.write(f"replay\n{steps}ok 260000\n")
+        greedy.socket.shutdown(socket.SHUT_WR)
+        greedy.read_to_end()
+    assert control.ask("wait replay 0") == ["error no_replay"]
+
+
 run([
     a_node_broadcasts_and_leaves_and_comes_back,
     a_node_leaves_without_reading_its_ok,
@@ -251,3 +262,4 @@ run([
     a_wait_for_a_trigger_that_has_fired_more_often_ends_at_once,
 ])
 run([a_run_that_fills_the_memory_can_still_be_delivered_and_listed], STET_MEMORY="128M")
+run([a_history_that_fills_the_memory_ends_only_its_own_connection], STET_MEMORY="128M")

@@ -235,6 +235,20 @@ pub fn Ledger.drop(edit self, id: MessageId) -> Bool {
   true
 }
 
+// Drops those of these messages that are queued for this receiver, and returns how many that was.
+pub fn Ledger.drop_queued(edit self, ids: [MessageId], receiver: Word) -> Int {
+  var count = 0
+  for id in ids {
+    edit entry = @entries.get(id) else continue
+    if entry.fate is :queued and entry.content.receiver == receiver {
+      entry.fate = :dropped(:controller)
+      count += 1
+    }
+  }
+
+  count
+}
+
 // Returns the message if it may be handed to this receiver now, and records that it was. If a cut
 // has been made since the message was queued, it's dropped instead.
 pub fn Ledger.deliver(edit self, id: MessageId, receiver: Word) -> Message? {

@@ -231,6 +231,23 @@ fn receive_in_both(edit model: Model, edit relay: Relay, sessions: [Session], no
   expect got == model.receive(node)
 }
 
+// The node dials in again afterward.
+fn crash_in_both(edit model: Model, edit relay: Relay, edit session: Session) {
+  var count = 0
+  for edit letter in model.letters {
+    if names[letter.to] == session.name and letter.fate == "held queued" {
+      letter.fate = "dropped controller"
+      count += 1
+    }
+  }
+
+  crash = relay.begin_crash(session.name)
+  relay.leave(session)
+  expect relay.finish_crash(crash) == count
+  relay.leave(crash)
+  session = relay.join(session.name)
+}
+
 fn start_run(edit relay: Relay) -> List<Session> {
   _ = relay.add_trigger(Rule { pattern: on_kind("slow"), action: :hold })
   _ = relay.add_trigger(Rule { pattern: on_kind("bad"), action: :drop })
@@ -239,10 +256,15 @@ fn start_run(edit relay: Relay) -> List<Session> {
 
 test "deliveries, listings and histories agree with the model" (seed: u64) {
   var rng = random.new(seed), model = Model {}, relay = Relay.new()
-  sessions = start_run(edit relay)
+  var sessions = start_run(edit relay)
+  has_crashes = each(false, true)
   for time in 0..150 {
     model.time = time
     node = pick_node(edit rng)
+    if has_crashes and rng.below(15) == 0 {
+      crash_in_both(edit model, edit relay, edit sessions[pick_node(edit rng)])
+    }
+
     match rng.below(10) {
       0..=3 => {
         content = Content {
@@ -340,14 +362,19 @@ test "a replay's deliveries, counterparts and reports agree with the model" (see
   var rng = random.new(seed), relay = Relay.new()
   script = pick_script(edit rng)
   var model = Model { script }, unsent = script.messages()
-  sessions = start_run(edit relay)
+  var sessions = start_run(edit relay)
   relay.start_replay(Recording(script.steps, script.options))
   is_unruly = rng.below(3) == 0
+  has_crashes = each(false, true)
   for time in 0..120 {
     model.time = time
     if time == 100 {
       _ = relay.resume()
       model.script = none
+    }
+
+    if has_crashes and rng.below(20) == 0 {
+      crash_in_both(edit model, edit relay, edit sessions[rng.below(3)])
     }
 
     node = rng.below(3)

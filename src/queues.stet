@@ -54,6 +54,13 @@ pub fn Queues.push(edit self, receiver: Word, id: MessageId) {
   @by_receiver.get_or_insert(receiver, Deque()).push_back(id)
 }
 
+pub fn Queues.clear(edit self, receiver: Word) {
+  claim @line(receiver).is_empty()
+  claim every other: Word { other == receiver or @line(other) == (old self).line(other) }
+
+  @by_receiver.swap_remove(receiver)
+}
+
 pub fn Queues.pop(edit self, receiver: Word) -> MessageId? {
   claim result == (old self).line(receiver).first()
   claim @line(receiver) == if result is none { [] } else { (old self).line(receiver)[1..] }

@@ -28,7 +28,7 @@ pub data Quota {
 
 // One connection's hold on a node's name. It's open until its lines have all been handled, or the
 // run is reset. A name's open sessions take turns at sending, oldest first, and only the newest is
-// delivered to.
+// delivered to. A crash has a session too, with no connection.
 pub data Session { name: Word, number: Int }
 
 pub type Refusal =
@@ -71,6 +71,8 @@ pub shared port Hub = Relay {
   release,
   releasable,
   drop,
+  begin_crash,
+  finish_crash,
   history,
   clock,
   start_replay,
@@ -101,10 +103,12 @@ pub type Relay {
   // A session only ends by a newer one or a reset, and then it never comes back.
   claim every _, number in @sessions { number <= @session_count }
   claim every method { old @session_count <= @session_count }
-  claim every method except [join, reset] { identical(@sessions, old @sessions) }
+  claim every method except [join, begin_crash, reset] { identical(@sessions, old @sessions) }
 
-  // Only its own connection or a reset closes a session.
-  claim every method except [join, leave, reset] { identical(@open_sessions, old @open_sessions) }
+  // Only its own task or a reset closes a session.
+  claim every method except [join, begin_crash, leave, reset] {
+    identical(@open_sessions, old @open_sessions)
+  }
   claim every _, numbers in @open_sessions {
     every j in 0..numbers.size {
       numbers[j] <= @session_count and every i in 0..j { numbers[i] < numbers[j] }
@@ -122,7 +126,7 @@ pub type Relay {
   }
 
   // Nothing is delivered, or dropped, behind the back of a node or a controller.
-  claim every method except [send, next_delivery, release, drop, reset] {
+  claim every method except [send, next_delivery, release, drop, finish_crash, reset] {
     identical(@ledger.entries, old @ledger.entries)
   }
 
@@ -135,7 +139,7 @@ pub type Relay {
     if entry.fate is :queued { @queues.line(entry.content.receiver).has(id) }
   }
 
-  claim every method except [send, release, next_delivery, resume, reset] {
+  claim every method except [send, release, next_delivery, finish_crash, resume, reset] {
     identical(@queues, old @queues)
   }
 
@@ -156,9 +160,15 @@ pub type Relay {
     }
   }
 
-  claim every method except [start_replay, send, release, next_delivery, resume, reset] {
-    identical(@replay?.passing, old @replay?.passing)
-  }
+  claim every method except [
+    start_replay,
+    send,
+    release,
+    next_delivery,
+    finish_crash,
+    resume,
+    reset,
+  ] { identical(@replay?.passing, old @replay?.passing) }
 
   // A replay has counted every new message, so `no_message_stands_for_two` applies to it.
   claim if @replay is some(replay) { replay.counterparts.have_counted(@ledger.entries) }
@@ -242,6 +252,13 @@ pub fn Relay.join(edit self, name: Word) -> Session fails Refusal {
   }
 
   if @sessions.size >= @quota.nodes and not @sessions.has(name) { fail :too_many_nodes }
+  session = @take_over(name)
+  @sessions[name] = session.number
+  session
+}
+
+// Opens a session behind the name's others, and tells those that they have ended.
+fn Relay.take_over(edit self, name: Word) -> Session {
   if @sessions.get(name) is some(number) {
     older = Session { name, number }
     @set_ready(older, false)
@@ -249,7 +266,6 @@ pub fn Relay.join(edit self, name: Word) -> Session fails Refusal {
   }
 
   @session_count += 1
-  @sessions[name] = @session_count
   @open_sessions.get_or_insert(name, []).push(@session_count)
   news_for(name).wake_all()
   Session { name, number: @session_count }
@@ -264,10 +280,14 @@ pub fn Relay.leave(edit self, session: Session) {
   @set_ready(session, false)
   edit numbers = @open_sessions.get(session.name) else return
   numbers.retain(number => number != session.number)
-  if numbers.first() is some(number) { change_for(Session { ..session, number }).wake_all() }
+  if numbers.first() is some(number) {
+    change_for(Session { ..session, number }).wake_all()
+  } else {
+    @open_sessions.swap_remove(session.name)  // No quota limits the names that may be crashed.
+  }
 }
 
-// Whether no newer connection has given the name, and the run hasn't been reset.
+// Whether no newer connection or crash has given the name, and the run hasn't been reset.
 pub fn Relay.is_current(self, session: Session) -> Bool {
   @sessions.get(session.name) == session.number
 }
@@ -704,6 +724,27 @@ pub fn Relay.drop(edit self, id: MessageId) fails Refusal {
 
   if not @ledger.drop(id) { fail :not_held }
   @announce_progress()
+}
+
+// Ends a node's connections as a newer one would. The crash's session gets its turn once their last
+// lines have been handled, and any connection that comes later waits until it's closed.
+pub fn Relay.begin_crash(edit self, name: Word) -> Session {
+  session = @take_over(name)
+  if @sessions.has(name) { @sessions[name] = session.number }
+  session
+}
+
+// Drops the messages that are queued for the node, and returns how many there were.
+pub fn Relay.finish_crash(edit self, session: Session) -> Int fails Refusal {
+  if not @may_send(session) { fail :session_ended }
+  name = session.name
+  count = @ledger.drop_queued(@queues.list(name), name)
+
+  // What's left in its lines would pass for a backlog.
+  @queues.clear(name)
+  if edit @replay is some(replay) { replay.clear_line(name) }
+  @announce_progress()
+  count
 }
 
 pub fn Relay.fate(self, id: MessageId) -> Fate? {

@@ -52,6 +52,60 @@ test "a name's sessions send in turn, oldest first, and only the newest receives
   }
 }
 
+test "a crash comes after a node's older sessions, and before a newer one" {
+  var relay = Relay.new()
+  older = relay.join("a")
+  crash = relay.begin_crash("a")
+  expect relay.next_delivery(older) fails :session_ended
+  newer = relay.join("a")
+  expect relay.finish_crash(crash) fails :session_ended
+  _ = relay.send(older, content_for("a"))
+  relay.leave(older)
+
+  expect not relay.has_turn(newer)
+  expect relay.finish_crash(crash) == 1
+  relay.leave(crash)
+  expect relay.send(older, content_for("a")) fails :session_ended
+  expect relay.send(newer, content_for("a")).number == 2
+  expect relay.next_delivery(newer)?.id.number == 2
+}
+
+test "a crash from before a reset drops nothing in the new run" {
+  var relay = Relay.new()
+  crash = relay.begin_crash("a")
+  _ = relay.reset()
+  id = relay.send(relay.join("a"), content_for("a"))
+  expect relay.finish_crash(crash) fails :session_ended
+  expect relay.fate(id) == :queued
+}
+
+fn Relay.crash(edit self, name: Word) -> Int {
+  session = @begin_crash(name)
+  count = @finish_crash(session)
+  @leave(session)
+  count
+}
+
+test "a crash neither takes a place among the nodes nor frees one, and keeps no name" {
+  var relay = Relay.new(Quota { nodes: 1 })
+  expect relay.crash("nobody") == 0
+  relay.leave(relay.join("a"))
+  expect relay.crash("a") == 0 and relay.crash("b") == 0
+  expect relay.join("b") fails :too_many_nodes
+  expect relay.open_sessions.is_empty()
+}
+
+test "what a crash drops is no backlog for the node when it comes back" {
+  var relay = Relay.new()
+  options = Options { kinds: Map.of_pairs([("note", :passing)]) }
+  if each(true, false) { relay.start_replay(Recording([], options)) }
+  a = relay.join("a")
+  for _ in 0..256 { _ = relay.send(a, content_for("b")) }
+  expect relay.crash("b") == 256
+  relay.set_ready(relay.join("b"), true)
+  expect relay.is_about_to_deliver(relay.send(a, content_for("b")))
+}
+
 test "a message is about to be delivered only to a ready node that has no backlog" {
   var relay = Relay.new()
   a = relay.join("a")

@@ -150,6 +150,9 @@ pub fn Replay.line_up(edit self, ledger: Ledger, id: MessageId) {
   }
 }
 
+// Call it once nothing is queued for this receiver.
+pub fn Replay.clear_line(edit self, receiver: Word) { @passing.clear(receiver) }
+
 // Moves past the steps that have happened. Call it after each send or delivery.
 pub fn Replay.advance(edit self, ledger: Ledger) {
   claim if (old self).has_followed(ledger.entries) { @is_in_step(ledger.entries) }

@@ -19,6 +19,7 @@ pub type Command =
   | release(MessageId)
   | release_all
   | drop(MessageId)
+  | crash(Word)
   | history(MessageId)
   | clock(MessageId)
   | replay(Options)
@@ -44,6 +45,7 @@ pub fn parse(line: [u8]) -> Command? {
     ["release", "all"] => :release_all
     ["release", id] => :release(try parse_id(id))
     ["drop", id] => :drop(try parse_id(id))
+    ["crash", name] => :crash(try parse_word(name))
     ["history", id] => :history(try parse_id(id))
     ["clock", id] => :clock(try parse_id(id))
     ["replay", "ignoring", "bodies", ..] => :replay(try parse_options(:ignoring_bodies, words[3..]))

@@ -7,8 +7,8 @@ import ./commands { Command }
 import ./counterparts { Options }
 import ./history
 import ./ledger { Listed, is_held }
-import ./message { MessageId, max_line_size }
-import ./relay { Hub, Quota, Refusal, run_changed }
+import ./message { MessageId, Word, max_line_size }
+import ./relay { Hub, OpenSession, Quota, Refusal, run_changed, wait_for_turn }
 import ./replay { Recording, Report }
 import ./triggers { Trigger }
 import ./wire
@@ -42,12 +42,12 @@ pub fn handle_connection(edit connection: listener.Connection) {
 
 // Returns the end of the reply. A long reply's earlier lines are sent along the way.
 fn run(edit connection: listener.Connection, command: Command) -> Text {
-  // A controller can't act as a node.
+  // A controller can't act as a node. The only session that it may close is its own crash's.
   claim never uses Hub.join
   claim never uses Hub.send
   claim never uses Hub.next_delivery
-  claim never uses Hub.leave
-  claim never uses Hub.set_ready
+  claim before Hub.leave(session) { Hub.begin_crash returned session }
+  claim never uses Hub.set_ready except [Hub.begin_crash, Hub.leave]
 
   // A run is only changed as the command says.
   claim before Hub.change_cuts(change) { command == :change_cuts(change) }
@@ -108,6 +108,7 @@ fn run(edit connection: listener.Connection, command: Command) -> Text {
     }
     :release_all => return "ok {release_all()}\n"
     :drop(id) => Hub.drop(id)
+    :crash(name) => return "ok {crash(name)}\n"
     :history(id) => return send_lines(edit connection, Hub.history(id), step => "{step}\n")
     :clock(id) => return "ok {Hub.clock(id).map(latest => "{latest}").join(" ")}\n"
     :replay(options) => start_replay(edit connection, options)
@@ -144,6 +145,19 @@ fn let_receivers_take(ids: [MessageId]) {
   for id in ids {
     is_settled = run_changed.wait_until(forever, () => not Hub.is_about_to_deliver(id))
     if not is_settled or not tasks.yield_now() { fail listener.EndReason.draining }
+  }
+}
+
+// Returns how many messages it dropped. It waits for the node's last lines to be handled, but never
+// for the node itself.
+fn crash(name: Word) -> Int {
+  session = Hub.begin_crash(name)
+  _open = OpenSession(session)
+  {
+    if not wait_for_turn(session) { fail listener.EndReason.draining }
+    Hub.finish_crash(session)
+  } catch Refusal.session_ended {
+    0  // Another controller has reset the run.
   }
 }
 

@@ -4,7 +4,7 @@ import tasks
 import server/config
 import server/listener
 import ./message { Content, Word, max_line_size, parse_content, parse_word }
-import ./relay { Hub, Refusal, Session, change_for, news_for }
+import ./relay { Hub, OpenSession, Refusal, Session, change_for, news_for, wait_for_turn }
 import ./wire
 
 const batch_size = 16 << 10
@@ -18,11 +18,9 @@ const max_last_read = 64 << 20
 
 type Request = send(Content) | ping
 
-// A newer connection or a reset has ended the session, with this much of a write still to go.
+// A newer connection, a crash or a reset has ended the session, with this much of a write still to
+// go.
 data Interrupted { unwritten: List<u8> }
-
-// However a connection ends, even in a panic, the node's next one gets its turn.
-unique type OpenSession { session: Session } cleanup Hub.leave(session)
 
 fn parse_greeting(line: [u8]) -> Word? { parse_word(try (try line.utf8()).strip_prefix("node ")) }
 
@@ -84,10 +82,10 @@ fn serve_node(edit connection: listener.Connection, session: Session) {
     e is listener.EndReason(:too_long) or send_unanswered called
   }
 
-  _open = OpenSession { session }
+  _open = OpenSession(session)
   answer_until_bad_line(edit connection, session) catch e {
-    // What the node wrote still counts, whether it has gone, has stopped reading or has dialed in
-    // again, or a shutdown has run out of time and canceled this task.
+    // What the node wrote still counts, whether it has gone, has stopped reading, has dialed in
+    // again or has been crashed, or a shutdown has run out of time and canceled this task.
     if e is not listener.EndReason(:too_long) {
       Hub.set_ready(session, false)
       input = unhandled_input(connection)
@@ -98,10 +96,6 @@ fn serve_node(edit connection: listener.Connection, session: Session) {
 
     fail e
   }
-}
-
-fn wait_for_turn(session: Session) -> Bool {
-  change_for(session).wait_until(forever, () => Hub.has_turn(session))
 }
 
 fn answer_until_bad_line(edit connection: listener.Connection, session: Session) {

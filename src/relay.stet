@@ -31,6 +31,11 @@ pub data Quota {
 // delivered to. A crash has a session too, with no connection.
 pub data Session { name: Word, number: Int }
 
+// However a session's task ends, even in a panic, the name's next session gets its turn.
+pub unique type OpenSession { session: Session } cleanup Hub.leave(session)
+
+pub fn OpenSession.new(session: Session) -> OpenSession { OpenSession { session } }
+
 pub type Refusal =
   | too_many_nodes
   | run_is_full
@@ -231,6 +236,10 @@ pub fn news_for(name: Word) -> tasks.Notify { node_news.derive_from_text(name) }
 
 // Woken when the session gets its turn, or stops being current.
 pub fn change_for(session: Session) -> tasks.Notify { session_changes.derive(session.number) }
+
+pub fn wait_for_turn(session: Session) -> Bool {
+  change_for(session).wait_until(forever, () => Hub.has_turn(session))
+}
 
 // The newer connection wins, since a node that was killed may never have closed its old one.
 pub fn Relay.join(edit self, name: Word) -> Session fails Refusal {

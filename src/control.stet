@@ -46,7 +46,7 @@ fn run(edit connection: listener.Connection, command: Command) -> Text {
   claim never uses Hub.join
   claim never uses Hub.send
   claim never uses Hub.next_delivery
-  claim before Hub.leave(session) { Hub.begin_crash returned session }
+  claim never uses Hub.leave except [crash]
   claim never uses Hub.set_ready except [Hub.begin_crash, Hub.leave]
 
   // A run is only changed as the command says.
@@ -55,6 +55,8 @@ fn run(edit connection: listener.Connection, command: Command) -> Text {
   claim before Hub.remove_trigger(number) { command == :remove_trigger(number) }
   claim before Hub.release(id) { command == :release(id) or command is :release_all }
   claim before Hub.drop(id) { command == :drop(id) }
+  claim before Hub.begin_crash(name) { command == :crash(name) }
+  claim before Hub.finish_crash(session) { Hub.begin_crash returned session }
   claim before Hub.start_replay(recording) { command == :replay(recording.counterparts.options) }
   claim before Hub.resume { command is :resume }
   claim before Hub.reset { command is :reset }
@@ -67,6 +69,7 @@ fn run(edit connection: listener.Connection, command: Command) -> Text {
       :remove_trigger(_) => Hub.remove_trigger returned _
       :release(_) => Hub.release returned _
       :drop(_) => Hub.drop returned _
+      :crash(_) => crash returned _
       :replay(_) => Hub.start_replay returned _
       :resume => Hub.resume returned _
       :reset => Hub.reset returned _
@@ -151,6 +154,19 @@ fn let_receivers_take(ids: [MessageId]) {
 // Returns how many messages it dropped. It waits for the node's last lines to be handled, but never
 // for the node itself.
 fn crash(name: Word) -> Int {
+  // It closes its own session and no other. In a panic, only the cleanup would close one.
+  claim before OpenSession.new(session) { Hub.begin_crash returned session }
+  claim if succeeds {
+    Hub.leave.calls.size == 1
+      and after Hub.begin_crash returned session { Hub.leave(session) called }
+  }
+
+  // It only returns once the crash is finished, or its session has been closed by a reset.
+  claim if succeeds {
+    Hub.finish_crash returned result
+      or (result == 0 and (Hub.has_turn failed _ or Hub.finish_crash failed _))
+  }
+
   session = Hub.begin_crash(name)
   _open = OpenSession(session)
   {

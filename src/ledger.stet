@@ -237,8 +237,17 @@ pub fn Ledger.drop(edit self, id: MessageId) -> Bool {
 
 // Drops those of these messages that are queued for this receiver, and returns how many that was.
 pub fn Ledger.drop_queued(edit self, ids: [MessageId], receiver: Word) -> Int {
+  claim every id: MessageId { has_dropped(old @entries, @entries, id, receiver, ids) }
+  claim result == queued_count(old @entries, receiver) - queued_count(@entries, receiver)
+
   var count = 0
-  for id in ids {
+  for at, id in ids {
+    invariant every other: MessageId {
+      has_dropped(old @entries, @entries, other, receiver, ids[..at])
+    }
+
+    invariant count == queued_count(old @entries, receiver) - queued_count(@entries, receiver)
+
     edit entry = @entries.get(id) else continue
     if entry.fate is :queued and entry.content.receiver == receiver {
       entry.fate = :dropped(:controller)
@@ -247,6 +256,27 @@ pub fn Ledger.drop_queued(edit self, ids: [MessageId], receiver: Word) -> Int {
   }
 
   count
+}
+
+// The message is as it was, except that it's dropped if it's among these and was queued for this
+// receiver.
+spec fn has_dropped(
+  was: Map<MessageId, Entry>,
+  now: Map<MessageId, Entry>,
+  id: MessageId,
+  receiver: Word,
+  ids: [MessageId],
+) -> Bool {
+  entry = was.get(id) else return not now.has(id)
+  if ids.has(id) and entry.fate is :queued and entry.content.receiver == receiver {
+    now.get(id) == Entry { ..entry, fate: :dropped(:controller) }
+  } else {
+    now.get(id) == entry
+  }
+}
+
+pub spec fn queued_count(entries: Map<MessageId, Entry>, receiver: Word) -> Int {
+  entries.values().count(entry => entry.fate is :queued and entry.content.receiver == receiver)
 }
 
 // Returns the message if it may be handed to this receiver now, and records that it was. If a cut

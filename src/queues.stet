@@ -36,6 +36,8 @@ pub fn Queues.is_among_first(self, receiver: Word, count: Size, id: MessageId) -
 }
 
 pub fn Queues.list(self, receiver: Word) -> List<MessageId> {
+  claim result == @line(receiver)
+
   if @by_receiver.get(receiver) is some(queue) { queue.map(id => id) } else { [] }
 }
 

@@ -4,7 +4,7 @@ import tasks
 import ./counterparts { a_send_keeps_the_count }
 import ./cuts { Cut, CutChange }
 import ./history { Step }
-import ./ledger { Fate, Ledger, Listed, Verdict, is_held, verdict_behind }
+import ./ledger { Fate, Ledger, Listed, Verdict, is_held, queued_count, verdict_behind }
 import ./message { Content, Message, MessageId, Word }
 import ./queues { Queues }
 import ./replay { Recording, Replay, Report, happened_instead, has_happened }
@@ -105,18 +105,26 @@ pub type Relay {
   claim @sessions.size <= @quota.nodes
   claim every method { @quota == old @quota }
 
-  // A session only ends by a newer one or a reset, and then it never comes back.
+  // A session only ends by a newer one, which may be a crash's, or a reset, and then it never comes
+  // back.
   claim every _, number in @sessions { number <= @session_count }
   claim every method { old @session_count <= @session_count }
   claim every method except [join, begin_crash, reset] { identical(@sessions, old @sessions) }
 
   // Only its own task or a reset closes a session.
-  claim every method except [join, begin_crash, leave, reset] {
+  claim every method except [join, begin_crash, take_over, leave, reset] {
     identical(@open_sessions, old @open_sessions)
   }
   claim every _, numbers in @open_sessions {
     every j in 0..numbers.size {
       numbers[j] <= @session_count and every i in 0..j { numbers[i] < numbers[j] }
+    }
+  }
+
+  // A session that is closed stays so, and `send` and `next_delivery` refuse it for good.
+  claim every method {
+    every session: Session {
+      if session.number <= old @session_count and @is_open(session) { (old self).is_open(session) }
     }
   }
 
@@ -738,6 +746,25 @@ pub fn Relay.drop(edit self, id: MessageId) fails Refusal {
 // Ends a node's connections as a newer one would. The crash's session gets its turn once their last
 // lines have been handled, and any connection that comes later waits until it's closed.
 pub fn Relay.begin_crash(edit self, name: Word) -> Session {
+  claim result.name == name and old @session_count < result.number <= @session_count
+
+  // None of the node's connections may receive any more, and other nodes' are untouched.
+  claim every session: Session {
+    if session.name == name {
+      session == result or not @is_current(session)
+    } else {
+      @is_current(session) == (old self).is_current(session)
+    }
+  }
+
+  // Its last lines aren't discarded.
+  claim every session: Session {
+    @is_open(session) == (session == result or (old self).is_open(session))
+  }
+
+  // No name begins or ceases to count toward the quota.
+  claim every other: Word { @sessions.has(other) == (old @sessions).has(other) }
+
   session = @take_over(name)
   if @sessions.has(name) { @sessions[name] = session.number }
   session
@@ -745,6 +772,43 @@ pub fn Relay.begin_crash(edit self, name: Word) -> Session {
 
 // Drops the messages that are queued for the node, and returns how many there were.
 pub fn Relay.finish_crash(edit self, session: Session) -> Int fails Refusal {
+  claim succeeds == (old self).may_send(session)
+  claim if fails { identical(self, old self) }
+
+  // Every connection that the crash ended is closed.
+  claim if succeeds {
+    every older: Session {
+      if older.name == session.name and older.number < session.number { not @is_open(older) }
+    }
+  }
+
+  // It drops just the messages that are queued for the node, and counts them.
+  claim if succeeds {
+    every id: MessageId {
+      if (old @ledger).is_queued_for(id, session.name) {
+        @ledger.fate(id) == :dropped(:controller)
+      } else {
+        @ledger.fate(id) == (old @ledger).fate(id)
+      }
+    }
+  }
+
+  claim if succeeds { result == queued_count(old @ledger.entries, session.name) }
+
+  // No other node loses a message, or a place in its lines.
+  claim every id, was in old @ledger.entries {
+    if was.content.receiver != session.name { @ledger.entries.get(id) == was }
+  }
+
+  claim every name: Word {
+    if name != session.name {
+      @queues.line(name) == (old @queues).line(name)
+        and if old @replay is some(was) and @replay is some(now) {
+          now.passing.line(name) == was.passing.line(name)
+        }
+    }
+  }
+
   if not @may_send(session) { fail :session_ended }
   name = session.name
   count = @ledger.drop_queued(@queues.list(name), name)

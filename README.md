@@ -95,7 +95,7 @@ A node may dial in again at once. The lines that had reached the relay on its ol
 
 Bytes that never reached the relay can't be listed. When a node closes with replies unread, its system may discard what it had yet to transmit, and a relay's system other than Linux may discard what the relay had yet to read. **Only `sent ID` makes a node certain** that the relay has its message.
 
-Once the relay has found a node's connection closed, messages for that node wait as `held queued`. Any that it was handed before then are `delivered`, though it may never have read them.
+Once the relay has found a node's connection closed, messages for that node wait as `held queued`. Any that it was handed before then are `delivered`, though it may never have read them. To lose the waiting ones, as a machine that crashes would, use `crash`. Isolating the node doesn't drop them by itself.
 
 ### Controllers
 A reply is any number of lines of data, and then one that begins with `ok` or `error`. A list ends with `ok COUNT`. `MS` is a time limit in milliseconds, up to an hour, and 0 just looks.
@@ -111,6 +111,7 @@ A reply is any number of lines of data, and then one that begins with `ok` or `e
 | `wait trigger TRIGGER N MS` | Waits until it has fired N times. Replies `ok TIMES LAST_ID`, or `error timed_out`. |
 | `release ID`, `release all` | Lets go of what triggers hold. `release all` replies `ok COUNT`. |
 | `drop ID` | Drops a held message. |
+| `crash NAME` | Disconnects that node, and drops the messages that are `held queued` for it. Replies `ok COUNT`, the number dropped. |
 | `messages`, `held` | Lists all messages, or the held ones, as `message ID TO KIND FATE`. |
 | `wait message ID MS` | Waits until it's delivered or dropped. Replies `ok FATE`, or `error timed_out`. |
 | `history ID` | Lists the sends and deliveries that could have influenced a message, in order, and then its own send. |
@@ -122,6 +123,11 @@ A reply is any number of lines of data, and then one that begins with `ok` or `e
 | `resume` | Ends the replay, and lets the other messages go. |
 
 `release`, `release all` and `resume` reply once idle receivers have been given the messages that were let go, unless a cut or a replay stops those. So the next command can't overtake them, even in the same write. A receiver that's absent or behind never holds up the controller. Its messages stay `held queued`, and a later cut may drop them.
+
+A crashed node reads what it had already been handed, and then `error session_ended`, and its connection is closed. The lines of its that had reached the relay are handled first, as if it had left. **Once `crash` has replied, the list gains no more messages from that node** until it dials in again. A node that has stopped reading doesn't hold up the reply.
+- What's queued for it becomes `dropped controller`, including what a replay is keeping back. What a trigger holds stays held, and the node's own messages go on as usual.
+- It works on a node that isn't connected, or never was, and doesn't make a name count toward the 128 nodes. NAME can't be `*`, and `crash` isn't an action for triggers.
+- A crash doesn't last, and a history has no step for it. The node may dial in again at once, with its message numbers and its clock. Later messages wait for it as `held queued`. To lose those too, `isolate` it before the crash, and heal that when it's to come back.
 
 A wait ends if another controller resets the run, since the next run uses the same ids. Its reply is then `error no_such_message`, `error no_such_trigger` or `error no_replay`.
 
@@ -198,6 +204,11 @@ These are about the relay's record of a run, and hold whatever nodes and control
 - A message that becomes `held queued` joins the end of its receiver's line, and is in that line for as long as it's queued. Outside a replay, each time that the receiver's connection asks, the first in line is taken out, and if it's still queued it's handed over, unless a cut drops it. That the connection is woken to ask is only tested.
 - A run never has more nodes, messages or bytes of bodies than its quotas. A reset leaves no message, cut, trigger, replay or session behind.
 
+**Crashes**
+- A crash drops just the messages that are queued for its node, and its reply has their number. Every other message keeps its fate, and those for other nodes keep their places in line.
+- From when a crash begins, none of the connections that the node then had can receive. It only drops and replies once they have all given up their places (see Connections), and from then on none can ever send. If a reset comes first, that ends them, and the reply is `ok 0`.
+- A crash ends no other node's connection, changes no cut or trigger, and adds nothing to a history. It doesn't change which names count toward the quota of nodes.
+
 **Histories and replays**
 - A history has a send or a delivery if and only if a chain of events leads from it to the chosen message. A chain goes from an event to a later one at the same node, or from a send to its delivery. Events are in the order that the relay handled them, so a history may have a delivery that its node hadn't read yet, along with what led to that.
 - Its steps are in the order that they happened, each once and with its real contents, and the last is the chosen send. `clock` has each node's latest message in that history, and nothing else.
@@ -210,21 +221,22 @@ These are about the relay's record of a run, and hold whatever nodes and control
 **Connections**
 - A node can only send and receive under the name that it gave, and can't give commands. A controller can't send or receive.
 - A node's connections take turns at sending, oldest first. One keeps its place until it gives that up or the run is reset, whoever dials in. Only the newest can receive, and no connection is written `ok`, `sent`, `pong` or a `message` before its turn. One that a reset has ended can neither send nor receive.
-- A cut, a trigger, a release, a drop, a replay, a resume or a reset is only asked of the relay by the command that names it, which gets `ok` only if the relay accepted. What `release all` picks is only tested. The history, the listing of messages or the report that goes to be written out is the one that the relay gave for that command.
+- A cut, a trigger, a release, a drop, a crash, a replay, a resume or a reset is only asked of the relay by the command that names it, which gets `ok` only if the relay accepted, or a reset overtook the crash. What `release all` picks is only tested. The history, the listing of messages or the report that goes to be written out is the one that the relay gave for that command.
 - Once the relay has failed to read a node's line, or to write it a `message`, `ok`, `sent` or `pong`, nothing more is delivered to that connection.
-- If a node's connection fails or is replaced after its greeting, for any reason but a line that's too long, what it had left is passed on to be handled. That input is split at the same line endings as a live node's, and a line that's too long or isn't UTF-8 is no message. That all of it is collected and handled, before the connection gives up its place, is only tested.
+- If a node's connection fails, is replaced or is crashed after its greeting, for any reason but a line that's too long, what it had left is passed on to be handled. That input is split at the same line endings as a live node's, and a line that's too long or isn't UTF-8 is no message. That all of it is collected and handled, before the connection gives up its place, is only tested.
 
 ## What's only tested
 - Parsing lines and writing them, which includes that a message's line has its body unchanged, and reading a history back.
 - That a connection is woken when it has a message to take, and writes what it's handed.
 - That the lines which a node wrote before it went or dialed in again, or before a shutdown, are all handled, and make the same messages as if it had stayed. That an older connection which has stopped reading doesn't delay the new one.
+- That a crash does reply, even if its node has stopped reading, with the node's last lines handled. That the node is told, and that one which dials in meanwhile stays connected.
 - That the next command doesn't overtake a release or a `resume`, and that a receiver which is absent or behind doesn't hold those up.
 - The order of `messages`, `held` and `release all`, and that `release all` stops at a reset.
 - Which trigger gets the credit if several hold or drop a message, and which wins if one makes a cut and another heals it.
 - That a replay of deterministic nodes finishes, with or without heartbeats, and `early`. That the messages which a replay keeps back slow nothing else.
 - Waits and their replies, time limits, that a long backlog holds up nobody else, running out of memory, clients that race, and shutdown.
 
-Random runs and replays are compared with a plain model (src/model.tests), and random clusters are recorded and replayed (src/replay.tests). src/main.tests runs the server on a simulated network. On real sockets, test/sockets.py runs it at the sizes above, test/interruptions.py interrupts its long jobs, test/restarts.py restarts nodes, test/releases.py compares piped scripts with typed ones, and test/timers.py replays a cluster with real heartbeats.
+Random runs and replays are compared with a plain model (src/model.tests), and random clusters are recorded and replayed (src/replay.tests). src/main.tests runs the server on a simulated network. On real sockets, test/sockets.py runs it at the sizes above, test/interruptions.py interrupts its long jobs, test/restarts.py restarts nodes, test/crashes.py crashes them, test/releases.py compares piped scripts with typed ones, and test/timers.py replays a cluster with real heartbeats.
 
 ## The code
 src/ledger.stet records messages and enforces cuts, and src/timeline.stet keeps the vector clocks. src/relay.stet is the shared state, which joins those to queues.stet, triggers.stet and replay.stet. counterparts.stet pairs a replay's recorded messages with new ones. nodes.stet and control.stet serve the two ports.

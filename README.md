@@ -189,7 +189,7 @@ ctl < ok a:4
 - A history whose last step would be set aside gets `error last_step_passes`, and nothing changes.
 
 ## What's proved
-These are about the relay's record of a run, and hold whatever nodes and controllers ask of it, in any order. A message is delivered once it's given to its receiver's connection. The proofs begin at a line that has been parsed, and stop before a reply is put into words.
+These rules are about the relay's record of a run, and hold whatever nodes and controllers ask of it, in any order. **Carrying messages between that record and the sockets is only tested,** as are parsing commands and wording replies. So *sent* here means that the record was given a message, and *delivered* that it handed one to the receiver's connection. Neither proves that all that a node wrote was recorded, or that a node read what was delivered. REVIEWS.md has cases where each fails.
 
 **Cuts, triggers and holds**
 - No message is delivered across a cut that is in force. Each kind of cut stops just the messages that it names.
@@ -198,38 +198,40 @@ These are about the relay's record of a run, and hold whatever nodes and control
 - A message that a trigger holds stays held until a controller releases or drops it, or resets the run.
 
 **Messages**
-- A send is accepted just if its connection has its turn (see Connections) and it wouldn't take the run over a quota, and is then listed, under a new id of its sender's. A refused send changes nothing. Before that, a send may be refused for lack of memory, which is only tested.
+- A send is accepted just if it's that connection's turn (see Connections) and the run's quotas have room. It's then listed, under a new id of its sender's. A refused send changes nothing. Before that, a send may be refused for lack of memory, which is only tested.
 - Until a reset, no message is forgotten or altered, and one that's delivered or dropped stays so. `messages` lists them all, `held` lists just the held ones, and a reset lists those as dropped.
 - A message is delivered at most once, unchanged, and only to its receiver.
-- A message that becomes `held queued` joins the end of its receiver's line, and is in that line for as long as it's queued. Outside a replay, each time that the receiver's connection asks, the first in line is taken out, and if it's still queued it's handed over, unless a cut drops it. That the connection is woken to ask is only tested.
+- A message that becomes `held queued` joins the end of its receiver's queue. Outside a replay, the receiver's connection takes them in that order, and skips only those that a cut or a controller drops. That the connection comes to take them is only tested.
 - A run never has more nodes, messages or bytes of bodies than its quotas. A reset leaves no message, cut, trigger, replay or session behind.
 
 **Crashes**
-- A crash drops just the messages that are queued for its node, and its reply has their number. Every other message keeps its fate, and those for other nodes keep their places in line.
-- From when a crash begins, none of the connections that the node then had can receive. It only drops and replies once they have all given up their places (see Connections), and from then on none can ever send. If a reset comes first, that ends them, and the reply is `ok 0`.
+- Once a crash begins, nothing more is delivered to the connections that the node then had. Once it finishes, they can never send again. That `crash` always finishes before it replies, unless the run is reset, is only tested.
+- When it finishes, it drops just the messages that are queued for its node, and its reply has their number. Every other message keeps its fate, and those for other nodes keep their order.
 - A crash ends no other node's connection, changes no cut or trigger, and adds nothing to a history. It doesn't change which names count toward the quota of nodes.
 
 **Histories and replays**
 - A history has a send or a delivery if and only if a chain of events leads from it to the chosen message. A chain goes from an event to a later one at the same node, or from a send to its delivery. Events are in the order that the relay handled them, so a history may have a delivery that its node hadn't read yet, along with what led to that.
 - Its steps are in the order that they happened, each once and with its real contents, and the last is the chosen send. `clock` has each node's latest message in that history, and nothing else.
-- A replay has the steps that it was given, less those of passing messages, and lasts until `resume`, `reset` or another `replay`. It's refused just if the run has messages or its last step would be set aside. Before that, it may be refused for a bad history or lack of memory, which is only tested.
-- The Nth recorded message has the Nth new one as its counterpart, counting as described above, and `counterpart` gives that one. Timed and passing messages never change the counterparts of other kinds' messages. A counterpart is never replaced, and no message is the counterpart of two.
-- During a replay, a message that isn't passing is delivered only if it's the counterpart in the history's first step that hasn't happened again, and that step is a delivery.
-- A queued passing message is in its receiver's line of passing messages, which it joined at the end. Each time that the receiver's connection asks, the first in that line or the next step's queued counterpart has its turn, whichever was sent or released first. If it's still queued it's handed over, unless a cut drops it.
-- The report says `finished` just when every step has happened again, and otherwise names the first that hasn't. It says `diverged` just when that step's counterpart was sent with other contents or was dropped, and shows which. A timed message's body is never compared.
+- A replay follows the steps that it was given, less those of passing messages, and lasts until `resume`, `reset` or another `replay`. It's refused just if the run has messages or its last step would be set aside. Before that, it may be refused for a bad history or lack of memory, which is only tested.
+- The Nth recorded message has the Nth new one as its counterpart, counted as in Heartbeats and chatter, and `counterpart` gives that one. Timed and passing messages never change the counterparts of other kinds' messages. A counterpart is never replaced, and no message is the counterpart of two.
+- Passing messages aside, a replay delivers a message only when the history's next step is to deliver the one that it stands for.
+- A receiver's connection takes its passing messages and the next step's message in the order that they were sent or released. It skips only those that a cut or a controller drops.
+- The report says `finished` just when every step has happened again, and otherwise names the first that hasn't. It says `diverged` just when that step's counterpart was sent with other contents or was dropped, and shows which. A timed message's body is never compared, nor is any under `ignoring bodies`.
+- `finished` doesn't mean that the two runs were the same. Nodes may have sent their messages sooner than they did, or sent extra ones.
 
 **Connections**
 - A node can only send and receive under the name that it gave, and can't give commands. A controller can't send or receive.
-- A node's connections take turns at sending, oldest first. One keeps its place until it gives that up or the run is reset, whoever dials in. Only the newest can receive, and no connection is written `ok`, `sent`, `pong` or a `message` before its turn. One that a reset has ended can neither send nor receive.
-- A cut, a trigger, a release, a drop, a crash, a replay, a resume or a reset is only asked of the relay by the command that names it, which gets `ok` only if the relay accepted, or a reset overtook the crash. What `release all` picks is only tested. The history, the listing of messages or the report that goes to be written out is the one that the relay gave for that command.
+- A node's connections take turns at sending, oldest first, and a newer one can't cut an older one's turn short. Only the newest can receive, and none is written `ok`, `sent`, `pong` or a `message` before its turn. One that a reset has ended can neither send nor receive.
+- A command changes the run only in the way that it names. Apart from `crash` and `release all`, it gets `ok` only if the change was accepted. What `release all` picks is only tested.
+- The history, list of messages or report in a reply is the record's own answer to that command.
 - Once the relay has failed to read a node's line, or to write it a `message`, `ok`, `sent` or `pong`, nothing more is delivered to that connection.
-- If a node's connection fails, is replaced or is crashed after its greeting, for any reason but a line that's too long, what it had left is passed on to be handled. That input is split at the same line endings as a live node's, and a line that's too long or isn't UTF-8 is no message. That all of it is collected and handled, before the connection gives up its place, is only tested.
+- What an ended connection had left is split into lines just as a live node's input is, and a line that's too long or isn't UTF-8 is no message. That those lines are collected and handled is only tested.
 
 ## What's only tested
-- Parsing lines and writing them, which includes that a message's line has its body unchanged, and reading a history back.
+- Parsing lines and writing them, and reading a history back. That each `send` line goes into the record as it was written, and that a `message` line has its body unchanged.
 - That a connection is woken when it has a message to take, and writes what it's handed.
 - That the lines which a node wrote before it went or dialed in again, or before a shutdown, are all handled, and make the same messages as if it had stayed. That an older connection which has stopped reading doesn't delay the new one.
-- That a crash does reply, even if its node has stopped reading, with the node's last lines handled. That the node is told, and that one which dials in meanwhile stays connected.
+- That a crash finishes and then replies, even if its node has stopped reading, with the node's last lines handled. That the node reads what it was handed and is told, and that one which dials in meanwhile stays connected.
 - That the next command doesn't overtake a release or a `resume`, and that a receiver which is absent or behind doesn't hold those up.
 - The order of `messages`, `held` and `release all`, and that `release all` stops at a reset.
 - Which trigger gets the credit if several hold or drop a message, and which wins if one makes a cut and another heals it.

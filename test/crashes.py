@@ -3,14 +3,7 @@
 import contextlib
 import time
 
-from harness import CONTROL_PORT, NODE_PORT, Client, background, node, run
-
-
-def within(seconds, work):
-    started = time.monotonic()
-    result = work()
-    assert time.monotonic() - started < seconds
-    return result
+from harness import CONTROL_PORT, NODE_PORT, Client, background, node, run, within
 
 
 def a_name_that_is_only_crashed_takes_no_place(control):

@@ -67,6 +67,13 @@ def background(work):
     thread.join()
 
 
+def within(seconds, work):
+    started = time.monotonic()
+    result = work()
+    assert time.monotonic() - started < seconds
+    return result
+
+
 def node(name):
     client = Client(NODE_PORT)
     assert client.ask(f"node {name}") == ["ok"]

@@ -1,0 +1,85 @@
+#!/usr/bin/env python3
+"""Nodes that read slowly or late, on real sockets, whose buffers a simulation doesn't have."""
+import time
+
+from harness import node, run, within
+
+GOODBYE = "error session_ended"
+
+
+def messages(first, last, body):
+    return [f"message a:{number} x {body}" for number in range(first, last + 1)]
+
+
+def behind_by(count, body):
+    """Returns a, and a b that has read none of the messages that a has sent it."""
+    a, b = node("a"), node("b")
+    assert a.flood(f"send b x {body}\n", count) == f"sent a:{count}"
+    return a, b
+
+
+def write_late_and_read_to_end(b):
+    """Fails if the connection is reset."""
+    time.sleep(3)
+    b.write("send a beat\n")
+    heard = b.file.read().splitlines()
+    b.write("send a beat\n")
+    return heard
+
+
+def crash_b_and_hear_what_was_delivered(control, body):
+    _a, b = behind_by(2000, body)
+    [reply] = within(2, lambda: control.ask("crash b"))
+    delivered = 2000 - int(reply.removeprefix("ok "))
+    assert write_late_and_read_to_end(b) == [*messages(1, delivered, body), GOODBYE]
+    assert control.ask("messages") == [
+        f"message a:{number} b x {'delivered' if number <= delivered else 'dropped controller'}"
+        for number in range(1, 2001)
+    ] + ["ok 2000"]
+
+
+def a_crashed_node_that_writes_reads_all_that_it_was_handed(control):
+    crash_b_and_hear_what_was_delivered(control, "x" * 100)
+
+
+def so_does_one_that_had_messages_queued(control):
+    crash_b_and_hear_what_was_delivered(control, "x" * 1000)
+
+
+def so_does_one_that_a_newer_connection_ends(control):
+    body = "x" * 100
+    _a, b = behind_by(2000, body)
+    newer = within(2, lambda: node("b"))
+    *heard, goodbye = write_late_and_read_to_end(b)
+    assert (heard + newer.ping(), goodbye) == (messages(1, 2000, body), GOODBYE)
+    assert control.ask("messages")[-1] == "ok 2000"
+
+
+def so_does_one_that_a_reset_ends(control):
+    body = "x" * 100
+    _a, b = behind_by(2000, body)
+    dropped = len(within(2, lambda: control.ask("reset"))) - 1
+    assert write_late_and_read_to_end(b) == [*messages(1, 2000 - dropped, body), GOODBYE]
+    assert control.ask("messages") == ["ok 0"]
+
+
+def so_does_one_that_reads_steadily_and_answers_each(control):
+    body, heard = "x" * 100, []
+    _a, b = behind_by(2000, body)
+    [reply] = control.ask("crash b")
+    while (line := b.read()) != GOODBYE:
+        heard.append(line)
+        time.sleep(0.01)
+        b.write("send a ack\n")
+    assert heard == messages(1, 2000 - int(reply.removeprefix("ok ")), body)
+    assert b.file.read() == ""
+    assert control.ask("messages")[-1] == "ok 2000"
+
+
+run([
+    a_crashed_node_that_writes_reads_all_that_it_was_handed,
+    so_does_one_that_had_messages_queued,
+    so_does_one_that_a_newer_connection_ends,
+    so_does_one_that_a_reset_ends,
+    so_does_one_that_reads_steadily_and_answers_each,
+])

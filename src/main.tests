@@ -257,6 +257,61 @@ test "a node that is behind reads all that it was handed, however its connection
   })
 }
 
+type Takeover = newer_connection | reset | crash
+type LateWrite = nothing | message | ping | nonsense | unended_line | megabyte
+type Patience = Int where 0 <= it <= 55
+
+// What a node does between two reads.
+data Dawdle { seconds: Patience, write: LateWrite }
+
+fn end_session_of_a(takeover: Takeover) {
+  reply = match takeover {
+    :newer_connection => say("new", "node a\n")
+    :reset => command("reset")
+    :crash => command("crash a")
+  }
+
+  expect reply.contains("ok")  // within a second, however far behind the old connection is
+}
+
+// Fails if a write does, or if the connection is reset.
+fn dawdle_to_end(socket: net.Conn, dawdles: [Dawdle]) -> Text {
+  var heard = List<u8>()
+  for dawdle in dawdles {
+    wait(Duration.from_seconds(dawdle.seconds))
+    socket.add(match dawdle.write {
+      :nothing => ""
+      :message => "send c late\n"
+      :ping => "ping\n"
+      :nonsense => "nonsense\n"
+      :unended_line => "send c late "
+      :megabyte => "send c late {"x".repeat(1 << 20)}\n"
+    })
+
+    heard.append(socket.next() else break)
+  }
+
+  heard.utf8_lossy() + read_to_end(socket)
+}
+
+test "an ended node that keeps reading gets all that it was handed, whatever it writes" (
+  takeover: Takeover,
+  dawdles: [Dawdle; 4],
+) with scenarios {
+  body = "x".repeat(each(10, 40_000, 300_000))
+  with_relay(() => {
+    expect command("held") == "ok 0\n"
+    a = net.connect("127.0.0.1", 8090)
+    a.add("node a\n")
+    dial_in(["b"])
+    _ = say("b", "send a bulk {body}\n")
+    end_session_of_a(takeover)
+    listing = command("messages")
+    expect dawdle_to_end(a, dawdles) == "ok\nmessage b:1 bulk {body}\nerror session_ended\n"
+    expect command("messages") == listing
+  })
+}
+
 test "a node that is behind is disconnected only if it reads nothing for 60 s" with scenarios {
   (pause, is_ended) = each((55s, false), (65s, true))
   with_relay(() => {

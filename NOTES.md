@@ -15,6 +15,7 @@ None.
 9. Timed and passing messages, however many and whenever sent, never change the counterparts of other kinds' messages. No message is the counterpart of two.
 10. Once `crash` has replied, no connection that it ended sends or is handed another message.
 11. A crash drops just the messages that are queued for that node.
+12. A node that keeps reading gets every message that it was handed before a crash, a newer connection or a reset.
 
 ## Other rules
 - A message is sent when the relay takes its line, which it reads a few KB at a time. A delivery may come first though the whole line had reached the relay's system, and then counts as an influence on it.
@@ -36,7 +37,9 @@ None.
 - A receiver is behind, and a release doesn't wait for it, while its connection has no room for a write, until the lines that it wrote meanwhile have been handled, or if 256 messages are ahead in its line. So a release of megabytes can leave even an idle receiver behind.
 - During a replay, a release waits for a passing message as it would outside one. It also waits for as long as the next step is a delivery that an idle receiver can take, whichever message that is. Messages that the replay keeps back don't count toward the 256.
 - A passing message only overtakes what the replay is keeping back. If it and the next step's message are both waiting for one node, the one that was sent or released first goes first. After `resume`, the passing messages that are left keep their places among the rest.
-- A node that dials in again keeps its message numbers and its clock. Its old connection, like any after a reset, gets `error session_ended` and is closed. One that is behind has the rest of what it was handed first.
+- A node that dials in again keeps its message numbers and its clock.
+- An ended connection's 60 s without reading count from when its last lines have been handled. The relay only sees what the node's system takes. Once that has everything, the node counts as reading for as long as it writes, and is closed after 60 s of silence, or after 5 s if a new client needs its place. Until then it counts toward the connections that the relay has room for.
+- A node whose own line is bad or too long also reads what it was handed before the error. The relay waits for it only until its system has taken all of that.
 - A connection that is waiting for an older one reads nothing until its turn. If a newer one or a crash has come by then, it reads `ok` and `error session_ended`. If a reset comes first, it reads only the error. It counts toward the connections that the relay has room for, past which a client gets `error server_is_full`.
 - A name counts toward the 128 nodes from when it first dials in until a reset, even if it's crashed.
 - Every trigger sees every message that's sent, even across a cut, and oldest trigger first. A cut beats a drop, and a drop beats a hold.

@@ -93,6 +93,8 @@ A node may send and then exit without reading its replies. Every whole `send` li
 
 A node may dial in again at once. The lines that had reached the relay on its older connections are handled first, oldest first, and only then does the new one read `ok`. Meanwhile the node's messages wait for the new connection. An older one that's still open gets `error session_ended` and is closed, and its last lines may get no replies. Connections are older or newer by when the relay takes their greetings, so **a node is only certain of their order if it reads `ok` before it exits.**
 
+A connection that a newer one, a `crash` or a `reset` has ended reads all that it was handed, and then `error session_ended`, whatever it writes meanwhile. Those late lines are no messages. The relay gives up on it only after 60 s without reading, or at a shutdown, and nothing else waits for it.
+
 Bytes that never reached the relay can't be listed. When a node closes with replies unread, its system may discard what it had yet to transmit, and a relay's system other than Linux may discard what the relay had yet to read. **Only `sent ID` makes a node certain** that the relay has its message.
 
 Once the relay has found a node's connection closed, messages for that node wait as `held queued`. Any that it was handed before then are `delivered`, though it may never have read them. To lose the waiting ones, as a machine that crashes would, use `crash`. Isolating the node doesn't drop them by itself.
@@ -231,14 +233,15 @@ These rules are about the relay's record of a run, and hold whatever nodes and c
 - Parsing lines and writing them, and reading a history back. That each `send` line goes into the record as it was written, and that a `message` line has its body unchanged.
 - That a connection is woken when it has a message to take, and writes what it's handed.
 - That the lines which a node wrote before it went or dialed in again, or before a shutdown, are all handled, and make the same messages as if it had stayed. That an older connection which has stopped reading doesn't delay the new one.
-- That a crash finishes and then replies, even if its node has stopped reading, with the node's last lines handled. That the node reads what it was handed and is told, and that one which dials in meanwhile stays connected.
+- That a crash finishes and then replies, even if its node has stopped reading, with the node's last lines handled. That one which dials in meanwhile stays connected.
+- That an ended connection reads all that it was handed and is told, whatever it writes meanwhile.
 - That the next command doesn't overtake a release or a `resume`, and that a receiver which is absent or behind doesn't hold those up.
 - The order of `messages`, `held` and `release all`, and that `release all` stops at a reset.
 - Which trigger gets the credit if several hold or drop a message, and which wins if one makes a cut and another heals it.
 - That a replay of deterministic nodes finishes, with or without heartbeats, and `early`. That the messages which a replay keeps back slow nothing else.
 - Waits and their replies, time limits, that a long backlog holds up nobody else, running out of memory, clients that race, and shutdown.
 
-Random runs and replays are compared with a plain model (src/model.tests), and random clusters are recorded and replayed (src/replay.tests). src/main.tests runs the server on a simulated network. On real sockets, test/sockets.py runs it at the sizes above, test/interruptions.py interrupts its long jobs, test/restarts.py restarts nodes, test/crashes.py crashes them, test/releases.py compares piped scripts with typed ones, and test/timers.py replays a cluster with real heartbeats.
+Random runs and replays are compared with a plain model (src/model.tests), and random clusters are recorded and replayed (src/replay.tests). src/main.tests runs the server on a simulated network. On real sockets, test/sockets.py runs it at the sizes above, test/interruptions.py interrupts its long jobs, test/restarts.py restarts nodes, test/crashes.py crashes them, test/readers.py has them read slowly, test/releases.py compares piped scripts with typed ones, and test/timers.py replays a cluster with real heartbeats.
 
 ## The code
 src/ledger.stet records messages and enforces cuts, and src/timeline.stet keeps the vector clocks. src/relay.stet is the shared state, which joins those to queues.stet, triggers.stet and replay.stet. counterparts.stet pairs a replay's recorded messages with new ones. nodes.stet and control.stet serve the two ports.

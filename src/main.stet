@@ -23,6 +23,7 @@ data Options is cli.Cli {
 const listener_options = listener.Options {
   write_timeout: wire.write_timeout,
   shutdown_timeout: 4s,
+  files_per_connection: 0,    // leaves room for a new run's nodes beside the last run's
   queues_new_callers: false,  // or nobody could dial in while a node's last lines are handled
 }
 

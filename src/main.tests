@@ -312,6 +312,33 @@ test "an ended node that keeps reading gets all that it was handed, whatever it 
   })
 }
 
+test "an ended node is given up on once it has read nothing for 60 s, though it writes"
+    with scenarios {
+  takeover = each(Takeover.all)
+  with_relay(() => {
+    a = write_while_behind("")
+    end_session_of_a(takeover)
+    for _ in 0..11 {
+      wait(5s)
+      a.add("ping\n")
+    }
+
+    wait(6s)
+    expect Net.peek(a) is :broken
+  })
+}
+
+test "a shutdown doesn't wait for an ended node that has been given everything" with scenarios {
+  with_relay(() => {
+    dial_in(["a"])
+    end_session_of_a(:crash)
+    since = checkpoint()
+    send_sigterm()
+    expect since.exit_codes() == [0]
+    expect checkpoint().at - since.at < 1000
+  })
+}
+
 test "a node that is behind is disconnected only if it reads nothing for 60 s" with scenarios {
   (pause, is_ended) = each((55s, false), (65s, true))
   with_relay(() => {

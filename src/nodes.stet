@@ -62,16 +62,31 @@ pub fn handle_connection(edit connection: listener.Connection) {
 
   connection.mark_idle()
   name = parse_greeting(connection.read_line(256)) else return connection.send(wire.bad_line)
-  serve_node(edit connection, Hub.join(name)) catch e {
+  session = Hub.join(name) catch refusal { return connection.send(wire.refusal_line(refusal)) }
+  serve_node(edit connection, session) catch e {
     return match e {
-      Refusal(refusal) => connection.send(wire.refusal_line(refusal))
+      Refusal(refusal) => see_off(edit connection, wire.refusal_line(refusal))
       Interrupted(write) =>
-        connection.send(concat([write.unwritten, wire.refusal_line(:session_ended)]))
+        see_off(edit connection, concat([write.unwritten, wire.refusal_line(:session_ended)]))
+      listener.EndReason(:too_long) => wire.send_last(edit connection, wire.line_too_long)
       listener.EndReason(reason) => fail reason
     }
   }
 
-  connection.send(wire.bad_line)
+  wire.send_last(edit connection, wire.bad_line)
+}
+
+// An ended node doesn't know it until it has read these, so it may go on writing. Once its system
+// has them all, that's the only sign that it's still reading.
+fn see_off(edit connection: listener.Connection, last_lines: [u8]) {
+  wire.send_last(edit connection, last_lines)
+  connection.idle_timeout = wire.write_timeout
+  connection.evict_when_full = :any_idle
+  loop {
+    connection.skip(connection.buffered_size())
+    connection.mark_idle()
+    connection.fill_buffer() catch :closed | :idle { return }
+  }
 }
 
 // Returns at a bad line. It leaves the goodbye to its caller, since a node that has stopped reading
@@ -208,7 +223,7 @@ fn write(edit connection: listener.Connection, session: Session, lines: [u8]) {
   claim if succeeds { Net.write_some never returned :closed }
 
   stop_if_ended(session, lines)
-  var unwritten = write_some(connection.socket, lines)
+  var unwritten = wire.write_some(connection.socket, lines)
   if unwritten.is_empty() { return connection.mark_idle() }
 
   Hub.set_ready(session, false)
@@ -218,13 +233,16 @@ fn write(edit connection: listener.Connection, session: Session, lines: [u8]) {
     if Clock.monotonic() >= deadline or tasks.is_canceled() { fail listener.EndReason.aborted }
     may_read = has_more_input and has_room_for_input(connection)
     stop_if_ended(session, unwritten)
-    tasks.cancel_on_wake(change_for(session), () => wait_for_socket(connection.socket, may_read))
+    tasks.cancel_on_wake(change_for(session), () => {
+      wire.wait_for_socket(connection.socket, 1s, is_reading: may_read, is_writing: true)
+    })
+
     if may_read and Net.peek(connection.socket) is :has_input {
       // A node that has closed its sending side may still be reading.
       connection.fill_buffer() catch :closed { has_more_input = false }
     }
 
-    rest = write_some(connection.socket, unwritten)
+    rest = wire.write_some(connection.socket, unwritten)
     if rest.size < unwritten.size { deadline = Clock.monotonic() + wire.write_timeout }
     unwritten = rest
   }
@@ -236,19 +254,7 @@ fn stop_if_ended(session: Session, unwritten: [u8]) {
   if not Hub.is_current(session) { fail Interrupted { unwritten: copy unwritten } }
 }
 
-// Returns the bytes that there was no room for.
-fn write_some(socket: net.ConnId, bytes: [u8]) -> [u8] {
-  :sent(count) = Net.write_some(socket, bytes) else fail listener.EndReason.aborted
-  bytes[count..]
-}
-
 fn has_room_for_input(connection: listener.Connection) -> Bool {
   size = connection.buffered_size()
   size < max_unread_input and config.has_memory_for_growth(2 * size)  // The buffer may double.
-}
-
-// The wait is short, because a system doesn't report the little room that a slow reader makes.
-fn wait_for_socket(socket: net.ConnId, is_reading: Bool) {
-  to_read: List<net.ConnId> = if is_reading { [socket] } else { [] }
-  _ = tasks.limit_waits(1s, () => Net.wait_for_any(to_read, [socket]))
 }

@@ -1,5 +1,7 @@
 #!/usr/bin/env python3
 """Nodes that read slowly or late, on real sockets, whose buffers a simulation doesn't have."""
+import resource
+import socket
 import time
 
 from harness import node, run, within
@@ -76,10 +78,42 @@ def so_does_one_that_reads_steadily_and_answers_each(control):
     assert control.ask("messages")[-1] == "ok 2000"
 
 
+def so_does_one_that_closes_its_sending_side(control):
+    body = "x" * 100
+    _a, b = behind_by(2000, body)
+    [reply] = control.ask("crash b")
+    b.socket.shutdown(socket.SHUT_WR)
+    time.sleep(0.5)
+    delivered = 2000 - int(reply.removeprefix("ok "))
+    assert b.file.read().splitlines() == [*messages(1, delivered, body), GOODBYE]
+
+
+def so_does_one_that_its_own_line_ends(control):
+    body = "x" * 100
+    for line, error in [("nonsense", "error bad_line"), ("x" * (2 << 20), "error line_too_long")]:
+        control.ask("reset")
+        _a, b = behind_by(2000, body)
+        b.write(line + "\n")
+        heard = write_late_and_read_to_end(b)
+        delivered = 2001 - len(control.ask("held"))
+        assert heard == [*messages(1, delivered, body), error]
+
+
+def ended_connections_that_stay_open_leave_room_for_the_next_run(control):
+    ended = [node(f"n{index}") for index in range(128)]
+    control.ask("reset")
+    _next_run = within(5, lambda: [node(f"n{index}") for index in range(128)])
+    assert [each.file.read() for each in ended] == [GOODBYE + "\n"] * 128
+
+
+resource.setrlimit(resource.RLIMIT_NOFILE, (1024, 1024))
 run([
     a_crashed_node_that_writes_reads_all_that_it_was_handed,
     so_does_one_that_had_messages_queued,
     so_does_one_that_a_newer_connection_ends,
     so_does_one_that_a_reset_ends,
     so_does_one_that_reads_steadily_and_answers_each,
+    so_does_one_that_closes_its_sending_side,
+    so_does_one_that_its_own_line_ends,
+    ended_connections_that_stay_open_leave_room_for_the_next_run,
 ])

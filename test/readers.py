@@ -106,6 +106,21 @@ def ended_connections_that_stay_open_leave_room_for_the_next_run(control):
     assert [each.file.read() for each in ended] == [GOODBYE + "\n"] * 128
 
 
+def a_ping_waits_only_for_the_messages_that_were_ready(control):
+    body = "x" * 10_000
+    a, b = behind_by(3000, body)
+    b.write("ping\nsend c beat\n")
+    assert [b.read() for _ in range(1000)] == messages(1, 1000, body)
+    assert a.flood(f"send b x {body}\n", 2000) == "sent a:5000"
+    assert [b.read() for _ in range(4002)] == [
+        *messages(1001, 3000, body),
+        "pong",
+        "sent b:1",
+        *messages(3001, 5000, body),
+    ]
+    assert control.ask("clock b:1") == ["ok a:3000 b:1"]
+
+
 resource.setrlimit(resource.RLIMIT_NOFILE, (1024, 1024))
 run([
     a_crashed_node_that_writes_reads_all_that_it_was_handed,
@@ -116,4 +131,5 @@ run([
     so_does_one_that_closes_its_sending_side,
     so_does_one_that_its_own_line_ends,
     ended_connections_that_stay_open_leave_room_for_the_next_run,
+    a_ping_waits_only_for_the_messages_that_were_ready,
 ])

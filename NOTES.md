@@ -36,6 +36,7 @@ None.
 - A node gets its messages in the order that they were sent or released. `release all` goes in the order that they were sent, and stops if another controller resets the run.
 - A receiver is behind, and a release doesn't wait for it, while its connection has no room for a write, until the lines that it wrote meanwhile have been handled, or if 256 messages are ahead in its line. So a release of megabytes can leave even an idle receiver behind.
 - During a replay, a release waits for a passing message as it would outside one. It also waits for as long as the next step is a delivery that an idle receiver can take, whichever message that is. Messages that the replay keeps back don't count toward the 256.
+- During a replay, a `pong` also follows a message that was sent or released before the `ping`, if the replay or a `resume` lets it go before the `pong` is written.
 - A passing message only overtakes what the replay is keeping back. If it and the next step's message are both waiting for one node, the one that was sent or released first goes first. After `resume`, the passing messages that are left keep their places among the rest.
 - A node that dials in again keeps its message numbers and its clock.
 - An ended connection's 60 s without reading count from when its last lines have been handled. The relay only sees what the node's system takes. Once that has everything, the node counts as reading for as long as it writes, and is closed after 60 s of silence, or after 5 s if a new client needs its place. Until then it counts toward the connections that the relay has room for.

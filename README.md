@@ -85,7 +85,7 @@ Lines are UTF-8, and end with LF or CR LF. A node's name or a message's kind is 
 |-|-|
 | `node NAME`, first | `ok` |
 | `send TO KIND [BODY]` | `sent ID`, whatever becomes of the message |
-| `ping` | `pong`, after all the messages that are ready for this node |
+| `ping` | `pong`, after the messages that were ready for this node when the relay took the line. Those sent or released later delay neither it nor the lines behind it. |
 
 `message ID KIND [BODY]` may arrive at any time after `ok`.
 

@@ -28,7 +28,7 @@ pub type Ledger {
   pub readonly cuts: List<Cut> = [],                    // those in force
   pub readonly timeline: Timeline = Timeline.new(),
   sent_counts: Map<Word, Size> = Map(),
-  turn_count: Int = 0,
+  pub readonly turn_count: Int = 0,
 }
   claim every id, _ in @entries { id.number <= (@sent_counts.get(id.sender) else 0) }
   claim every _, count in @sent_counts { count <= @entries.size }
@@ -135,6 +135,10 @@ pub spec fn Ledger.is_queued_for(self, id: MessageId, receiver: Word) -> Bool {
 
 pub spec fn Ledger.came_first(self, a: MessageId, b: MessageId) -> Bool {
   @entries.get(a) is some(first) and @entries.get(b) is some(second) and first.turn < second.turn
+}
+
+pub spec fn Ledger.came_by(self, id: MessageId, turn: Int) -> Bool {
+  @entries.get(id) is some(entry) and entry.turn <= turn
 }
 
 pub fn Ledger.is_cut(self, sender: Word, receiver: Word) -> Bool {

@@ -42,6 +42,8 @@ pub fn handle_connection(edit connection: listener.Connection) {
     Hub.send,
     Hub.next_delivery,
     Hub.has_news,
+    Hub.last_turn,
+    Hub.has_news_up_to,
     Hub.set_ready,
     Hub.memory_to_keep_free,
   ]
@@ -127,8 +129,10 @@ fn answer_until_bad_line(edit connection: listener.Connection, session: Session)
         write(edit connection, session, reply)
       }
       :ping => {
-        while Hub.has_news(session) { deliver_batch(edit connection, session) }
+        turn = Hub.last_turn()
+        while has_news(session, turn) { deliver_batch(edit connection, session, turn) }
         write(edit connection, session, "pong\n")
+        read_ahead(edit connection)  // so that the lines behind it go before later messages
       }
     }
   }
@@ -182,18 +186,22 @@ fn split_line(input: [u8]) -> ([u8], [u8])? {
 // it would be recorded as influenced by messages that the node can't have seen.
 fn next_line(edit connection: listener.Connection, session: Session) -> List<u8>? {
   if connection.buffered().has('\n') { return connection.read_line(max_line_size) }
-  deliver_batch(edit connection, session)
+  deliver_batch(edit connection, session, none)
 
   // Megabytes of lines may have arrived while the batch was being written, and they go first.
   Hub.set_ready(session, not connection.buffered().has('\n'))
   connection.read_line_or(max_line_size, news_for(session.name), () => Hub.has_news(session))
 }
 
+fn has_news(session: Session, last_turn: Int?) -> Bool {
+  if last_turn is some(turn) { Hub.has_news_up_to(session, turn) } else { Hub.has_news(session) }
+}
+
 // A batch is small, so that a slow node's backlog stays in the relay, and isn't yet delivered.
-fn deliver_batch(edit connection: listener.Connection, session: Session) {
+fn deliver_batch(edit connection: listener.Connection, session: Session, last_turn: Int?) {
   var lines = ""
   for _ in 0..batch_count {
-    if lines.size >= batch_size or not Hub.has_news(session) { break }
+    if lines.size >= batch_size or not has_news(session, last_turn) { break }
     delivered = Hub.next_delivery(session) else continue
     lines.add("message {delivered.id} {delivered.content.kind_and_body()}\n")
   }
@@ -252,6 +260,17 @@ fn write(edit connection: listener.Connection, session: Session, lines: [u8]) {
 
 fn stop_if_ended(session: Session, unwritten: [u8]) {
   if not Hub.is_current(session) { fail Interrupted { unwritten: copy unwritten } }
+}
+
+// Buffers the input that has arrived, and doesn't wait for more.
+fn read_ahead(edit connection: listener.Connection) {
+  while has_room_for_input(connection) and Net.peek(connection.socket) is not :quiet {
+    connection.fill_buffer() catch :closed {
+      // A node that has closed its sending side may be waiting for its replies.
+      if connection.buffered().has('\n') { return }
+      fail listener.EndReason.closed
+    }
+  }
 }
 
 fn has_room_for_input(connection: listener.Connection) -> Bool {

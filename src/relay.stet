@@ -60,6 +60,8 @@ pub shared port Hub = Relay {
   send,
   next_delivery,
   has_news,
+  last_turn,
+  has_news_up_to,
   set_ready,
   is_about_to_deliver,
   memory_to_keep_free,
@@ -513,6 +515,32 @@ pub fn Relay.has_news(self, session: Session) -> Bool {
   }
 
   @queues.has_any_for(session.name)
+}
+
+// Messages that are sent or released from now on have later turns than this.
+pub fn Relay.last_turn(self) -> Int {
+  claim every _, entry in @ledger.entries { entry.turn <= result }
+
+  @ledger.turn_count
+}
+
+// Like `has_news`, but it leaves out the messages that were sent or released after that turn.
+pub fn Relay.has_news_up_to(self, session: Session, turn: Int) -> Bool {
+  // It's never true on account of a later message, so those can't hold up a `pong`.
+  claim if @may_receive(session) {
+    result == (@next_for(session.name) is some(id) and @ledger.came_by(id, turn))
+  }
+
+  if not @may_receive(session) { return true }
+  replay = @replay else return @begins_by(@queues, session.name, turn)
+  @begins_by(replay.passing, session.name, turn)
+    or (replay.due_entry(@ledger) is some(due)
+      and due.content.receiver == session.name
+      and due.turn <= turn)
+}
+
+fn Relay.begins_by(self, queues: Queues, name: Word, turn: Int) -> Bool {
+  queues.get(name, 0) is some(id) and @ledger.entries.get(id) is some(entry) and entry.turn <= turn
 }
 
 // Controllers wait for a node that is ready, so its connection has to take that back before it does

@@ -4,7 +4,7 @@ import resource
 import socket
 import time
 
-from harness import node, run, within
+from harness import NODE_PORT, Client, background, node, run, within
 
 GOODBYE = "error session_ended"
 
@@ -121,6 +121,20 @@ def a_ping_waits_only_for_the_messages_that_were_ready(control):
     assert control.ask("clock b:1") == ["ok a:3000 b:1"]
 
 
+def later_messages_overtake_no_line_behind_a_ping(control):
+    """b reads at full speed, so the relay isn't stuck in a write, where it would read ahead anyway."""
+    for _ in range(5):
+        control.ask("reset")
+        a, b, heard = node("a"), Client(NODE_PORT), bytearray()
+        a.flood("send b x\n" * 1000, 20)
+        with background(lambda: a.flood("send b x\n" * 1000, 20)):
+            b.write("node b\nping\n" + f"send c x {'x' * 1000}\n" * 30)
+            while b"sent b:30\n" not in heard[-(2 << 20):]:
+                heard += b.socket.recv(1 << 20)
+        replies = heard.decode().split("pong\n")[1].splitlines()[:30]
+        assert replies == [f"sent b:{number}" for number in range(1, 31)]
+
+
 resource.setrlimit(resource.RLIMIT_NOFILE, (1024, 1024))
 run([
     a_crashed_node_that_writes_reads_all_that_it_was_handed,
@@ -132,4 +146,5 @@ run([
     so_does_one_that_its_own_line_ends,
     ended_connections_that_stay_open_leave_room_for_the_next_run,
     a_ping_waits_only_for_the_messages_that_were_ready,
+    later_messages_overtake_no_line_behind_a_ping,
 ])

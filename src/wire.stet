@@ -54,15 +54,15 @@ pub fn send_last(edit connection: listener.Connection, lines: [u8]) {
   socket = connection.socket
   connection.send("")  // A shutdown now gives the client time to read the rest.
   var unwritten = lines, discarded = List<u8>(), has_more_input = true
-  var last_left = 0, deadline = Clock.monotonic()
+  var last_left = (0, 0), deadline = Clock.monotonic()
   loop {
     if not unwritten.is_empty() {
       unwritten = write_some(socket, unwritten)
       if unwritten.is_empty() { Net.shutdown(socket) }
     }
 
-    left = unwritten.size + Net.unacked_bytes(socket)
-    if left == 0 or (unwritten.is_empty() and listener.is_draining()) { break }
+    left = (unwritten.size, Net.unacked_bytes(socket))
+    if left == (0, 0) or (unwritten.is_empty() and listener.is_draining()) { break }
     if left != last_left { deadline = Clock.monotonic() + write_timeout }
     last_left = left
     if Clock.monotonic() >= deadline or Net.peek(socket) is :broken or not tasks.yield_now() {

@@ -204,6 +204,7 @@ These rules are about the relay's record of a run, and hold whatever nodes and c
 - Until a reset, no message is forgotten or altered, and one that's delivered or dropped stays so. `messages` lists them all, `held` lists just the held ones, and a reset lists those as dropped.
 - A message is delivered at most once, unchanged, and only to its receiver.
 - A message that becomes `held queued` joins the end of its receiver's queue. Outside a replay, the receiver's connection takes them in that order, and skips only those that a cut or a controller drops. That the connection comes to take them is only tested.
+- Asked whether a message from before a `ping` is still ready for a node, the record says yes if one is, and never on account of one that was sent or released later. That `pong` goes by that answer is only tested.
 - A run never has more nodes, messages or bytes of bodies than its quotas. A reset leaves no message, cut, trigger, replay or session behind.
 
 **Crashes**

@@ -4,7 +4,7 @@ import tasks
 import ./counterparts { a_send_keeps_the_count }
 import ./cuts { Cut, CutChange }
 import ./history { Step }
-import ./ledger { Fate, Ledger, Listed, Verdict, is_held, queued_count, verdict_behind }
+import ./ledger { Entry, Fate, Ledger, Listed, Verdict, is_held, queued_count, verdict_behind }
 import ./message { Content, Message, MessageId, Word }
 import ./queues { Queues }
 import ./replay { Recording, Replay, Report, happened_instead, has_happened }
@@ -158,6 +158,12 @@ pub type Relay {
     identical(@queues, old @queues)
   }
 
+  // Each line is in the order that its messages were sent or released.
+  claim every name: Word { is_in_turn(@queues.line(name), @ledger.entries) }
+  claim if @replay is some(replay) {
+    every name: Word { is_in_turn(replay.passing.line(name), @ledger.entries) }
+  }
+
   // A replay's passing lines have the queued passing messages, and none of another kind.
   claim if @replay is some(replay) {
     every id, entry in @ledger.entries {
@@ -238,6 +244,16 @@ pub type Relay {
       @ledger.entries.get(id) is some(now) and (is_held(was.fate) or now.fate == was.fate)
     }
   }
+
+// None of them is held by a trigger, so none will take a new turn.
+spec fn is_in_turn(line: [MessageId], entries: Map<MessageId, Entry>) -> Bool {
+  (every id in line {
+    entries.get(id) is some(entry) and entry.fate is not :held(_)
+  })
+    and every j in 0..line.size {
+      every i in 0..j { entries[line[i]].turn <= entries[line[j]].turn }
+    }
+}
 
 pub fn Relay.new(quota: Quota = Quota {}) -> Relay { Relay { quota } }
 
@@ -497,16 +513,18 @@ fn Relay.due_receiver(self) -> read Word? {
   (try (try @replay).due_entry(@ledger)).content.receiver
 }
 
+spec fn Relay.is_free_for(self, id: MessageId, name: Word) -> Bool {
+  @ledger.is_queued_for(id, name)
+    and (@replay is not some(replay)
+      or replay.delivers_next(id)
+      or replay.lets_pass(@ledger.entries[id].content.value))
+}
+
 // Whether this node's connection has a reason to call `next_delivery`.
 pub fn Relay.has_news(self, session: Session) -> Bool {
   // A message that is free to go is always news to its receiver.
   claim every id: MessageId {
-    if @ledger.is_queued_for(id, session.name)
-        and (@replay is not some(replay)
-          or replay.delivers_next(id)
-          or replay.lets_pass(@ledger.entries[id].content.value)) {
-      result
-    }
+    if @is_free_for(id, session.name) { result }
   }
 
   if not @may_receive(session) { return true }
@@ -526,6 +544,11 @@ pub fn Relay.last_turn(self) -> Int {
 
 // Like `has_news`, but it leaves out the messages that were sent or released after that turn.
 pub fn Relay.has_news_up_to(self, session: Session, turn: Int) -> Bool {
+  // A message that came by then and is free to go is always news, so no `pong` overtakes it.
+  claim every id: MessageId {
+    if @is_free_for(id, session.name) and @ledger.came_by(id, turn) { result }
+  }
+
   // It's never true on account of a later message, so those can't hold up a `pong`.
   claim if @may_receive(session) {
     result == (@next_for(session.name) is some(id) and @ledger.came_by(id, turn))
@@ -632,6 +655,11 @@ pub fn Relay.next_delivery(edit self, session: Session) -> Message? fails Refusa
   }
 
   if not @may_receive(session) { fail :session_ended }
+
+  // The next step's message is never a passing one.
+  prove if @replay is some(replay) and replay.passing.line(session.name).first() is some(first) {
+    not replay.delivers_next(first)
+  }
 
   // A line may still have messages that were dropped or replayed, which the ledger won't deliver.
   next = if edit @replay is some(replay) {

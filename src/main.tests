@@ -1445,6 +1445,63 @@ test "a reset ends every wait, whatever the next run does with the same ids" wit
   })
 }
 
+table Wait | line: Str                  | error: Str {
+  message  | "wait message a:1 60000\n" | "error no_such_message\n"
+  trigger  | "wait trigger 1 1 60000\n" | "error no_such_trigger\n"
+  replay   | "wait replay 60000\n"      | "error no_replay\n"
+}
+
+table Leftover | text: Str {
+  cut          | "cut a b\n"
+  trigger      | "on * * * drop\n"
+  replay       | "replay\nsent a:1 b x\nok 1\n"
+  reset        | "reset\n"
+  crash        | "crash a\n"
+  wait         | "wait message a:9 10\n"
+  blank        | "\n"
+  unended      | "isolate a"
+}
+
+type Departure = stays | closes_sending_side | closes
+
+test "nothing that's written behind a wait acts on the run after the reset that ends it" (
+  kind: Wait,
+  leftovers: List<Leftover>,
+  is_written_later: Bool,
+  departure: Departure,
+) with scenarios {
+  rest = leftovers.map(leftover => leftover.text).join("")
+  with_relay(() => {
+    _ = command("on a * * hold\nreplay\n{recorded}")
+    waiter = net.connect("127.0.0.1", 9000)
+    waiter.add(if is_written_later { "{kind.line}" } else { kind.line + rest })
+    wait(1s)
+    if is_written_later { waiter.add(rest) }
+    match departure {
+      :stays => {}
+      :closes_sending_side => Net.shutdown(waiter)
+      :closes => Net.close(waiter)
+    }
+
+    expect command("reset\ncut c d") == "ok 0\nok\n"
+    dial_in(["a", "b"])
+    send_each("a", ["b x"])
+    expect hear("b") == "message a:1 x\n"
+    expect command("cuts\nwait replay 0\noff 1")
+      == "cut c d\nok 1\nerror no_replay\nerror no_such_trigger\n"
+
+    if departure is :closes { return }
+    var last_line = if rest.is_empty() { "" } else { "error session_ended\n" }
+    if departure is :stays and rest.is_empty() {
+      waiter.add("held\n")
+      Net.shutdown(waiter)
+      last_line = "ok 0\n"
+    }
+
+    expect read_to_end(waiter) == kind.error + last_line
+  })
+}
+
 test "a node can't give commands, and a bad command ends a controller's script" with scenarios {
   with_relay(() => {
     expect say("a", "node a\nsend b vote\nreset\n") == "ok\nsent a:1\nerror bad_line\n"

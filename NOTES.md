@@ -16,6 +16,7 @@ None.
 10. Once `crash` has replied, no connection that it ended sends or is handed another message.
 11. A crash drops just the messages that are queued for that node.
 12. A node that keeps reading gets every message that it was handed before a crash, a newer connection or a reset.
+13. No command that was waiting behind a wait takes effect if a reset ends that wait.
 
 ## Other rules
 - A message is sent when the relay takes its line, which it reads a few KB at a time. A delivery may come first though the whole line had reached the relay's system, and then counts as an influence on it.
@@ -33,6 +34,7 @@ None.
 - A crash drops what's queued once those lines have been handled. So it drops, and counts, what the node last sent to itself, and what others sent to it meanwhile.
 - A node that dials in during a crash isn't ended by it, and reads `ok` after the drop. Crashes of one node take turns in the same way, so each message is counted once.
 - A crash that another controller's reset overtakes replies `ok 0`, and does nothing to the new run. The reset lists the messages.
+- Any byte behind a wait that a reset ends closes its controller, even a blank or unfinished line. Only `wait` commands are waits, so a script goes on after a `crash` or a `release all` that a reset overtakes.
 - A node gets its messages in the order that they were sent or released. `release all` goes in the order that they were sent, and stops if another controller resets the run.
 - A receiver is behind, and a release doesn't wait for it, while its connection has no room for a write, until the lines that it wrote meanwhile have been handled, or if 256 messages are ahead in its line. So a release of megabytes can leave even an idle receiver behind.
 - During a replay, a release waits for a passing message as it would outside one. It also waits for as long as the next step is a delivery that an idle receiver can take, whichever message that is. Messages that the replay keeps back don't count toward the 256.

@@ -131,7 +131,7 @@ A crashed node reads what it had already been handed, and then `error session_en
 - It works on a node that isn't connected, or never was, and doesn't make a name count toward the 128 nodes. NAME can't be `*`, and `crash` isn't an action for triggers.
 - A crash doesn't last, and a history has no step for it. The node may dial in again at once, with its message numbers and its clock. Later messages wait for it as `held queued`. To lose those too, `isolate` it before the crash, and heal that when it's to come back.
 
-A wait ends if another controller resets the run, since the next run uses the same ids. Its reply is then `error no_such_message`, `error no_such_trigger` or `error no_replay`.
+A wait ends if another controller resets the run, since the next run uses the same ids. Its reply is then `error no_such_message`, `error no_such_trigger` or `error no_replay`. **If anything written after that wait has reached the relay, none of it is carried out,** so a killed test's script can't act on the next test. The controller then reads `error session_ended` too, and is closed. One that had written nothing more stays connected.
 
 A FATE is `delivered`, `held trigger N`, `held queued` (until its receiver takes it, or a replay lets it go), `dropped cut`, `dropped trigger N`, `dropped controller` or `dropped reset`.
 
@@ -240,9 +240,10 @@ These rules are about the relay's record of a run, and hold whatever nodes and c
 - The order of `messages`, `held` and `release all`, and that `release all` stops at a reset.
 - Which trigger gets the credit if several hold or drop a message, and which wins if one makes a cut and another heals it.
 - That a replay of deterministic nodes finishes, with or without heartbeats, and `early`. That the messages which a replay keeps back slow nothing else.
+- That a reset which ends a wait also ends the script behind it.
 - Waits and their replies, time limits, that a long backlog holds up nobody else, running out of memory, clients that race, and shutdown.
 
-Random runs and replays are compared with a plain model (src/model.tests), and random clusters are recorded and replayed (src/replay.tests). src/main.tests runs the server on a simulated network. On real sockets, test/sockets.py runs it at the sizes above, test/interruptions.py interrupts its long jobs, test/restarts.py restarts nodes, test/crashes.py crashes them, test/readers.py has them read slowly, test/releases.py compares piped scripts with typed ones, and test/timers.py replays a cluster with real heartbeats.
+Random runs and replays are compared with a plain model (src/model.tests), and random clusters are recorded and replayed (src/replay.tests). src/main.tests runs the server on a simulated network. On real sockets, test/sockets.py runs it at the sizes above, test/interruptions.py interrupts its long jobs, test/restarts.py restarts nodes, test/crashes.py crashes them, test/readers.py has them read slowly, test/controllers.py resets the run under waiting scripts, test/releases.py compares piped scripts with typed ones, and test/timers.py replays a cluster with real heartbeats.
 
 ## The code
 src/ledger.stet records messages and enforces cuts, and src/timeline.stet keeps the vector clocks. src/relay.stet is the shared state, which joins those to queues.stet, triggers.stet and replay.stet. counterparts.stet pairs a replay's recorded messages with new ones. nodes.stet and control.stet serve the two ports.

@@ -18,8 +18,17 @@ const chunk_size = 64 << 10
 
 data BadHistory { line_number: Int }
 
+// Another controller has reset the run during a wait, which is answered with this refusal.
+data WaitOvertaken { refusal: Refusal }
+
 pub fn handle_connection(edit connection: listener.Connection) {
   claim never uses Hub except [run]
+
+  // Once a reset has ended a wait that had more behind it, no other command is carried out.
+  claim before run { has_written_more never returned true }
+  claim before run {
+    after run failed e { e is not WaitOvertaken(_) or has_written_more called }
+  }
 
   loop {
     connection.mark_idle()
@@ -30,6 +39,16 @@ pub fn handle_connection(edit connection: listener.Connection) {
     last_line = run(edit connection, command) catch e {
       match e {
         Refusal(refusal) => wire.refusal_line(refusal)
+        WaitOvertaken(wait) => {
+          reply = wire.refusal_line(wait.refusal)
+
+          // The rest of the script was meant for the old run, and may be a killed test's.
+          if has_written_more(connection) {
+            return wire.send_last(edit connection, reply + wire.refusal_line(:session_ended))
+          }
+
+          reply
+        }
         // The rest of the history would be taken for commands, so the connection has to end.
         BadHistory(bad) => return connection.send("error bad_history {bad.line_number}\n")
         listener.EndReason(reason) => fail reason
@@ -38,6 +57,14 @@ pub fn handle_connection(edit connection: listener.Connection) {
 
     connection.send(last_line)
   }
+}
+
+// It reads to find out, since a peek can't tell input from its end. So if it's true, a byte is
+// lost.
+fn has_written_more(connection: listener.Connection) -> Bool {
+  if connection.buffered_size() > 0 { return true }
+  var arrived = List<u8>()
+  Net.read_some(connection.socket, edit arrived, 1) is :ok(1)
 }
 
 // Returns the end of the reply. A long reply's earlier lines are sent along the way.
@@ -261,7 +288,7 @@ fn send_lines<T>(edit connection: listener.Connection, items: [T], line_of: fn(T
   "ok {items.size}\n"
 }
 
-// Fails with `if_reset` once the run has been reset, since the next one uses the same ids.
+// Fails once the run has been reset, since the next one uses the same ids.
 //
 // A controller that has closed its sending side, as `nc` does, still gets its answer. The wait is
 // in short parts, because a shutdown doesn't interrupt one.
@@ -275,7 +302,7 @@ fn wait_until(
   connection.flush()
   deadline = Clock.monotonic() + timeout
   loop {
-    if Hub.run_number() != run_number { fail if_reset }
+    if Hub.run_number() != run_number { fail WaitOvertaken { refusal: if_reset } }
     if is_over() or Clock.monotonic() >= deadline { return }
     if listener.is_draining() or tasks.is_canceled() { fail listener.EndReason.draining }
     _ = connection.wait_for(

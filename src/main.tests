@@ -355,6 +355,66 @@ test "a node that is behind is disconnected only if it reads nothing for 60 s" w
   })
 }
 
+type Gap = Int where 0 <= it <= 1900
+type Portion = line | split_line | over_a_buffer
+type LastAct = closes | pauses | is_crashed | dials_in_again | sees_a_shutdown
+
+data Spurt { gap_ms: Gap, portion: Portion }
+
+// Returns a connection of a's that the relay has just given up writing to. It has kept on sending,
+// so that it hasn't paused, and has made three messages.
+fn stall() -> net.Conn {
+  expect command("held") == "ok 0\n"
+  a = write_while_behind("")
+  wait(57s)
+  for _ in 0..3 {
+    wait(1s)
+    a.add("send c x\n")
+  }
+
+  a
+}
+
+test "every line that a stalled node manages to write is handled as it comes" (
+  spurts: [Spurt; 5],
+  last_act: LastAct,
+) with scenarios {
+  with_relay(() => {
+    a = stall()
+    var count = 3
+    for spurt in spurts {
+      body = if spurt.portion is :over_a_buffer { "x".repeat(100_000) } else { "x" }
+      line = "send c x {body}\n"
+      split = if spurt.portion is :split_line { 6 } else { 0 }
+      a.add(line[..split])
+      wait(Duration.from_ms(spurt.gap_ms))
+      a.add(line[split..])
+      count += 1
+    }
+
+    wait(100ms)
+    expect command("held").contains("a:{count} c x")
+    a.add("send c x\nsend c unended")
+    wait(100ms)
+    count += 1
+
+    // Only a pause is waited for.
+    since = checkpoint()
+    match last_act {
+      :closes => Net.close(a)
+      :pauses => wait(2s)
+      :is_crashed => end_session_of_a(:crash)
+      :dials_in_again => end_session_of_a(:newer_connection)
+      :sees_a_shutdown => send_sigterm()
+    }
+
+    expect last_act is :pauses or checkpoint().at - since.at < 1000
+    expect last_act is :closes or Net.peek(a) is :broken
+    listing = if last_act is :sees_a_shutdown { since.output() } else { command("held") }
+    expect listing.count("message a:") == count
+  })
+}
+
 type Bulk = tiny | several_to_a_batch | over_a_buffer
 type Mode = plain | replayed | passing
 

@@ -10,7 +10,7 @@ None.
 4. A history has every earlier message that could have influenced the chosen one, and no others.
 5. Passing messages aside, a replay delivers just the counterparts of its history's deliveries, in the recorded order, until the controller resumes the run.
 6. A replay is reported as finished only if every recorded step that isn't set aside happened again. Otherwise the report names the first step that didn't.
-7. Every whole `send` line that reached the relay is handled in order, whether or not its sender stayed for the reply, and however soon it dials in again. Only a bad line or a `reset` discards what a connection had left.
+7. Every whole `send` line that reached the relay is handled in order, whether or not its sender stayed for the reply, and however soon it dials in again. Only a bad line or a `reset` discards what a connection had left. Lines that come after it has been ended, or past its last 64 MiB, are no messages.
 8. No message is listed as delivered to a connection that the relay already knew was closed.
 9. Timed and passing messages, however many and whenever sent, never change the counterparts of other kinds' messages. No message is the counterpart of two.
 10. Once `crash` has replied, no connection that it ended sends or is handed another message.
@@ -55,6 +55,7 @@ None.
 - `error last_step_passes` comes only if there's no other refusal. A replay that was already in force stays so.
 - A history may be written or edited by hand. Each node's messages have to be numbered from 1, and delivered at most once, after they're sent. Otherwise the reply is `error bad_history LINE`, and the connection is closed.
 - A client is disconnected if it takes 60 s to send its first line, stalls for 60 s within a line, or reads nothing for 60 s while the relay is waiting to write. Otherwise it may be silent for any time, even between the lines of a history.
-- A node that is disconnected for not reading has its last lines handled, like one that left. From that one, or one that a newer connection or a crash has ended, the relay takes at most another 64 MiB.
+- Once a node has stalled, it gets no replies or errors, and its messages wait as `held queued`. Its 2 s count from the end of the stall at the earliest. A bad line, a crash, a newer connection or a `reset` resets its connection at once.
+- From a connection that a newer one or a crash has ended, the relay takes at most another 64 MiB.
 - A shutdown stops answering within 4 s, but it waits until every node's lines that had arrived by then have been handled, so the held ones are printed too.
 - A command may be up to 16 KiB. A line that's too long gets `error line_too_long`, and its connection is closed.

@@ -95,7 +95,9 @@ A node may dial in again at once. The lines that had reached the relay on its ol
 
 A connection that a newer one, a `crash` or a `reset` has ended reads all that it was handed, and then `error session_ended`, whatever it writes meanwhile. Those late lines are no messages. The relay gives up on it only after 60 s without reading, or at a shutdown, and nothing else waits for it.
 
-Bytes that never reached the relay can't be listed. When a node closes with replies unread, its system may discard what it had yet to transmit, and a relay's system other than Linux may discard what the relay had yet to read. **Only `sent ID` makes a node certain** that the relay has its message.
+A node that writes more than 8 MiB without reading may stall. After 60 s without reading, the relay stops writing to it, and handles what it goes on writing until it closes, pauses for 2 s, or passes another 64 MiB. Then its connection is reset, so that further writes fail. A crash, a newer connection or a shutdown still doesn't wait for lines that have yet to arrive.
+
+Bytes that never reached the relay can't be listed. When a node closes with replies unread, its system may discard what it had yet to transmit, which can be the last few MB of a burst, and a relay's system other than Linux may discard what the relay had yet to read. **Only `sent ID` makes a node certain** that the relay has its message.
 
 Once the relay has found a node's connection closed, messages for that node wait as `held queued`. Any that it was handed before then are `delivered`, though it may never have read them. To lose the waiting ones, as a machine that crashes would, use `crash`. Isolating the node doesn't drop them by itself.
 
@@ -233,7 +235,7 @@ These rules are about the relay's record of a run, and hold whatever nodes and c
 ## What's only tested
 - Parsing lines and writing them, and reading a history back. That each `send` line goes into the record as it was written, and that a `message` line has its body unchanged.
 - That a connection is woken when it has a message to take, and writes what it's handed.
-- That the lines which a node wrote before it went or dialed in again, or before a shutdown, are all handled, and make the same messages as if it had stayed. That an older connection which has stopped reading doesn't delay the new one.
+- That the lines which a node wrote before it went or dialed in again, before a shutdown or after a stall, are all handled, and make the same messages as if it had stayed. That an older connection which has stopped reading doesn't delay the new one.
 - That a crash finishes and then replies, even if its node has stopped reading, with the node's last lines handled. That one which dials in meanwhile stays connected.
 - That an ended connection reads all that it was handed and is told, whatever it writes meanwhile.
 - That the next command doesn't overtake a release or a `resume`, and that a receiver which is absent or behind doesn't hold those up.
@@ -243,7 +245,7 @@ These rules are about the relay's record of a run, and hold whatever nodes and c
 - That a reset which ends a wait also ends the script behind it.
 - Waits and their replies, time limits, that a long backlog holds up nobody else, running out of memory, clients that race, and shutdown.
 
-Random runs and replays are compared with a plain model (src/model.tests), and random clusters are recorded and replayed (src/replay.tests). src/main.tests runs the server on a simulated network. On real sockets, test/sockets.py runs it at the sizes above, test/interruptions.py interrupts its long jobs, test/restarts.py restarts nodes, test/crashes.py crashes them, test/readers.py has them read slowly, test/controllers.py resets the run under waiting scripts, test/releases.py compares piped scripts with typed ones, and test/timers.py replays a cluster with real heartbeats.
+Random runs and replays are compared with a plain model (src/model.tests), and random clusters are recorded and replayed (src/replay.tests). src/main.tests runs the server on a simulated network. On real sockets, test/sockets.py runs it at the sizes above, test/interruptions.py interrupts its long jobs, test/restarts.py restarts nodes, test/crashes.py crashes them, test/readers.py has them read slowly, test/controllers.py resets the run under waiting scripts, test/releases.py compares piped scripts with typed ones, and test/timers.py replays a cluster with real heartbeats. slow/bursts.py stalls nodes, and takes minutes, so it's run by hand.
 
 ## The code
 src/ledger.stet records messages and enforces cuts, and src/timeline.stet keeps the vector clocks. src/relay.stet is the shared state, which joins those to queues.stet, triggers.stet and replay.stet. counterparts.stet pairs a replay's recorded messages with new ones. nodes.stet and control.stet serve the two ports.

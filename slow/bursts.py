@@ -3,6 +3,7 @@
 
     stet build && PROGRAM=tmp/main PORT=7400 slow/bursts.py
 """
+import contextlib
 import pathlib
 import sys
 
@@ -34,4 +35,20 @@ def a_burst_of_large_ones_is_too(control):
     assert control.ask("messages")[-1] == "ok 22"
 
 
-run([a_burst_of_small_messages_is_listed, a_burst_of_large_ones_is_too])
+def a_write_fails_once_it_passes_the_limit(control):
+    control.ask("held")  # A controller has to speak within its first minute.
+    a = node("a")
+    node("c").flood(f"send a x {BODY}\n", 10)
+    with contextlib.suppress(ConnectionError):
+        for count in range(1000):
+            a.write(f"send b x {BODY}\n")
+    assert count < 999
+    assert control.ask("crash a")[0].startswith("ok ")  # So its last lines have been handled.
+    assert control.ask("held")[-1] == f"ok {((8 + 64) << 20) // len(BODY)}"
+
+
+run([
+    a_burst_of_small_messages_is_listed,
+    a_burst_of_large_ones_is_too,
+    a_write_fails_once_it_passes_the_limit,
+])

@@ -415,6 +415,45 @@ test "every line that a stalled node manages to write is handled as it comes" (
   })
 }
 
+test "a stalled node's write goes on, for up to another 64 MiB" with scenarios {
+  (count, is_whole) = each((20, true), (80, false))
+  line = "send c x ".pad_end((1 << 20) - 1, 'x') + "\n"
+  with_relay(() => {
+    expect command("held") == "ok 0\n"
+    a = write_while_behind("")
+    wait(50s)
+    outcome = Net.write(a, line.repeat(count))
+    wait(1s)
+
+    // It had 8 MiB in the relay's buffer when it stalled.
+    expect (outcome is :sent) == is_whole
+    expect command("held").count("message a:") == min(count, 8 + 64)
+  })
+}
+
+test "a stalled node's bad line resets its connection, with whatever it had left" with scenarios {
+  bad = each("nonsense\nsend c x\n", "x".repeat((1 << 20) + 258))
+  with_relay(() => {
+    a = stall()
+    a.add(bad)
+    wait(100ms)
+    expect Net.peek(a) is :broken
+    expect command("held").count("message a:") == 3
+  })
+}
+
+test "a reset ends a stalled node, and none of its lines are in the new run" with scenarios {
+  with_relay(() => {
+    a = stall()
+    _ = simulate(
+      only: [],
+      () => tasks.all(() => Net.write(a, "send c x\n".repeat(5)), () => command("reset")),
+    )
+    expect Net.peek(a) is :broken
+    expect command("messages") == "ok 0\n"
+  })
+}
+
 type Bulk = tiny | several_to_a_batch | over_a_buffer
 type Mode = plain | replayed | passing
 

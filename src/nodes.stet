@@ -16,11 +16,17 @@ const max_unread_input = 8 << 20
 // More than a system holds for one connection, so only a node that is still writing can reach it.
 const max_last_read = 64 << 20
 
+// How long a node that has stalled may stop writing, before its connection is reset.
+const max_pause = 2s
+
 type Request = send(Content) | ping
 
 // A newer connection, a crash or a reset has ended the session, with this much of a write still to
 // go.
 data Interrupted { unwritten: List<u8> }
+
+// The node has read nothing for too long, though it may still be writing.
+data Stalled {}
 
 fn parse_greeting(line: [u8]) -> Word? { parse_word(try (try line.utf8()).strip_prefix("node ")) }
 
@@ -70,6 +76,7 @@ pub fn handle_connection(edit connection: listener.Connection) {
       Refusal(refusal) => see_off(edit connection, wire.refusal_line(refusal))
       Interrupted(write) =>
         see_off(edit connection, concat([write.unwritten, wire.refusal_line(:session_ended)]))
+      Stalled(_) => fail listener.EndReason.aborted
       listener.EndReason(:too_long) => wire.send_last(edit connection, wire.line_too_long)
       listener.EndReason(reason) => fail reason
     }
@@ -105,7 +112,12 @@ fn serve_node(edit connection: listener.Connection, session: Session) {
     // again or has been crashed, or a shutdown has run out of time and canceled this task.
     if e is not listener.EndReason(:too_long) {
       Hub.set_ready(session, false)
-      input = unhandled_input(connection)
+      input = if e is Stalled(_) {
+        outlast_writing(connection, session)
+      } else {
+        unhandled_input(connection)
+      }
+
       tasks.uncanceled(forever, () => {
         send_unanswered(input, session) catch Refusal(_) {}  // A reset discards the rest.
       })
@@ -144,27 +156,82 @@ fn let_receiver_take_it() { _ = tasks.sleep(0s) }
 // All that has arrived and hasn't been taken as a line. A connection that has failed refuses to
 // read, but its socket still has what came before the failure.
 fn unhandled_input(connection: listener.Connection) -> List<u8> {
-  var arrived = List<u8>()
-  loop {
-    outcome = Net.read_some(connection.socket, edit arrived, max_last_read - arrived.size)
-    if outcome is :ok(0) | :closed | :broken { return concat([connection.buffered(), arrived]) }
+  var input = copy connection.buffered()
+  _ = read_arrived(connection.socket, edit input, input.size + max_last_read)
+  input
+}
+
+// Adds to the input until it has this size, or nothing more has arrived. Returns whether more may
+// follow.
+fn read_arrived(socket: net.ConnId, edit input: List<u8>, max_size: Int) -> Bool {
+  while input.size < max_size {
+    :ok(count) = Net.read_some(socket, edit input, max_size - input.size) else return false
+    if count == 0 { return true }
   }
+
+  false
+}
+
+// Handles a stalled node's lines for as long as it goes on writing, and then resets its connection.
+// Returns the input that it hasn't handled by then.
+//
+// Reading comes before each line, because a node that closes discards what it has yet to transmit.
+fn outlast_writing(connection: listener.Connection, session: Session) -> List<u8> {
+  var input = copy connection.buffered(), handled = 0
+  var max_size = input.size + max_last_read, deadline = Clock.monotonic() + max_pause
+  loop {
+    size = input.size
+    if not read_arrived(connection.socket, edit input, max_size) { break }
+    if input.size > size { deadline = Clock.monotonic() + max_pause }
+    pause_left = deadline - Clock.monotonic()
+    if pause_left <= 0s or not Hub.is_current(session) or listener.is_draining() { break }
+
+    if split_line(input[handled..]) is some((line, rest)) {
+      if not take_unanswered(line, session) { break }
+      handled = input.size - rest.size
+    } else {
+      input.remove_range(0, handled)
+      max_size -= replace(edit handled, 0)
+      if input.size > max_line_size + "\r".size { break }
+
+      // The wait is in short parts, because a shutdown doesn't interrupt one.
+      tasks.cancel_on_wake(change_for(session), () => {
+        wire.wait_for_socket(
+          connection.socket,
+          min(pause_left, 250ms),
+          is_reading: true,
+          is_writing: false,
+        )
+      })
+    }
+  }
+
+  // This can't be left for later, or writes would succeed that nothing reads.
+  net.reset(connection.socket)
+  input.remove_range(0, handled)
+  input
 }
 
 // Handles the whole lines, up to the first bad one, of a node that can't be answered.
 fn send_unanswered(input: [u8], session: Session) {
   _ = wait_for_turn(session)  // A shutdown may have canceled the first wait.
   var unread = input
-  while split_line(unread) is some((line, rest)) {
+  while split_line(unread) is some((line, rest)) and take_unanswered(line, session) {
     unread = rest
-    match take (parse_request(line) else return) {
-      :send(content) => {
-        let_receiver_take_it()
-        _ = send(session, content)
-      }
-      :ping => _ = tasks.yield_now()
-    }
   }
+}
+
+// Returns false if it's a bad line, or the run has been reset.
+fn take_unanswered(line: [u8], session: Session) -> Bool {
+  match take (parse_request(line) else return false) {
+    :send(content) => {
+      let_receiver_take_it()
+      _ = send(session, content) catch Refusal(_) { return false }
+    }
+    :ping => _ = tasks.yield_now()
+  }
+
+  true
 }
 
 // Returns the first whole line without its ending, and what follows it.
@@ -238,7 +305,8 @@ fn write(edit connection: listener.Connection, session: Session, lines: [u8]) {
   connection.send("")  // A shutdown now gives the node time to read the rest.
   var deadline = Clock.monotonic() + wire.write_timeout, has_more_input = true
   while not unwritten.is_empty() {
-    if Clock.monotonic() >= deadline or tasks.is_canceled() { fail listener.EndReason.aborted }
+    if tasks.is_canceled() { fail listener.EndReason.aborted }
+    if Clock.monotonic() >= deadline { fail Stalled {} }
     may_read = has_more_input and has_room_for_input(connection)
     stop_if_ended(session, unwritten)
     tasks.cancel_on_wake(change_for(session), () => {

@@ -4,6 +4,7 @@
 must only panic explicitly
 
 import cli
+import io
 import net
 import tasks
 import server/listener
@@ -14,6 +15,9 @@ import ./wire
 
 // Nothing changes a run, except a node's connection or a controller's.
 claim never uses Hub except [nodes.handle_connection, control.handle_connection, Hub.list_held]
+
+// A print drops its line if the reader is slow, so only the help and the `listening` lines use one.
+claim never uses Console.print except [cli.read, serve, io.write_stdout]
 
 data Options is cli.Cli {
   listen: net.Address,   // where nodes dial in

@@ -5,7 +5,7 @@ A message relay for testing clusters. Nodes dial in and send each other messages
     stet build
     tmp/main --listen 127.0.0.1:7400 --control 127.0.0.1:7401
 
-Nodes connect to `--listen`, and controllers to `--control`. There are no passwords, so keep both on a network that you trust. Nothing is saved. On SIGTERM, the relay prints the messages that are still held, and exits.
+Nodes connect to `--listen`, and controllers to `--control`. There are no passwords, so keep both on a network that you trust. Nothing is saved. On SIGTERM, the relay prints the messages that are still held, in order, and exits with 0. It waits for a slow reader, and gives up only if its output fails or takes nothing for 60 s. Then it says so, and exits with 1.
 
 ## An example
 Each of `a`, `b`, `c` and `ctl` is a TCP connection, such as `nc 127.0.0.1 7400`. `>` is a line that it writes, and `<` one that it reads. Here a write is held up, so that a later read overtakes it.
@@ -245,7 +245,7 @@ These rules are about the relay's record of a run, and hold whatever nodes and c
 - That a reset which ends a wait also ends the script behind it.
 - Waits and their replies, time limits, that a long backlog holds up nobody else, running out of memory, clients that race, and shutdown.
 
-Random runs and replays are compared with a plain model (src/model.tests), and random clusters are recorded and replayed (src/replay.tests). src/main.tests runs the server on a simulated network. On real sockets, test/sockets.py runs it at the sizes above, test/interruptions.py interrupts its long jobs, test/restarts.py restarts nodes, test/crashes.py crashes them, test/readers.py has them read slowly, test/controllers.py resets the run under waiting scripts, test/releases.py compares piped scripts with typed ones, and test/timers.py replays a cluster with real heartbeats. slow/bursts.py stalls nodes, and takes minutes, so it's run by hand.
+Random runs and replays are compared with a plain model (src/model.tests), and random clusters are recorded and replayed (src/replay.tests). src/main.tests runs the server on a simulated network. On real sockets, test/sockets.py runs it at the sizes above, test/interruptions.py interrupts its long jobs, test/restarts.py restarts nodes, test/crashes.py crashes them, test/readers.py has them read slowly, test/controllers.py resets the run under waiting scripts, test/shutdowns.py reads its last output slowly, test/releases.py compares piped scripts with typed ones, and test/timers.py replays a cluster with real heartbeats. slow/bursts.py stalls nodes and slow/output.py stalls the output. Those take minutes, so they're run by hand.
 
 ## The code
 src/ledger.stet records messages and enforces cuts, and src/timeline.stet keeps the vector clocks. src/relay.stet is the shared state, which joins those to queues.stet, triggers.stet and replay.stet. counterparts.stet pairs a replay's recorded messages with new ones. nodes.stet and control.stet serve the two ports.

@@ -9,6 +9,7 @@ import net
 import tasks
 import server/listener
 import ./control
+import ./ledger { Listed }
 import ./nodes
 import ./relay { Hub, Relay }
 import ./wire
@@ -31,6 +32,9 @@ const listener_options = listener.Options {
   queues_new_callers: false,  // or nobody could dial in while a node's last lines are handled
 }
 
+// A pipe takes this much whole or not at all, so a write only times out if it has taken nothing.
+const max_print_size = 4096
+
 // The exit code is 2 for a bad option, and 1 for any other failure.
 fn main() {
   options = cli.read<Options>("relay")
@@ -41,8 +45,33 @@ fn main() {
     )
 
     // Nothing is saved, so this is the last chance to list them.
-    for item in Hub.list_held() { Console.print(wire.listing_line(item).trim_end()) }
+    print_listing(Hub.list_held()) catch e {
+      if e.reason is :canceled {
+        Log.line(
+          "gave up printing the held messages: the output took nothing for {wire.write_timeout}"
+        )
+      } else {
+        Log.line("gave up printing the held messages: {e}")
+      }
+
+      tasks.quit(1)
+    }
   }
+}
+
+fn print_listing(listing: [Listed]) {
+  var lines = ""
+  for item in listing {
+    line = wire.listing_line(item)
+    if lines.size + line.size > max_print_size { print(replace(edit lines, "")) }
+    lines.add(line)
+  }
+
+  if not lines.is_empty() { print(lines) }
+}
+
+fn print(lines: Str) {
+  tasks.uncanceled(wire.write_timeout, () => io.write_stdout(lines))
 }
 
 fn serve(

@@ -86,10 +86,12 @@ def a_shutdown_prints_what_is_held(relay):
     assert relay.communicate(timeout=10)[0] == "message a:1 away last held queued\n"
 
 
-def run(checks, shut_down=a_shutdown_prints_what_is_held, **environment):
+def run(checks, shut_down=a_shutdown_prints_what_is_held, exit_code=0, stderr=None, **environment):
     addresses = ["--listen", f"127.0.0.1:{NODE_PORT}", "--control", f"127.0.0.1:{CONTROL_PORT}"]
     command = [os.environ["PROGRAM"], *addresses]
-    relay = subprocess.Popen(command, stdout=subprocess.PIPE, text=True, env=os.environ | environment)
+    relay = subprocess.Popen(
+        command, stdout=subprocess.PIPE, stderr=stderr, text=True, env=os.environ | environment
+    )
     try:
         for _ in range(2):
             assert relay.stdout.readline().startswith("listening")
@@ -101,6 +103,6 @@ def run(checks, shut_down=a_shutdown_prints_what_is_held, **environment):
             print(f"{check.__name__}: {time.monotonic() - started:.1f} s", flush=True)
 
         shut_down(relay)
-        assert relay.returncode == 0
+        assert relay.returncode == exit_code
     finally:
         relay.kill()

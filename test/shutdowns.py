@@ -1,5 +1,6 @@
 #!/usr/bin/env python3
 """Shuts the built relay down while its standard output is read slowly, or not at all."""
+import subprocess
 import time
 
 from harness import node, run
@@ -30,5 +31,14 @@ def so_does_output_that_is_read_at_a_thousand_lines_a_second(relay):
     relay.wait(timeout=10)
 
 
+def output_that_is_closed_is_reported(relay):
+    hold_messages_and_terminate(relay)
+    assert relay.stdout.readline() == HELD[0]
+    relay.stdout.close()
+    relay.wait(timeout=10)
+    assert "gave up printing the held messages" in relay.stderr.read()
+
+
 run([], output_that_is_read_late_has_every_message)
 run([], so_does_output_that_is_read_at_a_thousand_lines_a_second)
+run([], output_that_is_closed_is_reported, exit_code=1, stderr=subprocess.PIPE)

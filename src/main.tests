@@ -328,6 +328,23 @@ test "an ended node is given up on once it has read nothing for 60 s, though it 
   })
 }
 
+test "an ended node whose system has everything is closed only after 60 s of silence"
+    with scenarios {
+  with_relay(() => {
+    a = net.connect("127.0.0.1", 8090)
+    a.add("node a\n")
+    wait(1s)
+    end_session_of_a(each(Takeover.all))
+    expect read_to_end(a) == "ok\nerror session_ended\n"  // The relay can't see this.
+    for pause in [55s, 55s, 55s, 65s] {
+      wait(pause)
+      _ = Net.write(a, "ping\n")
+      wait(1s)
+      expect (Net.write(a, "ping\n") is :sent) == (pause < 60s)
+    }
+  })
+}
+
 test "a shutdown doesn't wait for an ended node that has been given everything" with scenarios {
   with_relay(() => {
     dial_in(["a"])

@@ -1,7 +1,7 @@
 # Notes
 
 ## Open questions about the spec
-None.
+- When has an ended node gone "60 s without reading", once its system has taken all that it was handed? The relay can't see its reads from then on. To keep rule 12, it counts as reading for as long as it writes, so one that writes and never reads isn't closed. It's closed after 60 s of silence, or after 5 s if a new client needs its place.
 
 ## Rules that must always hold
 1. No message crosses a cut while it is in force.
@@ -41,7 +41,7 @@ None.
 - During a replay, a `pong` also follows a message that was sent or released before the `ping`, if the replay or a `resume` lets it go before the `pong` is written.
 - A passing message only overtakes what the replay is keeping back. If it and the next step's message are both waiting for one node, the one that was sent or released first goes first. After `resume`, the passing messages that are left keep their places among the rest.
 - A node that dials in again keeps its message numbers and its clock.
-- An ended connection's 60 s without reading count from when its last lines have been handled. The relay only sees what the node's system takes. Once that has everything, the node counts as reading for as long as it writes, and is closed after 60 s of silence, or after 5 s if a new client needs its place. Until then it counts toward the connections that the relay has room for.
+- An ended connection's 60 s without reading count from when its last lines have been handled. Until it's closed, it counts toward the connections that the relay has room for.
 - A node whose own line is bad or too long also reads what it was handed before the error. The relay waits for it only until its system has taken all of that.
 - A connection that is waiting for an older one reads nothing until its turn. If a newer one or a crash has come by then, it reads `ok` and `error session_ended`. If a reset comes first, it reads only the error. It counts toward the connections that the relay has room for, past which a client gets `error server_is_full`.
 - A name counts toward the 128 nodes from when it first dials in until a reset, even if it's crashed.

@@ -128,7 +128,7 @@ A reply is any number of lines of data, and then one that begins with `ok` or `e
 
 `release`, `release all` and `resume` reply once idle receivers have been given the messages that were let go, unless a cut or a replay stops those. So the next command can't overtake them, even in the same write. A receiver that's absent or behind never holds up the controller. Its messages stay `held queued`, and a later cut may drop them.
 
-A crashed node reads what it had already been handed, and then `error session_ended`, and its connection is closed. The lines of its that had reached the relay are handled first, as if it had left. **Once `crash` has replied, the list gains no more messages from that node** until it dials in again. A node that has stopped reading doesn't hold up the reply.
+A crashed node reads what it had already been handed, and then `error session_ended`, and its connection is closed. The lines of its that had reached the relay are handled first, as if it had left. **Once `crash` has replied, the list gains no more messages from that node** until it dials in again, so long as it had read `ok` (see Limits). A node that has stopped reading doesn't hold up the reply.
 - What's queued for it becomes `dropped controller`, including what a replay is keeping back. What a trigger holds stays held, and the node's own messages go on as usual.
 - It works on a node that isn't connected, or never was, and doesn't make a name count toward the 128 nodes. NAME can't be `*`, and `crash` isn't an action for triggers.
 - A crash doesn't last, and a history has no step for it. The node may dial in again at once, with its message numbers and its clock. Later messages wait for it as `held queued`. To lose those too, `isolate` it before the crash, and heal that when it's to come back.
@@ -144,7 +144,7 @@ Passing messages aside, a replay delivers just the counterparts of the messages 
 
 A line `early ID` before those means that a node sent the right message before hearing all that it had heard in the recording.
 
-A run holds up to 128 nodes, a million messages, 1 GiB of bodies, 1,000 cuts and 1,000 triggers. A million messages take about 1 GB with a few nodes and 2.7 GB with 128, besides their bodies. When a run or the machine's memory is full, `send` gets `error run_is_full`. A replay keeps its history in memory too, so it may need twice the room of the run that was recorded.
+A run holds up to 128 nodes, a million messages, 1 GiB of bodies, 1,000 cuts and 1,000 triggers. A million messages take about 1 GB with a few nodes and 2.7 GB with 128, besides their bodies. When a run or the machine's memory is full, `send` gets `error run_is_full`, but see Limits. A replay keeps its history in memory too, so it may need twice the room of the run that was recorded.
 
 ### Heartbeats and chatter
 A replay pairs each recorded message with a new one, its *counterpart*. Without options, that's the one with the same id, so one heartbeat more or less shifts all that follow, and the replay diverges. Name each kind that your nodes send on a timer, once:
@@ -192,8 +192,18 @@ ctl < ok a:4
 - `early` never lists a timed message, and takes no account of passing ones. Cuts, triggers and the other commands treat both like any message.
 - A history whose last step would be set aside gets `error last_step_passes`, and nothing changes.
 
+## Limits
+- **A `reset` or `crash` is only certain to catch a node that has read `ok`.** While the relay is busy, one that has dialed in but hasn't read it may stay connected, or have its lines turn up in the new run.
+- **Nodes that dial in after memory has filled can make deliveries and listings fail,** since room is only kept for the nodes that the run had. Connections are then reset, and messages that are listed as `delivered` may be lost. Short of memory, any connection may be reset with no error line.
+- A client that reads very slowly, such as 30 short lines a second, may be taken for one that reads nothing, and be disconnected after 60 s. It loses what it hadn't read, even the rest of a `reset`'s list. The output at a shutdown has to take about 4 KB a minute.
+- A controller is only certain of a command once it has read the reply. It may lose the end of a long script if it closes without reading, or if it writes megabytes before it reads, which stalls for 60 s.
+- A wait keeps its connection's place until it ends, even if its controller has gone, and an ended node that doesn't close keeps its place for a while too. With no places left, a client gets `error server_is_full`.
+- A cut can't recall what has been delivered, so a node that's behind may read many messages after it.
+- A trigger's cut may catch its sender's earlier message even if the receiver is idle, as it can in a replay when a node writes several lines at once.
+- If the run is full, a message from a node that has gone or stalled is refused with nobody to read the error, and isn't listed.
+
 ## What's proved
-These rules are about the relay's record of a run, and hold whatever nodes and controllers ask of it, in any order. **Carrying messages between that record and the sockets is only tested,** as are parsing commands and wording replies. So *sent* here means that the record was given a message, and *delivered* that it handed one to the receiver's connection. Neither proves that all that a node wrote was recorded, or that a node read what was delivered. REVIEWS.md has cases where each fails.
+These rules are about the relay's record of a run, and hold whatever nodes and controllers ask of it, in any order. **Carrying messages between that record and the sockets is only tested,** as are parsing commands and wording replies. So *sent* here means that the record was given a message, and *delivered* that it handed one to the receiver's connection. Neither proves that all that a node wrote was recorded, or that a node read what was delivered. Limits, above, has cases where each fails.
 
 **Cuts, triggers and holds**
 - No message is delivered across a cut that is in force. Each kind of cut stops just the messages that it names.
@@ -206,7 +216,7 @@ These rules are about the relay's record of a run, and hold whatever nodes and c
 - Until a reset, no message is forgotten or altered, and one that's delivered or dropped stays so. `messages` lists them all, `held` lists just the held ones, and a reset lists those as dropped.
 - A message is delivered at most once, unchanged, and only to its receiver.
 - A message that becomes `held queued` joins the end of its receiver's queue. Outside a replay, the receiver's connection takes them in that order, and skips only those that a cut or a controller drops. That the connection comes to take them is only tested.
-- Asked whether a message from before a `ping` is still ready for a node, the record says yes if one is, and never on account of one that was sent or released later. That `pong` goes by that answer is only tested.
+- Given a point in the order that messages were sent or released, the record says that a node has more to take if a message up to that point is ready for it, and never on account of a later one. That a `ping` picks the right point, and its `pong` goes by that answer, is only tested.
 - A run never has more nodes, messages or bytes of bodies than its quotas. A reset leaves no message, cut, trigger, replay or session behind.
 
 **Crashes**

@@ -1,5 +1,7 @@
 # Reviews
 
+Since these were written, the first review's three bugs have been fixed, as have the second's `ping` and its departed controller's script. The owner has kept the other findings as limits, which README.md gives.
+
 ## 2027-01-07, at 364ef9b
 Three bugs, each seen in the built program on real sockets, on Linux. Counts depend on the system's socket buffers.
 

@@ -531,6 +531,7 @@ test "a pong and the lines behind it follow just the messages that were ready fo
 
     // The relay takes the ping once the first is written, and is then stuck in the second.
     a.add("ping\nsend c beat\n")
+    wait(1s)  // The simulated network may delay the write.
     var heard = List<u8>()
     while heard.size < 200_000 { heard.append(a.next() else break) }
     wait(1s)

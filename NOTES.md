@@ -1,8 +1,5 @@
 # Notes
 
-## Open questions about the spec
-- When has an ended node gone "60 s without reading", once its system has taken all that it was handed? The relay can't see its reads from then on. To keep rule 12, it counts as reading for as long as it writes, so one that writes and never reads isn't closed. It's closed after 60 s of silence, or after 5 s if a new client needs its place.
-
 ## Rules that must always hold
 1. No message crosses a cut while it is in force.
 2. No message goes missing from the list: each one is delivered, dropped or still held, and once it's delivered or dropped, that never changes.
@@ -55,6 +52,7 @@
 - `error last_step_passes` comes only if there's no other refusal. A replay that was already in force stays so.
 - A history may be written or edited by hand. Each node's messages have to be numbered from 1, and delivered at most once, after they're sent. Otherwise the reply is `error bad_history LINE`, and the connection is closed.
 - A client is disconnected if it takes 60 s to send its first line, stalls for 60 s within a line, or reads nothing for 60 s while the relay is waiting to write. Otherwise it may be silent for any time, even between the lines of a history.
+- Once an ended node's system has taken all that it was handed, its writes count as reading. It's closed after 60 s of silence, or after 5 s if a new client needs its place.
 - Once a node has stalled, it gets no replies or errors, and its messages wait as `held queued`. Its 2 s count from the end of the stall at the earliest. A bad line, a crash, a newer connection or a `reset` resets its connection at once.
 - From a connection that a newer one or a crash has ended, the relay takes at most another 64 MiB.
 - A shutdown stops answering within 4 s, but it waits until every node's lines that had arrived by then have been handled, so the held ones are printed too.

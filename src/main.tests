@@ -800,6 +800,16 @@ test "an isolated group hears only itself, even after a new node dials in" with 
   })
 }
 
+test "a node hears itself, whatever is cut" with scenarios {
+  with_relay(() => {
+    dial_in(["a"])
+    expect command("cut * *\nisolate a") == "ok\nok\n"
+    expect say("a", "send a x\n") == "sent a:1\nmessage a:1 x\n"
+    expect say("a", "send b x\n") == "sent a:2\n"
+    expect command("messages") == "message a:1 a x delivered\nmessage a:2 b x dropped cut\nok 2\n"
+  })
+}
+
 test "a link stays cut until every cut across it is healed" with scenarios {
   with_relay(() => {
     dial_in(["a", "b"])
@@ -1001,6 +1011,31 @@ test "triggers change the cuts oldest first, and `notify` only counts" with scen
   })
 }
 
+test "a trigger is spent on a message that a cut drops" with scenarios {
+  with_relay(() => {
+    dial_in(["a"])
+    expect command("cut a b\non a b x times 1 hold") == "ok\nok 1\n"
+    send_each("a", ["b x"])
+    expect command("heal all") == "ok\n"
+    send_each("a", ["b x"])
+    expect command("wait trigger 1 1 0") == "ok 1 a:1\n"
+    expect command("messages") == "message a:1 b x dropped cut\nmessage a:2 b x held queued\nok 2\n"
+  })
+}
+
+test "a trigger can take a run past 1,000 cuts" with scenarios {
+  with_relay(() => {
+    dial_in(["a"])
+    expect command("on a b x cut a b") == "ok 1\n"
+    isolations = List.filled_by(1000, at => "isolate n{at + 1}")
+    expect command(isolations.join("\n")) == "ok\n".repeat(1000)
+    expect command("cut c d") == "error too_many_cuts\n"
+    send_each("a", ["b x"])
+    expect command("cuts").ends_with("\ncut a b\nok 1001\n")
+    expect command("wait message a:1 0") == "ok dropped cut\n"
+  })
+}
+
 test "a trigger can cut a broadcast short" with scenarios {
   with_relay(() => {
     dial_in(["a", "b", "c"])
@@ -1148,6 +1183,28 @@ test "a replay waits for a held message, and doesn't take one across a cut" with
     expect hear("c") == "message b:1 vote 2\n"
     expect command("wait replay 0")
       == "expected delivered a:1\ngot dropped cut\nok diverged 3 of 5\n"
+  })
+}
+
+test "a second replay replaces the first, and its ids are shown as `history` writes them"
+    with scenarios {
+  with_relay(() => {
+    expect command("replay\nsent a:1 b x\nok 1") == "ok\n"
+    expect command("replay\nsent c:01 d y\nok 1") == "ok\n"
+    expect command("wait replay 0") == "expected sent c:1 d y\nok waiting 0 of 1\n"
+    expect command("counterpart a:1") == "error no_such_message\n"
+    expect command("counterpart c:1") == "error not_yet_sent\n"
+  })
+}
+
+test "what the recording lost goes out on `resume`, unless it's dropped first" with scenarios {
+  with_replay("", "sent a:1 b x\nsent a:2 b y\nsent a:3 b z\ndelivered a:3\nok 4", () => {
+    send_each("a", ["b x", "b y", "b z"])
+    expect command("wait replay 5000") == "ok finished 4 of 4\n"
+    expect hear("b") == "message a:3 z\n"
+    expect command("drop a:1\nresume") == "ok\nok\n"
+    expect hear("b") == "message a:2 y\n"
+    expect command("held") == "ok 0\n"
   })
 }
 
@@ -1616,6 +1673,16 @@ test "nothing that's written behind a wait acts on the run after the reset that 
     }
 
     expect read_to_end(waiter) == kind.error + last_line
+  })
+}
+
+test "a script goes on after a wait whose trigger is removed" with scenarios {
+  with_relay(() => {
+    expect command("on a b x notify") == "ok 1\n"
+    connect_to("waiter", 9000)
+    expect say("waiter", "cuts\nwait trigger 1 1 60000\ncut a b\ncuts\n") == "ok 0\n"
+    expect command("off 1") == "ok\n"
+    expect hear("waiter") == "error no_such_trigger\nok\ncut a b\nok 1\n"
   })
 }
 

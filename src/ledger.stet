@@ -146,15 +146,7 @@ pub fn Ledger.is_cut(self, sender: Word, receiver: Word) -> Bool {
 }
 
 pub fn Ledger.change_cuts(edit self, change: CutChange) {
-  // A cut is in force from when it's made until it's healed.
-  claim if change is :make(made) { @cuts.has(made) }
-  claim if change is :heal(healed) { not @cuts.has(healed) }
-  claim if change is :heal_all { @cuts.is_empty() }
-  claim every cut in old @cuts {
-    @cuts.has(cut) or change is :heal_all or (change is :heal(healed) and cut == healed)
-  }
-
-  // No other cut is touched.
+  // A cut is in force from when it's made until it's healed, and no other is touched.
   claim every cut: Cut {
     @cuts.has(cut) == (change.makes(cut) or ((old @cuts).has(cut) and not change.heals(cut)))
   }
@@ -192,7 +184,6 @@ pub fn Ledger.send(edit self, sender: Word, content: Frozen<Content>, verdict: V
   claim @entries.size == old @entries.size + 1
   claim @entries.get(id) is some(entry) and entry.content == content
   claim if @is_cut(sender, content.receiver) { @fate(id) == :dropped(:cut) }
-  claim if verdict is :hold(trigger) { @fate(id) == :held(trigger) or @fate(id) == :dropped(:cut) }
   claim @is_cut(sender, content.receiver) or verdict_behind(@entries[id].fate) == verdict
   claim every other: MessageId {
     other == id or @entries.get(other) == (old @entries).get(other)

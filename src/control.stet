@@ -153,7 +153,7 @@ fn run(edit connection: listener.Connection, command: Command) -> Text {
   "ok\n"
 }
 
-// Returns how many it released. There may be a million, so other tasks get their turns meanwhile.
+// Returns how many it released. There may be a million, so it lets other tasks run meanwhile.
 fn release_all() -> Int {
   run_number = Hub.run_number()
   ids = Hub.releasable()

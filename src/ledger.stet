@@ -18,7 +18,7 @@ pub data Entry {
   fate: Fate,
   sent_at: Size,
   delivered_at: Size? = none,
-  turn: Int,  // counts up in the order that messages were sent or released
+  sequence: Int,  // counts up in the order that messages were sent or released
 }
 
 pub data Listed { message: Message, fate: Fate }
@@ -28,7 +28,7 @@ pub type Ledger {
   pub readonly cuts: List<Cut> = [],                    // those in force
   pub readonly timeline: Timeline = Timeline.new(),
   sent_counts: Map<Word, Size> = Map(),
-  pub readonly turn_count: Int = 0,
+  pub readonly last_sequence: Int = 0,
 }
   claim every id, _ in @entries { id.number <= (@sent_counts.get(id.sender) else 0) }
   claim every _, count in @sent_counts { count <= @entries.size }
@@ -40,15 +40,15 @@ pub type Ledger {
     }
   }
 
-  // A message that's sent or released takes a turn after all the others.
-  claim every _, entry in @entries { entry.turn <= @turn_count }
+  // A message that's sent or released comes after all the others.
+  claim every _, entry in @entries { entry.sequence <= @last_sequence }
   claim every method {
     every id, now in @entries {
       if (old @entries).get(id) is some(was)
           and not (was.fate is :held(_) and now.fate is :queued | :dropped(:cut)) {
-        now.turn == was.turn
+        now.sequence == was.sequence
       } else {
-        now.turn > old @turn_count
+        now.sequence > old @last_sequence
       }
     }
   }
@@ -134,11 +134,13 @@ pub spec fn Ledger.is_queued_for(self, id: MessageId, receiver: Word) -> Bool {
 }
 
 pub spec fn Ledger.came_first(self, a: MessageId, b: MessageId) -> Bool {
-  @entries.get(a) is some(first) and @entries.get(b) is some(second) and first.turn < second.turn
+  @entries.get(a) is some(first)
+    and @entries.get(b) is some(second)
+    and first.sequence < second.sequence
 }
 
-pub spec fn Ledger.came_by(self, id: MessageId, turn: Int) -> Bool {
-  @entries.get(id) is some(entry) and entry.turn <= turn
+pub spec fn Ledger.came_by(self, id: MessageId, sequence: Int) -> Bool {
+  @entries.get(id) is some(entry) and entry.sequence <= sequence
 }
 
 pub fn Ledger.is_cut(self, sender: Word, receiver: Word) -> Bool {
@@ -192,8 +194,8 @@ pub fn Ledger.send(edit self, sender: Word, content: Frozen<Content>, verdict: V
   new_id = @next_id(sender)
   fate = first_fate(@is_cut(sender, content.receiver), verdict)
   sent_at = @timeline.record(sender, new_id, none)
-  @turn_count += 1
-  @entries[new_id] = Entry { content, fate, sent_at, turn: @turn_count }
+  @last_sequence += 1
+  @entries[new_id] = Entry { content, fate, sent_at, sequence: @last_sequence }
   @sent_counts[sender] = new_id.number
 }
 
@@ -212,8 +214,8 @@ pub fn Ledger.release(edit self, id: MessageId) -> Bool {
   if entry.fate is not :held(_) { return false }
   is_cut = @cuts.any(cut => cut.stops(id.sender, entry.content.receiver))
   entry.fate = first_fate(is_cut, :pass)
-  @turn_count += 1
-  entry.turn = @turn_count
+  @last_sequence += 1
+  entry.sequence = @last_sequence
   true
 }
 

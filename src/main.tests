@@ -1124,7 +1124,7 @@ test "a replay enforces a recorded order on nodes that race, and then freezes th
   })
 }
 
-test "a replay wakes an idle node when a step elsewhere makes it that node's turn" with scenarios {
+test "a replay wakes an idle node when a step elsewhere makes its message the next" with scenarios {
   with_relay(() => {
     dial_in(["a", "b"])
     _ = command("replay\nsent a:1 b x\nsent a:2 c y\ndelivered a:2\ndelivered a:1\nok 4")
@@ -1606,7 +1606,7 @@ test "a reset ends every wait, whatever the next run does with the same ids" wit
     connect_to("waiter", 9000)
     expect say("waiter", "wait {question} 60000\n") == ""
 
-    // The next run may be set up before the waiter has had a turn.
+    // The next run may be set up before the waiter's task has run.
     if each(true, false) {
       _ = command("reset\n{next_run}")
     } else {

@@ -48,7 +48,7 @@ pub fn handle_connection(edit connection: listener.Connection) {
     Hub.send,
     Hub.next_delivery,
     Hub.has_news,
-    Hub.last_turn,
+    Hub.last_sequence,
     Hub.has_news_up_to,
     Hub.set_ready,
     Hub.memory_to_keep_free,
@@ -141,8 +141,8 @@ fn answer_until_bad_line(edit connection: listener.Connection, session: Session)
         write(edit connection, session, reply)
       }
       :ping => {
-        turn = Hub.last_turn()
-        while has_news(session, turn) { deliver_batch(edit connection, session, turn) }
+        up_to = Hub.last_sequence()
+        while has_news(session, up_to) { deliver_batch(edit connection, session, up_to) }
         write(edit connection, session, "pong\n")
         read_ahead(edit connection)  // so that the lines behind it go before later messages
       }
@@ -260,22 +260,22 @@ fn next_line(edit connection: listener.Connection, session: Session) -> List<u8>
   connection.read_line_or(max_line_size, news_for(session.name), () => Hub.has_news(session))
 }
 
-fn has_news(session: Session, last_turn: Int?) -> Bool {
-  if last_turn is some(turn) { Hub.has_news_up_to(session, turn) } else { Hub.has_news(session) }
+fn has_news(session: Session, up_to: Int?) -> Bool {
+  if up_to is some(last) { Hub.has_news_up_to(session, last) } else { Hub.has_news(session) }
 }
 
 // A batch is small, so that a slow node's backlog stays in the relay, and isn't yet delivered.
-fn deliver_batch(edit connection: listener.Connection, session: Session, last_turn: Int?) {
+fn deliver_batch(edit connection: listener.Connection, session: Session, up_to: Int?) {
   var lines = ""
   for _ in 0..batch_count {
-    if lines.size >= batch_size or not has_news(session, last_turn) { break }
+    if lines.size >= batch_size or not has_news(session, up_to) { break }
     delivered = Hub.next_delivery(session) else continue
     lines.add("message {delivered.id} {delivered.content.kind_and_body()}\n")
   }
 
   if not lines.is_empty() { write(edit connection, session, lines) }
 
-  // Other tasks need their turns between batches, even if this one had nothing to write.
+  // Other tasks need to run between batches, even if this one had nothing to write.
   if Hub.has_news(session) and not tasks.yield_now() { fail listener.EndReason.draining }
 }
 

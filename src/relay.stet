@@ -60,7 +60,7 @@ pub shared port Hub = Relay {
   send,
   next_delivery,
   has_news,
-  last_turn,
+  last_sequence,
   has_news_up_to,
   set_ready,
   is_about_to_deliver,
@@ -159,9 +159,9 @@ pub type Relay {
   }
 
   // Each line is in the order that its messages were sent or released.
-  claim every name: Word { is_in_turn(@queues.line(name), @ledger.entries) }
+  claim every name: Word { is_in_sequence(@queues.line(name), @ledger.entries) }
   claim if @replay is some(replay) {
-    every name: Word { is_in_turn(replay.passing.line(name), @ledger.entries) }
+    every name: Word { is_in_sequence(replay.passing.line(name), @ledger.entries) }
   }
 
   // A replay's passing lines have the queued passing messages, and none of another kind.
@@ -245,13 +245,13 @@ pub type Relay {
     }
   }
 
-// None of them is held by a trigger, so none will take a new turn.
-spec fn is_in_turn(line: [MessageId], entries: Map<MessageId, Entry>) -> Bool {
+// None of them is held by a trigger, so no release will move one to the end.
+spec fn is_in_sequence(line: [MessageId], entries: Map<MessageId, Entry>) -> Bool {
   (every id in line {
     entries.get(id) is some(entry) and entry.fate is not :held(_)
   })
     and every j in 0..line.size {
-      every i in 0..j { entries[line[i]].turn <= entries[line[j]].turn }
+      every i in 0..j { entries[line[i]].sequence <= entries[line[j]].sequence }
     }
 }
 
@@ -535,35 +535,37 @@ pub fn Relay.has_news(self, session: Session) -> Bool {
   @queues.has_any_for(session.name)
 }
 
-// Messages that are sent or released from now on have later turns than this.
-pub fn Relay.last_turn(self) -> Int {
-  claim every _, entry in @ledger.entries { entry.turn <= result }
+// Messages that are sent or released from now on come after this in the sequence.
+pub fn Relay.last_sequence(self) -> Int {
+  claim every _, entry in @ledger.entries { entry.sequence <= result }
 
-  @ledger.turn_count
+  @ledger.last_sequence
 }
 
-// Like `has_news`, but it leaves out the messages that were sent or released after that turn.
-pub fn Relay.has_news_up_to(self, session: Session, turn: Int) -> Bool {
+// Like `has_news`, but it leaves out the messages that were sent or released after that point.
+pub fn Relay.has_news_up_to(self, session: Session, sequence: Int) -> Bool {
   // A message that came by then and is free to go is always news, so no `pong` overtakes it.
   claim every id: MessageId {
-    if @is_free_for(id, session.name) and @ledger.came_by(id, turn) { result }
+    if @is_free_for(id, session.name) and @ledger.came_by(id, sequence) { result }
   }
 
   // It's never true on account of a later message, so those can't hold up a `pong`.
   claim if @may_receive(session) {
-    result == (@next_for(session.name) is some(id) and @ledger.came_by(id, turn))
+    result == (@next_for(session.name) is some(id) and @ledger.came_by(id, sequence))
   }
 
   if not @may_receive(session) { return true }
-  replay = @replay else return @begins_by(@queues, session.name, turn)
-  @begins_by(replay.passing, session.name, turn)
+  replay = @replay else return @begins_by(@queues, session.name, sequence)
+  @begins_by(replay.passing, session.name, sequence)
     or (replay.due_entry(@ledger) is some(due)
       and due.content.receiver == session.name
-      and due.turn <= turn)
+      and due.sequence <= sequence)
 }
 
-fn Relay.begins_by(self, queues: Queues, name: Word, turn: Int) -> Bool {
-  queues.get(name, 0) is some(id) and @ledger.entries.get(id) is some(entry) and entry.turn <= turn
+fn Relay.begins_by(self, queues: Queues, name: Word, sequence: Int) -> Bool {
+  queues.get(name, 0) is some(id)
+    and @ledger.entries.get(id) is some(entry)
+    and entry.sequence <= sequence
 }
 
 // Controllers wait for a node that is ready, so its connection has to take that back before it does
@@ -577,7 +579,7 @@ pub fn Relay.set_ready(edit self, session: Session, is_ready: Bool) {
   }
 }
 
-// Whether a message that was let go only needs a ready node's task to have its turn. In a replay,
+// Whether a message that was let go only needs a ready node's task to run. In a replay,
 // that also goes for whichever message is due, since each delivery may let the next one go.
 pub fn Relay.is_about_to_deliver(self, id: MessageId) -> Bool {
   replay = @replay else return @is_nearly_taken(@queues, id)
@@ -617,7 +619,7 @@ pub fn Relay.next_delivery(edit self, session: Session) -> Message? fails Refusa
     }
   }
 
-  // The message whose turn it is does get handed over, unless a cut stops it.
+  // The next message does get handed over, unless a cut stops it.
   claim if (old self).may_receive(session)
       and (old self).next_for(session.name) is some(id)
       and (old @ledger).is_queued_for(id, session.name) {
@@ -633,7 +635,7 @@ pub fn Relay.next_delivery(edit self, session: Session) -> Message? fails Refusa
     (old self).next_for(session.name) == id or @ledger.fate(id) == (old @ledger).fate(id)
   }
 
-  // Outside a replay, this node's line moves up by one, so every message in it gets its turn.
+  // Outside a replay, this node's line moves up by one, so every message in it comes to the front.
   claim every name: Word {
     if succeeds and @replay is none and name == session.name and (old @queues).line(name).size > 0 {
       @queues.line(name) == (old @queues).line(name)[1..]
@@ -642,7 +644,7 @@ pub fn Relay.next_delivery(edit self, session: Session) -> Message? fails Refusa
     }
   }
 
-  // In one, so does its line of passing messages, unless it was the next step's turn.
+  // In one, so does its line of passing messages, unless the next step's message went first.
   claim if succeeds and old @replay is some(was) and @replay is some(now) {
     every name: Word {
       line = was.passing.line(name)
@@ -674,8 +676,8 @@ pub fn Relay.next_delivery(edit self, session: Session) -> Message? fails Refusa
   delivered
 }
 
-// The message whose turn it is: the first in line. In a replay, it's the one that the next step
-// delivers or the first passing one, whichever was sent or released first.
+// A node's next message: the first in line. In a replay, it's the one that the next step delivers
+// or the first passing one, whichever was sent or released first.
 spec fn Relay.next_for(self, name: Word) -> MessageId? {
   replay = @replay else return @queues.line(name).first()
   first_passing = replay.passing.line(name).first()

@@ -33,15 +33,15 @@ test "a session from before a reset can't act in the new run" {
 test "a name's sessions send in turn, oldest first, and only the newest receives" {
   var relay = Relay.new()
   sessions = List.filled_by(3, _ => relay.join("a"))
-  for turn, session in sessions {
-    for later in sessions[turn + 1..] {
+  for at, session in sessions {
+    for later in sessions[at + 1..] {
       expect not relay.has_turn(later)
       expect relay.send(later, content_for("a")) fails :session_ended
       expect relay.next_delivery(later) fails :session_ended
     }
 
-    expect relay.send(session, content_for("a")).number == turn + 1
-    if turn < 2 {
+    expect relay.send(session, content_for("a")).number == at + 1
+    if at < 2 {
       expect relay.next_delivery(session) fails :session_ended
     } else {
       expect relay.next_delivery(session)?.id.number == 1

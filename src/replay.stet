@@ -205,7 +205,7 @@ pub fn Replay.due_entry(self, ledger: Ledger) -> read Entry? {
 pub fn Replay.is_behind(self, ledger: Ledger, entry: Entry, count: Size) -> Bool {
   @passing.get(entry.content.receiver, count) is some(id)
     and ledger.entries.get(id) is some(other)
-    and other.turn < entry.turn
+    and other.sequence < entry.sequence
 }
 
 // A passing message doesn't overtake one that is due, so a flood of them can't hold up the replay.

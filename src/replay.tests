@@ -9,7 +9,7 @@ const names: List<Word> = ["a", "b", "c", "d"]
 data Node { session: Session, state: Int, owed: Int = 1 }
 
 // Lets a node, chosen at random, take one step. The message `faulty` is sent with the wrong body.
-fn take_turn(edit relay: Relay, edit nodes: List<Node>, edit rng: Rng, faulty: MessageId?) {
+fn take_step(edit relay: Relay, edit nodes: List<Node>, edit rng: Rng, faulty: MessageId?) {
   edit node = nodes[rng.below(nodes.size)]
   if node.owed > 0 {
     node.owed -= 1
@@ -37,8 +37,8 @@ fn start_nodes(edit relay: Relay) -> List<Node> {
 // The history of the last message of a random run, after it has been written and read back.
 fn record(edit relay: Relay, edit rng: Rng) -> List<Step> {
   var nodes = start_nodes(edit relay), reader = Reader.new(1000, 10_000)
-  for _ in 0..100 { take_turn(edit relay, edit nodes, edit rng, none) }
-  chosen = relay.list_messages().last()?.message.id else panic("a first turn is always a send")
+  for _ in 0..100 { take_step(edit relay, edit nodes, edit rng, none) }
+  chosen = relay.list_messages().last()?.message.id else panic("a first step is always a send")
   for step in relay.history(chosen) { expect reader.read_line("{step}") == :more }
   _ = relay.reset()
   reader.into_steps()
@@ -49,7 +49,7 @@ fn run_again(edit relay: Relay, edit rng: Rng, steps: List<Step>, faulty: Messag
   var nodes = start_nodes(edit relay)
   for _ in 0..3000 {
     if not relay.is_replay_waiting() { break }
-    take_turn(edit relay, edit nodes, edit rng, faulty)
+    take_step(edit relay, edit nodes, edit rng, faulty)
   }
 
   relay.replay_report()

@@ -33,7 +33,7 @@ def a_release_does_not_wait_for_an_absent_receiver(control):
 
 
 def a_script_does_the_same_typed_or_piped(control):
-    """A simulation lets a receiver have a turn between any two commands, so it misses some races."""
+    """A simulation lets a receiver's task run between any two commands, so it misses some races."""
 
     def outcome_of(script, replay, is_piped):
         control.ask("reset")

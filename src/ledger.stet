@@ -139,8 +139,8 @@ pub spec fn Ledger.came_first(self, a: MessageId, b: MessageId) -> Bool {
     and first.sequence < second.sequence
 }
 
-pub spec fn Ledger.came_by(self, id: MessageId, sequence: Int) -> Bool {
-  @entries.get(id) is some(entry) and entry.sequence <= sequence
+pub spec fn Ledger.came_by(self, id: MessageId, up_to: Int?) -> Bool {
+  @entries.get(id) is some(entry) and (up_to is not some(last) or entry.sequence <= last)
 }
 
 pub fn Ledger.is_cut(self, sender: Word, receiver: Word) -> Bool {

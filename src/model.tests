@@ -224,7 +224,7 @@ fn send_in_both(edit model: Model, edit relay: Relay, session: Session, content:
 
 fn receive_in_both(edit model: Model, edit relay: Relay, sessions: [Session], node: Int) {
   var got: MessageId? = none
-  while got is none and relay.has_news(sessions[node]) {
+  while got is none and relay.has_news(sessions[node], up_to: none) {
     got = relay.next_delivery(sessions[node])?.id
   }
 

@@ -49,7 +49,6 @@ pub fn handle_connection(edit connection: listener.Connection) {
     Hub.next_delivery,
     Hub.has_news,
     Hub.last_sequence,
-    Hub.has_news_up_to,
     Hub.set_ready,
     Hub.memory_to_keep_free,
   ]
@@ -142,7 +141,7 @@ fn answer_until_bad_line(edit connection: listener.Connection, session: Session)
       }
       :ping => {
         up_to = Hub.last_sequence()
-        while has_news(session, up_to) { deliver_batch(edit connection, session, up_to) }
+        while Hub.has_news(session, up_to) { deliver_batch(edit connection, session, up_to) }
         write(edit connection, session, "pong\n")
         read_ahead(edit connection)  // so that the lines behind it go before later messages
       }
@@ -253,22 +252,22 @@ fn split_line(input: [u8]) -> ([u8], [u8])? {
 // it would be recorded as influenced by messages that the node can't have seen.
 fn next_line(edit connection: listener.Connection, session: Session) -> List<u8>? {
   if connection.buffered().has('\n') { return connection.read_line(max_line_size) }
-  deliver_batch(edit connection, session, none)
+  deliver_batch(edit connection, session, up_to: none)
 
   // Megabytes of lines may have arrived while the batch was being written, and they go first.
   Hub.set_ready(session, not connection.buffered().has('\n'))
-  connection.read_line_or(max_line_size, news_for(session.name), () => Hub.has_news(session))
-}
-
-fn has_news(session: Session, up_to: Int?) -> Bool {
-  if up_to is some(last) { Hub.has_news_up_to(session, last) } else { Hub.has_news(session) }
+  connection.read_line_or(
+    max_line_size,
+    news_for(session.name),
+    () => Hub.has_news(session, up_to: none),
+  )
 }
 
 // A batch is small, so that a slow node's backlog stays in the relay, and isn't yet delivered.
 fn deliver_batch(edit connection: listener.Connection, session: Session, up_to: Int?) {
   var lines = ""
   for _ in 0..batch_count {
-    if lines.size >= batch_size or not has_news(session, up_to) { break }
+    if lines.size >= batch_size or not Hub.has_news(session, up_to) { break }
     delivered = Hub.next_delivery(session) else continue
     lines.add("message {delivered.id} {delivered.content.kind_and_body()}\n")
   }
@@ -276,7 +275,9 @@ fn deliver_batch(edit connection: listener.Connection, session: Session, up_to: 
   if not lines.is_empty() { write(edit connection, session, lines) }
 
   // Other tasks need to run between batches, even if this one had nothing to write.
-  if Hub.has_news(session) and not tasks.yield_now() { fail listener.EndReason.draining }
+  if Hub.has_news(session, up_to: none) and not tasks.yield_now() {
+    fail listener.EndReason.draining
+  }
 }
 
 fn send(session: Session, take content: Content) -> Text {

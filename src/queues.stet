@@ -14,12 +14,6 @@ pub fn Queues.new() -> Queues {
   Queues {}
 }
 
-pub fn Queues.has_any_for(self, receiver: Word) -> Bool {
-  claim result == (@line(receiver).size > 0)
-
-  @by_receiver.get(receiver) is some(queue) and not queue.is_empty()
-}
-
 pub fn Queues.get(self, receiver: Word, at: Size) -> read MessageId? {
   claim result == @line(receiver).get(at)
 

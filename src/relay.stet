@@ -61,7 +61,6 @@ pub shared port Hub = Relay {
   next_delivery,
   has_news,
   last_sequence,
-  has_news_up_to,
   set_ready,
   is_about_to_deliver,
   memory_to_keep_free,
@@ -520,21 +519,6 @@ spec fn Relay.is_free_for(self, id: MessageId, name: Word) -> Bool {
       or replay.lets_pass(@ledger.entries[id].content.value))
 }
 
-// Whether this node's connection has a reason to call `next_delivery`.
-pub fn Relay.has_news(self, session: Session) -> Bool {
-  // A message that is free to go is always news to its receiver.
-  claim every id: MessageId {
-    if @is_free_for(id, session.name) { result }
-  }
-
-  if not @may_receive(session) { return true }
-  if @replay is some(replay) {
-    return @due_receiver() == session.name or replay.passing.has_any_for(session.name)
-  }
-
-  @queues.has_any_for(session.name)
-}
-
 // Messages that are sent or released from now on come after this in the sequence.
 pub fn Relay.last_sequence(self) -> Int {
   claim every _, entry in @ledger.entries { entry.sequence <= result }
@@ -542,30 +526,34 @@ pub fn Relay.last_sequence(self) -> Int {
   @ledger.last_sequence
 }
 
-// Like `has_news`, but it leaves out the messages that were sent or released after that point.
-pub fn Relay.has_news_up_to(self, session: Session, sequence: Int) -> Bool {
+// Whether this node's connection has a reason to call `next_delivery`. With `up_to`, it leaves out
+// the messages that come after that point in the sequence.
+pub fn Relay.has_news(self, session: Session, up_to: Int?) -> Bool {
   // A message that came by then and is free to go is always news, so no `pong` overtakes it.
   claim every id: MessageId {
-    if @is_free_for(id, session.name) and @ledger.came_by(id, sequence) { result }
+    if @is_free_for(id, session.name) and @ledger.came_by(id, up_to) { result }
   }
 
   // It's never true on account of a later message, so those can't hold up a `pong`.
   claim if @may_receive(session) {
-    result == (@next_for(session.name) is some(id) and @ledger.came_by(id, sequence))
+    result == (@next_for(session.name) is some(id) and @ledger.came_by(id, up_to))
   }
 
+  // That it has ended is news too. An idle connection waits for nothing else, and only learns of
+  // its end when `next_delivery` refuses it.
   if not @may_receive(session) { return true }
-  replay = @replay else return @begins_by(@queues, session.name, sequence)
-  @begins_by(replay.passing, session.name, sequence)
+
+  replay = @replay else return @begins_by(@queues, session.name, up_to)
+  @begins_by(replay.passing, session.name, up_to)
     or (replay.due_entry(@ledger) is some(due)
       and due.content.receiver == session.name
-      and due.sequence <= sequence)
+      and (up_to is not some(last) or due.sequence <= last))
 }
 
-fn Relay.begins_by(self, queues: Queues, name: Word, sequence: Int) -> Bool {
-  queues.get(name, 0) is some(id)
-    and @ledger.entries.get(id) is some(entry)
-    and entry.sequence <= sequence
+fn Relay.begins_by(self, queues: Queues, name: Word, up_to: Int?) -> Bool {
+  first = queues.get(name, 0) else return false
+  last = up_to else return true
+  @ledger.entries.get(first) is some(entry) and entry.sequence <= last
 }
 
 // Controllers wait for a node that is ready, so its connection has to take that back before it does

@@ -8,9 +8,10 @@ import ./counterparts { Options }
 import ./history
 import ./ledger { Listed, is_held }
 import ./message { MessageId, Word, max_line_size }
-import ./relay { Hub, OpenSession, Quota, Refusal, run_changed, wait_for_turn }
+import ./relay { Hub, OpenSession, Quota, Refusal, wait_for_turn }
 import ./replay { Recording, Report }
 import ./triggers { Trigger }
+import ./wakeups { run_changed }
 import ./wire
 
 const max_command_size = 16 << 10

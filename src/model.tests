@@ -5,8 +5,9 @@ import ./counterparts { Options, Treatment }
 import ./cuts { Cut, CutChange }
 import ./history { Step }
 import ./message { Content, Message, MessageId, Word }
-import ./relay { Refusal, Relay, Session }
+import ./relay { Refusal, Relay }
 import ./replay { Recording }
+import ./sessions { Session }
 import ./triggers { Pattern, Rule }
 import ./wire
 

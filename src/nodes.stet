@@ -4,7 +4,9 @@ import tasks
 import server/config
 import server/listener
 import ./message { Content, Word, max_line_size, parse_content, parse_word }
-import ./relay { Hub, OpenSession, Refusal, Session, change_for, news_for, wait_for_turn }
+import ./relay { Hub, OpenSession, Refusal, wait_for_turn }
+import ./sessions { Session }
+import ./wakeups { change_for, news_for }
 import ./wire
 
 const batch_size = 16 << 10
@@ -194,7 +196,7 @@ fn outlast_writing(connection: listener.Connection, session: Session) -> List<u8
       if input.size > max_line_size + "\r".size { break }
 
       // The wait is in short parts, because a shutdown doesn't interrupt one.
-      tasks.cancel_on_wake(change_for(session), () => {
+      tasks.cancel_on_wake(change_for(session.number), () => {
         wire.wait_for_socket(
           connection.socket,
           min(pause_left, 250ms),
@@ -310,7 +312,7 @@ fn write(edit connection: listener.Connection, session: Session, lines: [u8]) {
     if Clock.monotonic() >= deadline { fail Stalled {} }
     may_read = has_more_input and has_room_for_input(connection)
     stop_if_ended(session, unwritten)
-    tasks.cancel_on_wake(change_for(session), () => {
+    tasks.cancel_on_wake(change_for(session.number), () => {
       wire.wait_for_socket(connection.socket, 1s, is_reading: may_read, is_writing: true)
     })
 

@@ -1,6 +1,5 @@
 // The state that all connections share: which nodes are connected, and which message goes next.
 // It's edited in place, where a panic would end the process, so main.stet rules panics out.
-import tasks
 import ./counterparts { a_send_keeps_the_count }
 import ./cuts { Cut, CutChange }
 import ./history { Step }
@@ -8,11 +7,9 @@ import ./ledger { Entry, Fate, Ledger, Listed, Verdict, is_held, queued_count, v
 import ./message { Content, Message, MessageId, Word }
 import ./queues { Queues }
 import ./replay { Recording, Replay, Report, happened_instead, has_happened }
+import ./sessions { Session, Sessions }
 import ./triggers { Rule, Trigger, Triggers }
-
-const node_news = tasks.Notify.new()
-const session_changes = tasks.Notify.new()
-pub const run_changed = tasks.Notify.new()  // for controllers that are waiting
+import ./wakeups { change_for, news_for, run_changed }
 
 // A node that has this many messages to take first is behind, however fast it reads.
 const backlog_size = 256
@@ -25,11 +22,6 @@ pub data Quota {
   cuts: Size = 1_000,
   triggers: Size = 1_000,
 }
-
-// One connection's hold on a node's name. It's open until its lines have all been handled, or the
-// run is reset. A name's open sessions take turns at sending, oldest first, and only the newest is
-// delivered to. A crash has a session too, with no connection.
-pub data Session { name: Word, number: Int }
 
 // However a session's task ends, even in a panic, the name's next session gets its turn.
 pub unique type OpenSession { session: Session } cleanup Hub.leave(session)
@@ -95,37 +87,32 @@ pub type Relay {
   replay: Replay? = none,  // stays in force after it finishes or diverges, until `resume`
   body_bytes: Size = 0,
   queues: Queues = Queues.new(),
-  sessions: Map<Word, Int> = Map(),  // each name's newest
-  open_sessions: Map<Word, List<Int>> = Map(),  // oldest first
-  ready: Set<Word> = Set(),  // the nodes whose connections will take a message without delay
-  session_count: Int = 0,
+  sessions: Sessions = Sessions.new(),
   reset_count: Int = 0,
 }
   claim @body_bytes == @ledger.entries.values().sum(entry => entry.content.body.size)
   claim @ledger.entries.size <= @quota.messages and @body_bytes <= @quota.body_bytes
-  claim @sessions.size <= @quota.nodes
+  claim @sessions.current.size <= @quota.nodes
   claim every method { @quota == old @quota }
 
   // A session only ends by a newer one, which may be a crash's, or a reset, and then it never comes
   // back.
-  claim every _, number in @sessions { number <= @session_count }
-  claim every method { old @session_count <= @session_count }
-  claim every method except [join, begin_crash, reset] { identical(@sessions, old @sessions) }
+  claim every method { old @sessions.last_number <= @sessions.last_number }
+  claim every method except [join, begin_crash, reset] {
+    identical(@sessions.current, old @sessions.current)
+  }
 
   // Only its own task or a reset closes a session.
-  claim every method except [join, begin_crash, take_over, leave, reset] {
-    identical(@open_sessions, old @open_sessions)
-  }
-  claim every _, numbers in @open_sessions {
-    every j in 0..numbers.size {
-      numbers[j] <= @session_count and every i in 0..j { numbers[i] < numbers[j] }
-    }
+  claim every method except [join, begin_crash, leave, reset] {
+    identical(@sessions.open, old @sessions.open)
   }
 
   // A session that is closed stays so, and `send` and `next_delivery` refuse it for good.
   claim every method {
     every session: Session {
-      if session.number <= old @session_count and @is_open(session) { (old self).is_open(session) }
+      if session.number <= old @sessions.last_number and @sessions.is_open(session) {
+        (old @sessions).is_open(session)
+      }
     }
   }
 
@@ -256,99 +243,62 @@ spec fn is_in_sequence(line: [MessageId], entries: Map<MessageId, Entry>) -> Boo
 
 pub fn Relay.new(quota: Quota = Quota {}) -> Relay { Relay { quota } }
 
-// Woken when `has_news` may have become true for this node.
-pub fn news_for(name: Word) -> tasks.Notify { node_news.derive_from_text(name) }
-
-// Woken when the session gets its turn, or stops being current.
-pub fn change_for(session: Session) -> tasks.Notify { session_changes.derive(session.number) }
-
 pub fn wait_for_turn(session: Session) -> Bool {
-  change_for(session).wait_until(forever, () => Hub.has_turn(session))
+  change_for(session.number).wait_until(forever, () => Hub.has_turn(session))
 }
 
 // The newer connection wins, since a node that was killed may never have closed its old one.
 pub fn Relay.join(edit self, name: Word) -> Session fails Refusal {
-  claim succeeds == (old @sessions.size < @quota.nodes or (old @sessions).has(name))
+  claim succeeds == (old @sessions.current.size < @quota.nodes or (old @sessions.current).has(name))
   claim if fails { identical(self, old self) }
-  claim if succeeds { result.name == name and result.number > old @session_count }
+  claim if succeeds {
+    result.name == name and result.number > old @sessions.last_number
+  }
+
   claim if succeeds {
     every session: Session {
-      @is_current(session)
-        == if session.name == name { session == result } else { (old self).is_current(session) }
+      @sessions.is_current(session)
+        == if session.name == name {
+          session == result
+        } else {
+          (old @sessions).is_current(session)
+        }
     }
   }
 
   // The older sessions stay open, so that their last lines can be handled.
   claim if succeeds {
     every session: Session {
-      @is_open(session) == (session == result or (old self).is_open(session))
+      @sessions.is_open(session) == (session == result or (old @sessions).is_open(session))
     }
   }
 
-  if @sessions.size >= @quota.nodes and not @sessions.has(name) { fail :too_many_nodes }
-  session = @take_over(name)
-  @sessions[name] = session.number
-  session
-}
-
-// Opens a session behind the name's others, and tells those that they have ended.
-fn Relay.take_over(edit self, name: Word) -> Session {
-  if @sessions.get(name) is some(number) {
-    older = Session { name, number }
-    @set_ready(older, false)
-    change_for(older).wake_all()
+  if @sessions.current.size >= @quota.nodes and not @sessions.current.has(name) {
+    fail :too_many_nodes
   }
 
-  @session_count += 1
-  @open_sessions.get_or_insert(name, []).push(@session_count)
-  news_for(name).wake_all()
-  Session { name, number: @session_count }
+  @sessions.join(name)
 }
 
 // Closes a session, and gives the next its turn.
 pub fn Relay.leave(edit self, session: Session) {
   claim every other: Session {
-    @is_open(other) == (other != session and (old self).is_open(other))
+    @sessions.is_open(other) == (other != session and (old @sessions).is_open(other))
   }
 
-  @set_ready(session, false)
-  edit numbers = @open_sessions.get(session.name) else return
-  numbers.retain(number => number != session.number)
-  if numbers.first() is some(number) {
-    change_for(Session { ..session, number }).wake_all()
-  } else {
-    @open_sessions.swap_remove(session.name)  // No quota limits the names that may be crashed.
-  }
+  @sessions.leave(session)
 }
 
 // Whether no newer connection or crash has given the name, and the run hasn't been reset.
-pub fn Relay.is_current(self, session: Session) -> Bool {
-  @sessions.get(session.name) == session.number
-}
-
-fn Relay.is_open(self, session: Session) -> Bool {
-  @open_sessions.get(session.name) is some(numbers) and numbers.has(session.number)
-}
-
-fn Relay.may_send(self, session: Session) -> Bool {
-  // It's the oldest of its name's that are open.
-  claim result
-    == (@open_sessions.get(session.name) is some(numbers)
-      and numbers.has(session.number)
-      and every number in numbers { session.number <= number })
-
-  @open_sessions.get(session.name) is some(numbers) and numbers.first() == session.number
-}
-
-fn Relay.may_receive(self, session: Session) -> Bool { @is_current(session) and @may_send(session) }
+pub fn Relay.is_current(self, session: Session) -> Bool { @sessions.is_current(session) }
 
 // Fails if its turn will never come.
 pub fn Relay.has_turn(self, session: Session) -> Bool fails Refusal {
-  claim succeeds == @is_open(session)
-  claim if succeeds { result == @may_send(session) }
+  claim succeeds == @sessions.is_open(session)
+  claim if succeeds { result == @sessions.has_turn(session) }
 
-  if not @is_open(session) { fail :session_ended }
-  @may_send(session)
+  if not @sessions.is_open(session) { fail :session_ended }
+  @sessions.has_turn(session)
 }
 
 pub fn Relay.send(edit self, session: Session, content: Frozen<Content>) -> MessageId
@@ -356,7 +306,7 @@ pub fn Relay.send(edit self, session: Session, content: Frozen<Content>) -> Mess
   // It's refused only out of turn or in a full run, and then nothing changes.
   spec has_room = old @ledger.entries.size < old @quota.messages
     and old @body_bytes + content.body.size <= old @quota.body_bytes
-  claim if not (old self).may_send(session) {
+  claim if not (old @sessions).has_turn(session) {
     fails :session_ended
   } else if has_room {
     succeeds
@@ -397,7 +347,7 @@ pub fn Relay.send(edit self, session: Session, content: Frozen<Content>) -> Mess
       and now.has_lined_up(was.passing, @ledger, result)
   }
 
-  if not @may_send(session) { fail :session_ended }
+  if not @sessions.has_turn(session) { fail :session_ended }
   if @ledger.entries.size >= @quota.messages
       or @body_bytes + content.body.size > @quota.body_bytes {
     fail :run_is_full
@@ -475,7 +425,7 @@ spec fn cut_follows(was_in_force: Bool, is_made: Bool, is_healed: Bool, is_in_fo
 // A run that is full can still be delivered, listed and reset, so long as this many bytes are free.
 // The sizes were measured, with some to spare.
 pub fn Relay.memory_to_keep_free(self) -> Int {
-  bytes_per_message = 512 + 8 * @sessions.size  // A delivery has a clock of its own.
+  bytes_per_message = 512 + 8 * @sessions.current.size  // A delivery has a clock of its own.
   @ledger.entries.size.checked_mul(bytes_per_message) else panic("both counts have quotas")
 }
 
@@ -535,13 +485,13 @@ pub fn Relay.has_news(self, session: Session, up_to: Int?) -> Bool {
   }
 
   // It's never true on account of a later message, so those can't hold up a `pong`.
-  claim if @may_receive(session) {
+  claim if @sessions.may_receive(session) {
     result == (@next_for(session.name) is some(id) and @ledger.came_by(id, up_to))
   }
 
   // That it has ended is news too. An idle connection waits for nothing else, and only learns of
   // its end when `next_delivery` refuses it.
-  if not @may_receive(session) { return true }
+  if not @sessions.may_receive(session) { return true }
 
   replay = @replay else return @begins_by(@queues, session.name, up_to)
   @begins_by(replay.passing, session.name, up_to)
@@ -559,12 +509,7 @@ fn Relay.begins_by(self, queues: Queues, name: Word, up_to: Int?) -> Bool {
 // Controllers wait for a node that is ready, so its connection has to take that back before it does
 // anything that may be slow.
 pub fn Relay.set_ready(edit self, session: Session, is_ready: Bool) {
-  if not @is_current(session) { return }
-  if is_ready {
-    _ = @ready.add(session.name)
-  } else if @ready.swap_remove(session.name) {
-    run_changed.wake_all()
-  }
+  @sessions.set_ready(session, is_ready)
 }
 
 // Whether a message that was let go only needs a ready node's task to run. In a replay,
@@ -573,21 +518,21 @@ pub fn Relay.is_about_to_deliver(self, id: MessageId) -> Bool {
   replay = @replay else return @is_nearly_taken(@queues, id)
   @is_nearly_taken(replay.passing, id)
     or (replay.due_entry(@ledger) is some(due)
-      and @ready.has(due.content.receiver)
+      and @sessions.ready.has(due.content.receiver)
       and not replay.is_behind(@ledger, due, backlog_size - 1))
 }
 
 fn Relay.is_nearly_taken(self, queues: Queues, id: MessageId) -> Bool {
   @ledger.entries.get(id) is some(entry)
     and entry.fate is :queued
-    and @ready.has(entry.content.receiver)
+    and @sessions.ready.has(entry.content.receiver)
     and queues.is_among_first(entry.content.receiver, backlog_size, id)
 }
 
 // Takes one message out of this node's line, and returns it unless it has to be dropped or skipped.
 // A message counts as delivered from this call on, so make it only when ready to write the message.
 pub fn Relay.next_delivery(edit self, session: Session) -> Message? fails Refusal {
-  claim succeeds == (old self).may_receive(session)
+  claim succeeds == (old @sessions).may_receive(session)
   claim if fails { identical(self, old self) }
 
   // What a node is handed was sent to it, hasn't been delivered before, and crosses no cut.
@@ -608,7 +553,7 @@ pub fn Relay.next_delivery(edit self, session: Session) -> Message? fails Refusa
   }
 
   // The next message does get handed over, unless a cut stops it.
-  claim if (old self).may_receive(session)
+  claim if (old @sessions).may_receive(session)
       and (old self).next_for(session.name) is some(id)
       and (old @ledger).is_queued_for(id, session.name) {
     if (old @ledger).is_cut(id.sender, session.name) {
@@ -644,7 +589,7 @@ pub fn Relay.next_delivery(edit self, session: Session) -> Message? fails Refusa
     }
   }
 
-  if not @may_receive(session) { fail :session_ended }
+  if not @sessions.may_receive(session) { fail :session_ended }
 
   // The next step's message is never a passing one.
   prove if @replay is some(replay) and replay.passing.line(session.name).first() is some(first) {
@@ -792,39 +737,41 @@ pub fn Relay.drop(edit self, id: MessageId) fails Refusal {
 // Ends a node's connections as a newer one would. The crash's session gets its turn once their last
 // lines have been handled, and any connection that comes later waits until it's closed.
 pub fn Relay.begin_crash(edit self, name: Word) -> Session {
-  claim result.name == name and old @session_count < result.number <= @session_count
+  claim result.name == name and old @sessions.last_number < result.number <= @sessions.last_number
 
   // None of the node's connections may receive any more, and other nodes' are untouched.
   claim every session: Session {
     if session.name == name {
-      session == result or not @is_current(session)
+      session == result or not @sessions.is_current(session)
     } else {
-      @is_current(session) == (old self).is_current(session)
+      @sessions.is_current(session) == (old @sessions).is_current(session)
     }
   }
 
   // Its last lines aren't discarded.
   claim every session: Session {
-    @is_open(session) == (session == result or (old self).is_open(session))
+    @sessions.is_open(session) == (session == result or (old @sessions).is_open(session))
   }
 
   // No name begins or ceases to count toward the quota.
-  claim every other: Word { @sessions.has(other) == (old @sessions).has(other) }
+  claim every other: Word {
+    @sessions.current.has(other) == (old @sessions.current).has(other)
+  }
 
-  session = @take_over(name)
-  if @sessions.has(name) { @sessions[name] = session.number }
-  session
+  @sessions.take_over(name)
 }
 
 // Drops the messages that are queued for the node, and returns how many there were.
 pub fn Relay.finish_crash(edit self, session: Session) -> Int fails Refusal {
-  claim succeeds == (old self).may_send(session)
+  claim succeeds == (old @sessions).has_turn(session)
   claim if fails { identical(self, old self) }
 
   // Every connection that the crash ended is closed.
   claim if succeeds {
     every older: Session {
-      if older.name == session.name and older.number < session.number { not @is_open(older) }
+      if older.name == session.name and older.number < session.number {
+        not @sessions.is_open(older)
+      }
     }
   }
 
@@ -855,7 +802,7 @@ pub fn Relay.finish_crash(edit self, session: Session) -> Int fails Refusal {
     }
   }
 
-  if not @may_send(session) { fail :session_ended }
+  if not @sessions.has_turn(session) { fail :session_ended }
   name = session.name
   count = @ledger.drop_queued(@queues.list(name), name)
 
@@ -989,11 +936,11 @@ pub fn Relay.resume(edit self) -> List<MessageId> fails Refusal {
   // What the replay delivered is still in the lines, where it would pass for a backlog.
   @queues.retain_queued(@ledger)
   @wake_everyone()
-  @ready.keys().flat_map(name => @queues.list(name))
+  @sessions.ready.keys().flat_map(name => @queues.list(name))
 }
 
 fn Relay.wake_everyone(self) {
-  for name, _ in @sessions { news_for(name).wake_all() }
+  for name, _ in @sessions.current { news_for(name).wake_all() }
   run_changed.wake_all()
 }
 
@@ -1014,18 +961,15 @@ pub fn Relay.reset(edit self) -> List<Listed> {
   claim @ledger.entries.is_empty() and @ledger.cuts.is_empty()
   claim @triggers.by_number.is_empty() and @replay is none
   claim every name: Word { @queues.line(name).is_empty() }
-  claim every session: Session { not @is_current(session) and not @is_open(session) }
+  claim every session: Session {
+    not @sessions.is_current(session) and not @sessions.is_open(session)
+  }
 
   dropped =
     @ledger.list_held().map(item => Listed { message: item.message, fate: :dropped(:reset) })
   @wake_everyone()
-  for name, numbers in @open_sessions {
-    for number in numbers { change_for(Session { name, number }).wake_all() }
-  }
-
+  @sessions.close_all()
   @reset_count += 1
-
-  // Sessions go on counting, so that one from the old run can't pass for one from the new.
-  self = Relay { quota: @quota, session_count: @session_count, reset_count: @reset_count }
+  self = Relay { quota: @quota, sessions: @sessions, reset_count: @reset_count }
   dropped
 }

@@ -92,7 +92,7 @@ test "a crash neither takes a place among the nodes nor frees one, and keeps no 
   relay.leave(relay.join("a"))
   expect relay.crash("a") == 0 and relay.crash("b") == 0
   expect relay.join("b") fails :too_many_nodes
-  expect relay.open_sessions.is_empty()
+  expect relay.sessions.open.is_empty()
 }
 
 test "what a crash drops is no backlog for the node when it comes back" {

@@ -1,7 +1,8 @@
 // Records and replays a cluster whose messages depend on the order of all that each node has heard.
 import random { Rng }
 import ./history { Reader }
-import ./relay { Relay, Session }
+import ./relay { Relay }
+import ./sessions { Session }
 
 const names: List<Word> = ["a", "b", "c", "d"]
 

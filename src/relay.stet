@@ -1,5 +1,7 @@
 // The state that all connections share: which nodes are connected, and which message goes next.
 // It's edited in place, where a panic would end the process, so main.stet rules panics out.
+part relay/connections, relay/sending
+
 import ./counterparts { a_send_keeps_the_count }
 import ./cuts { Cut, CutChange }
 import ./history { Step }
@@ -22,11 +24,6 @@ pub data Quota {
   cuts: Size = 1_000,
   triggers: Size = 1_000,
 }
-
-// However a session's task ends, even in a panic, the name's next session gets its turn.
-pub unique type OpenSession { session: Session } cleanup Hub.leave(session)
-
-pub fn OpenSession.new(session: Session) -> OpenSession { OpenSession { session } }
 
 pub type Refusal =
   | too_many_nodes
@@ -243,214 +240,6 @@ spec fn is_in_sequence(line: [MessageId], entries: Map<MessageId, Entry>) -> Boo
 
 pub fn Relay.new(quota: Quota = Quota {}) -> Relay { Relay { quota } }
 
-pub fn wait_for_turn(session: Session) -> Bool {
-  change_for(session.number).wait_until(forever, () => Hub.has_turn(session))
-}
-
-// The newer connection wins, since a node that was killed may never have closed its old one.
-pub fn Relay.join(edit self, name: Word) -> Session fails Refusal {
-  claim succeeds == (old @sessions.current.size < @quota.nodes or (old @sessions.current).has(name))
-  claim if fails { identical(self, old self) }
-  claim if succeeds {
-    result.name == name and result.number > old @sessions.last_number
-  }
-
-  claim if succeeds {
-    every session: Session {
-      @sessions.is_current(session)
-        == if session.name == name {
-          session == result
-        } else {
-          (old @sessions).is_current(session)
-        }
-    }
-  }
-
-  // The older sessions stay open, so that their last lines can be handled.
-  claim if succeeds {
-    every session: Session {
-      @sessions.is_open(session) == (session == result or (old @sessions).is_open(session))
-    }
-  }
-
-  if @sessions.current.size >= @quota.nodes and not @sessions.current.has(name) {
-    fail :too_many_nodes
-  }
-
-  @sessions.join(name)
-}
-
-// Closes a session, and gives the next its turn.
-pub fn Relay.leave(edit self, session: Session) {
-  claim every other: Session {
-    @sessions.is_open(other) == (other != session and (old @sessions).is_open(other))
-  }
-
-  @sessions.leave(session)
-}
-
-// Whether no newer connection or crash has given the name, and the run hasn't been reset.
-pub fn Relay.is_current(self, session: Session) -> Bool { @sessions.is_current(session) }
-
-// Fails if its turn will never come.
-pub fn Relay.has_turn(self, session: Session) -> Bool fails Refusal {
-  claim succeeds == @sessions.is_open(session)
-  claim if succeeds { result == @sessions.has_turn(session) }
-
-  if not @sessions.is_open(session) { fail :session_ended }
-  @sessions.has_turn(session)
-}
-
-pub fn Relay.send(edit self, session: Session, content: Frozen<Content>) -> MessageId
-    fails Refusal {
-  // It's refused only out of turn or in a full run, and then nothing changes.
-  spec has_room = old @ledger.entries.size < old @quota.messages
-    and old @body_bytes + content.body.size <= old @quota.body_bytes
-  claim if not (old @sessions).has_turn(session) {
-    fails :session_ended
-  } else if has_room {
-    succeeds
-  } else {
-    fails :run_is_full
-  }
-
-  claim if fails { identical(self, old self) }
-
-  // Otherwise the list gains just this message, under a new id of its sender's.
-  claim if succeeds {
-    result.sender == session.name
-      and not (old @ledger.entries).has(result)
-      and @ledger.entries.get(result)?.content == content
-      and every other: MessageId {
-        other == result or @ledger.entries.get(other) == (old @ledger.entries).get(other)
-      }
-  }
-
-  // A cut beats whatever the triggers say.
-  claim if succeeds and @ledger.fate(result) is some(fate) {
-    if @ledger.is_cut(session.name, content.receiver) {
-      fate == :dropped(:cut)
-    } else {
-      verdict_behind(fate) is some(verdict)
-        and (old @triggers).call_for(verdict, session.name, content.value)
-    }
-  }
-
-  claim if succeeds { @triggers.have_counted(old @triggers, result, content.value) }
-  claim if succeeds { has_lined_up(old @queues, @queues, @ledger, result) }
-  claim if succeeds {
-    cuts_follow(old @triggers, session.name, content.value, old @ledger.cuts, @ledger.cuts)
-  }
-
-  claim if succeeds and old @replay is some(was) and @replay is some(now) {
-    now.counterparts.differ_only_by(was.counterparts, result, content.value)
-      and now.has_lined_up(was.passing, @ledger, result)
-  }
-
-  if not @sessions.has_turn(session) { fail :session_ended }
-  if @ledger.entries.size >= @quota.messages
-      or @body_bytes + content.body.size > @quota.body_bytes {
-    fail :run_is_full
-  }
-
-  @body_bytes += content.body.size
-  id = @ledger.next_id(session.name)
-
-  // A cut that a trigger makes or heals applies to the message that fired it.
-  verdict = fire(edit @triggers, edit @ledger, id, content.value)
-  @ledger.send(session.name, content, verdict)
-  line_up(edit @queues, @ledger, id)
-  if edit @replay is some(replay) {
-    spec was = replay.counterparts
-    replay.note_send(id, content.value)
-    proof a_send_keeps_the_count(
-      was,
-      replay.counterparts,
-      old @ledger.entries,
-      @ledger.entries,
-      id,
-      content.value,
-    )
-    replay.line_up(@ledger, id)
-    replay.advance(@ledger)
-  }
-
-  @announce_progress()
-  id
-}
-
-// Shows a message to the triggers, and changes the cuts as they say.
-fn fire(edit triggers: Triggers, edit ledger: Ledger, id: MessageId, content: Content) -> Verdict {
-  claim (old triggers).call_for(result, id.sender, content)
-  claim triggers.have_counted(old triggers, id, content)
-  claim cuts_follow(old triggers, id.sender, content, old ledger.cuts, ledger.cuts)
-
-  firing = triggers.fire(id, content)
-  changes = firing.cut_changes
-  for at, change in changes {
-    invariant every cut: Cut {
-      is_made = any done in changes[..at] { done.makes(cut) }
-      is_healed = any done in changes[..at] { done.heals(cut) }
-      cut_follows((old ledger.cuts).has(cut), is_made, is_healed, ledger.cuts.has(cut))
-    }
-
-    ledger.change_cuts(change)
-  }
-
-  firing.verdict
-}
-
-// A cut is made or healed just if a trigger that fires on the message says so.
-spec fn cuts_follow(
-  triggers: Triggers,
-  sender: Word,
-  content: Content,
-  was: [Cut],
-  now: [Cut],
-) -> Bool {
-  opaque
-
-  every cut: Cut {
-    is_made = triggers.make(cut, sender, content)
-    is_healed = triggers.heal(cut, sender, content)
-    cut_follows(was.has(cut), is_made, is_healed, now.has(cut))
-  }
-}
-
-// If one trigger makes a cut and another heals it, this lets either win.
-spec fn cut_follows(was_in_force: Bool, is_made: Bool, is_healed: Bool, is_in_force: Bool) -> Bool {
-  (is_made and is_healed) or is_in_force == (is_made or (was_in_force and not is_healed))
-}
-
-// A run that is full can still be delivered, listed and reset, so long as this many bytes are free.
-// The sizes were measured, with some to spare.
-pub fn Relay.memory_to_keep_free(self) -> Int {
-  bytes_per_message = 512 + 8 * @sessions.current.size  // A delivery has a clock of its own.
-  @ledger.entries.size.checked_mul(bytes_per_message) else panic("both counts have quotas")
-}
-
-// Puts a message in line if it's queued, and wakes its receiver.
-fn line_up(edit queues: Queues, ledger: Ledger, id: MessageId) {
-  claim has_lined_up(old queues, queues, ledger, id)
-
-  if ledger.entries.get(id) is some(entry) and entry.fate is :queued {
-    queues.push(entry.content.receiver, id)
-    news_for(entry.content.receiver).wake_all()
-  }
-}
-
-// If the message is queued, it has joined the end of its receiver's line. No other line has
-// changed.
-spec fn has_lined_up(was: Queues, now: Queues, ledger: Ledger, id: MessageId) -> Bool {
-  every name: Word {
-    if ledger.is_queued_for(id, name) {
-      now.line(name) == was.line(name) + [id]
-    } else {
-      now.line(name) == was.line(name)
-    }
-  }
-}
-
 // Wakes whoever is waiting for the run to move on.
 fn Relay.announce_progress(self) {
   if @due_receiver() is some(name) { news_for(name).wake_all() }
@@ -504,12 +293,6 @@ fn Relay.begins_by(self, queues: Queues, name: Word, up_to: Int?) -> Bool {
   first = queues.get(name, 0) else return false
   last = up_to else return true
   @ledger.entries.get(first) is some(entry) and entry.sequence <= last
-}
-
-// Controllers wait for a node that is ready, so its connection has to take that back before it does
-// anything that may be slow.
-pub fn Relay.set_ready(edit self, session: Session, is_ready: Bool) {
-  @sessions.set_ready(session, is_ready)
 }
 
 // Whether a message that was let go only needs a ready node's task to run. In a replay,
@@ -732,85 +515,6 @@ pub fn Relay.drop(edit self, id: MessageId) fails Refusal {
 
   if not @ledger.drop(id) { fail :not_held }
   @announce_progress()
-}
-
-// Ends a node's connections as a newer one would. The crash's session gets its turn once their last
-// lines have been handled, and any connection that comes later waits until it's closed.
-pub fn Relay.begin_crash(edit self, name: Word) -> Session {
-  claim result.name == name and old @sessions.last_number < result.number <= @sessions.last_number
-
-  // None of the node's connections may receive any more, and other nodes' are untouched.
-  claim every session: Session {
-    if session.name == name {
-      session == result or not @sessions.is_current(session)
-    } else {
-      @sessions.is_current(session) == (old @sessions).is_current(session)
-    }
-  }
-
-  // Its last lines aren't discarded.
-  claim every session: Session {
-    @sessions.is_open(session) == (session == result or (old @sessions).is_open(session))
-  }
-
-  // No name begins or ceases to count toward the quota.
-  claim every other: Word {
-    @sessions.current.has(other) == (old @sessions.current).has(other)
-  }
-
-  @sessions.take_over(name)
-}
-
-// Drops the messages that are queued for the node, and returns how many there were.
-pub fn Relay.finish_crash(edit self, session: Session) -> Int fails Refusal {
-  claim succeeds == (old @sessions).has_turn(session)
-  claim if fails { identical(self, old self) }
-
-  // Every connection that the crash ended is closed.
-  claim if succeeds {
-    every older: Session {
-      if older.name == session.name and older.number < session.number {
-        not @sessions.is_open(older)
-      }
-    }
-  }
-
-  // It drops just the messages that are queued for the node, and counts them.
-  claim if succeeds {
-    every id: MessageId {
-      if (old @ledger).is_queued_for(id, session.name) {
-        @ledger.fate(id) == :dropped(:controller)
-      } else {
-        @ledger.fate(id) == (old @ledger).fate(id)
-      }
-    }
-  }
-
-  claim if succeeds { result == queued_count(old @ledger.entries, session.name) }
-
-  // No other node loses a message, or a place in its lines.
-  claim every id, was in old @ledger.entries {
-    if was.content.receiver != session.name { @ledger.entries.get(id) == was }
-  }
-
-  claim every name: Word {
-    if name != session.name {
-      @queues.line(name) == (old @queues).line(name)
-        and if old @replay is some(was) and @replay is some(now) {
-          now.passing.line(name) == was.passing.line(name)
-        }
-    }
-  }
-
-  if not @sessions.has_turn(session) { fail :session_ended }
-  name = session.name
-  count = @ledger.drop_queued(@queues.list(name), name)
-
-  // What's left in its lines would pass for a backlog.
-  @queues.clear(name)
-  if edit @replay is some(replay) { replay.clear_line(name) }
-  @announce_progress()
-  count
 }
 
 pub fn Relay.fate(self, id: MessageId) -> Fate? {

@@ -1,6 +1,6 @@
 // The state that all connections share: which nodes are connected, and which message goes next.
 // It's edited in place, where a panic would end the process, so main.stet rules panics out.
-part relay/connections, relay/sending, relay/delivering, relay/replays, relay/faults, relay/listings
+part relay/connections, relay/sending, relay/delivering, relay/faults, relay/listings, relay/replays
 
 import ./counterparts { a_send_keeps_the_count }
 import ./cuts { Cut, CutChange }
@@ -39,22 +39,29 @@ pub type Refusal =
   | not_yet_sent
 
 pub shared port Hub = Relay {
+  reset,
+  run_number,
+
+  // relay/connections.stet
   join,
   leave,
   is_current,
   has_turn,
-  send,
-  next_delivery,
-  has_news,
-  last_sequence,
   set_ready,
-  is_about_to_deliver,
+  begin_crash,
+  finish_crash,
+
+  // relay/sending.stet
+  send,
   memory_to_keep_free,
-  fate,
-  list_messages,
-  list_held,
-  reset,
-  run_number,
+
+  // relay/delivering.stet
+  next_delivery,
+  last_sequence,
+  has_news,
+  is_about_to_deliver,
+
+  // relay/faults.stet
   change_cuts,
   list_cuts,
   add_trigger,
@@ -63,10 +70,15 @@ pub shared port Hub = Relay {
   release,
   releasable,
   drop,
-  begin_crash,
-  finish_crash,
+
+  // relay/listings.stet
+  fate,
+  list_messages,
+  list_held,
   history,
   clock,
+
+  // relay/replays.stet
   start_replay,
   is_replay_waiting,
   replay_report,
@@ -84,10 +96,14 @@ pub type Relay {
   sessions: Sessions = Sessions.new(),
   reset_count: Int = 0,
 }
+  // --- The run ---
   claim @body_bytes == @ledger.entries.values().sum(entry => entry.content.body.size)
   claim @ledger.entries.size <= @quota.messages and @body_bytes <= @quota.body_bytes
   claim @sessions.current.size <= @quota.nodes
   claim every method { @quota == old @quota }
+  claim every method except [reset] { @reset_count == old @reset_count }
+
+  // --- Sessions ---
 
   // A session only ends by a newer one, which may be a crash's, or a reset, and then it never comes
   // back.
@@ -110,8 +126,38 @@ pub type Relay {
     }
   }
 
+  // --- Messages ---
+
+  // Only a reset forgets a message, or what became of it.
+  claim every method except [reset] {
+    every id, was in old @ledger.entries {
+      @ledger.entries.get(id) is some(now) and (is_held(was.fate) or now.fate == was.fate)
+    }
+  }
+
+  // No message is altered, and the timeline only grows at its end.
+  claim every method except [reset] {
+    every id, was in old @ledger.entries { @ledger.entries.get(id)?.content == was.content }
+  }
+
+  claim every method except [reset] {
+    old @ledger.timeline.events.size <= @ledger.timeline.events.size
+      and every at, was in old @ledger.timeline.events { @ledger.timeline.events[at] == was }
+  }
+
+  // Nothing is delivered, or dropped, behind the back of a node or a controller.
+  claim every method except [send, next_delivery, release, drop, finish_crash, reset] {
+    identical(@ledger.entries, old @ledger.entries)
+  }
+
+  // --- Cuts and triggers ---
+
   // Only a controller or a trigger makes or heals a cut. `send` says what a trigger may do.
   claim every method except [change_cuts, send, reset] { identical(@ledger.cuts, old @ledger.cuts) }
+
+  claim every method except [send, add_trigger, remove_trigger, reset] {
+    identical(@triggers, old @triggers)
+  }
 
   // A message that a trigger holds stays held until a controller releases or drops that message.
   claim every method except [release, drop, reset] {
@@ -120,31 +166,60 @@ pub type Relay {
     }
   }
 
-  // Nothing is delivered, or dropped, behind the back of a node or a controller.
-  claim every method except [send, next_delivery, release, drop, finish_crash, reset] {
-    identical(@ledger.entries, old @ledger.entries)
-  }
-
-  claim every method except [send, add_trigger, remove_trigger, reset] {
-    identical(@triggers, old @triggers)
-  }
+  // --- Receivers' lines ---
 
   // Every queued message is in its receiver's line.
   claim every id, entry in @ledger.entries {
     if entry.fate is :queued { @queues.line(entry.content.receiver).has(id) }
   }
 
+  // Each line is in the order that its messages were sent or released.
+  claim every name: Word { is_in_sequence(@queues.line(name), @ledger.entries) }
+
   claim every method except [send, release, next_delivery, finish_crash, resume, reset] {
     identical(@queues, old @queues)
   }
 
-  // Each line is in the order that its messages were sent or released.
-  claim every name: Word { is_in_sequence(@queues.line(name), @ledger.entries) }
-  claim if @replay is some(replay) {
-    every name: Word { is_in_sequence(replay.passing.line(name), @ledger.entries) }
+  // --- Replays ---
+
+  // Only a controller begins a replay.
+  claim every method except [start_replay] { old @replay is not none or @replay is none }
+
+  // A replay stays in force until a controller ends it.
+  claim every method except [start_replay, resume, reset] {
+    if old @replay is some(was) {
+      @replay is some(now)
+        and now.steps == was.steps
+        and identical(now.counterparts.options, was.counterparts.options)
+        and identical(now.counterparts.places, was.counterparts.places)
+    }
   }
 
-  // A replay's passing lines have the queued passing messages, and none of another kind.
+  // A replay is at the first step that hasn't happened again.
+  claim if @replay is some(replay) { replay.is_in_step(@ledger.entries) }
+
+  // That step's counterpart is the only message that may be delivered, besides passing ones.
+  claim every method {
+    if old @replay is some(replay) {
+      every id, now in @ledger.entries {
+        if now.fate == :delivered and (old @ledger.entries).get(id)?.fate != :delivered {
+          replay.delivers_next(id) or replay.lets_pass(now.content.value)
+        }
+      }
+    }
+  }
+
+  // A replay has counted every new message, so `no_message_stands_for_two` applies to it.
+  claim if @replay is some(replay) { replay.counterparts.have_counted(@ledger.entries) }
+
+  // Only a send gives a recorded message its counterpart.
+  claim every method except [start_replay, resume, reset, send] {
+    identical(@replay?.counterparts, old @replay?.counterparts)
+  }
+
+  // --- A replay's lines of passing messages ---
+
+  // They have the queued passing messages, and none of another kind.
   claim if @replay is some(replay) {
     every id, entry in @ledger.entries {
       if entry.fate is :queued and replay.lets_pass(entry.content.value) {
@@ -161,6 +236,11 @@ pub type Relay {
     }
   }
 
+  // They're in the order that their messages were sent or released.
+  claim if @replay is some(replay) {
+    every name: Word { is_in_sequence(replay.passing.line(name), @ledger.entries) }
+  }
+
   claim every method except [
     start_replay,
     send,
@@ -170,60 +250,6 @@ pub type Relay {
     resume,
     reset,
   ] { identical(@replay?.passing, old @replay?.passing) }
-
-  // A replay has counted every new message, so `no_message_stands_for_two` applies to it.
-  claim if @replay is some(replay) { replay.counterparts.have_counted(@ledger.entries) }
-
-  // A replay is at the first step that hasn't happened again.
-  claim if @replay is some(replay) { replay.is_in_step(@ledger.entries) }
-
-  // That step's counterpart is the only message that may be delivered, besides passing ones.
-  claim every method {
-    if old @replay is some(replay) {
-      every id, now in @ledger.entries {
-        if now.fate == :delivered and (old @ledger.entries).get(id)?.fate != :delivered {
-          replay.delivers_next(id) or replay.lets_pass(now.content.value)
-        }
-      }
-    }
-  }
-
-  // Only a controller begins a replay.
-  claim every method except [start_replay] { old @replay is not none or @replay is none }
-
-  // A replay stays in force until a controller ends it.
-  claim every method except [start_replay, resume, reset] {
-    if old @replay is some(was) {
-      @replay is some(now)
-        and now.steps == was.steps
-        and identical(now.counterparts.options, was.counterparts.options)
-        and identical(now.counterparts.places, was.counterparts.places)
-    }
-  }
-
-  // Only a send gives a recorded message its counterpart.
-  claim every method except [start_replay, resume, reset, send] {
-    identical(@replay?.counterparts, old @replay?.counterparts)
-  }
-
-  claim every method except [reset] { @reset_count == old @reset_count }
-
-  // No message is altered, and the timeline only grows at its end.
-  claim every method except [reset] {
-    every id, was in old @ledger.entries { @ledger.entries.get(id)?.content == was.content }
-  }
-
-  claim every method except [reset] {
-    old @ledger.timeline.events.size <= @ledger.timeline.events.size
-      and every at, was in old @ledger.timeline.events { @ledger.timeline.events[at] == was }
-  }
-
-  // Only a reset forgets a message, or what became of it.
-  claim every method except [reset] {
-    every id, was in old @ledger.entries {
-      @ledger.entries.get(id) is some(now) and (is_held(was.fate) or now.fate == was.fate)
-    }
-  }
 
 // None of them is held by a trigger, so no release will move one to the end.
 spec fn is_in_sequence(line: [MessageId], entries: Map<MessageId, Entry>) -> Bool {

@@ -10,6 +10,7 @@ import ./ledger { Listed, is_held }
 import ./message { MessageId, Word, max_line_size }
 import ./relay { Hub, OpenSession, Quota, Refusal, wait_for_turn }
 import ./replay { Recording, Report }
+import ./sockets
 import ./triggers { Trigger }
 import ./wakeups { run_changed }
 import ./wire
@@ -35,7 +36,7 @@ pub fn handle_connection(edit connection: listener.Connection) {
     connection.mark_idle()
     line = connection.read_line(max_command_size)
     command = commands.parse(line) else return connection.send(wire.bad_line)
-    connection.read_timeout = wire.read_timeout
+    connection.read_timeout = sockets.read_timeout
     connection.idle_timeout = forever  // A controller may be silent for as long as its test runs.
     last_line = run(edit connection, command) catch e {
       match e {
@@ -45,7 +46,7 @@ pub fn handle_connection(edit connection: listener.Connection) {
 
           // The rest of the script was meant for the old run, and may be a killed test's.
           if has_written_more(connection) {
-            return wire.send_last(edit connection, reply + wire.refusal_line(:session_ended))
+            return sockets.write_last(edit connection, reply + wire.refusal_line(:session_ended))
           }
 
           reply

@@ -12,6 +12,7 @@ import ./control
 import ./ledger { Listed }
 import ./nodes
 import ./relay { Hub, Relay }
+import ./sockets
 import ./wire
 
 // Nothing changes a run, except a node's connection or a controller's.
@@ -26,11 +27,14 @@ data Options is cli.Cli {
 }
 
 const listener_options = listener.Options {
-  write_timeout: wire.write_timeout,
+  write_timeout: sockets.write_timeout,
   shutdown_timeout: 4s,
   files_per_connection: 0,    // leaves room for a new run's nodes beside the last run's
   queues_new_callers: false,  // or nobody could dial in while a node's last lines are handled
 }
+
+// How long the standard output may take nothing, before a shutdown gives up on it.
+const print_timeout = 60s
 
 // A pipe takes this much whole or not at all, so a write only times out if it has taken nothing.
 const max_print_size = 4096
@@ -47,9 +51,7 @@ fn main() {
     // Nothing is saved, so this is the last chance to list them.
     print_listing(Hub.list_held()) catch e {
       if e.reason is :canceled {
-        Log.line(
-          "gave up printing the held messages: the output took nothing for {wire.write_timeout}"
-        )
+        Log.line("gave up printing the held messages: the output took nothing for {print_timeout}")
       } else {
         Log.line("gave up printing the held messages: {e}")
       }
@@ -71,7 +73,7 @@ fn print_listing(listing: [Listed]) {
 }
 
 fn print(lines: Str) {
-  tasks.uncanceled(wire.write_timeout, () => io.write_stdout(lines))
+  tasks.uncanceled(print_timeout, () => io.write_stdout(lines))
 }
 
 fn serve(
@@ -85,7 +87,7 @@ fn serve(
     listener_options,
     port => Console.line("listening for {clients} on {address.line_with_port(port)}"),
     handle,
-    wire.send_goodbye,
+    sockets.write_goodbye,
   )
   if not has_listened { tasks.quit(1) }
 }

@@ -6,14 +6,12 @@ import server/listener
 import ./message { Content, Word, max_line_size, parse_content, parse_word }
 import ./relay { Hub, OpenSession, Refusal, wait_for_turn }
 import ./sessions { Session }
+import ./sockets { Interrupted, Stalled }
 import ./wakeups { change_for, news_for }
 import ./wire
 
 const batch_size = 16 << 10
 const batch_count = 256
-
-// How much a node may write before it reads, without it and the relay waiting for each other.
-const max_unread_input = 8 << 20
 
 // More than a system holds for one connection, so only a node that is still writing can reach it.
 const max_last_read = 64 << 20
@@ -21,14 +19,10 @@ const max_last_read = 64 << 20
 // How long a node that has stalled may stop writing, before its connection is reset.
 const max_pause = 2s
 
+// How long an ended node whose system has everything may be silent, before it's closed.
+const max_silence = 60s
+
 type Request = send(Content) | ping
-
-// A newer connection, a crash or a reset has ended the session, with this much of a write still to
-// go.
-data Interrupted { unwritten: List<u8> }
-
-// The node has read nothing for too long, though it may still be writing.
-data Stalled {}
 
 fn parse_greeting(line: [u8]) -> Word? { parse_word(try (try line.utf8()).strip_prefix("node ")) }
 
@@ -60,11 +54,11 @@ pub fn handle_connection(edit connection: listener.Connection) {
   claim before Hub.next_delivery(session) { Hub.join returned session }
 
   // Nothing is written, not even `ok`, until the node's older connections have all been handled.
-  claim before write(_, session, _) { Hub.has_turn(session) returned true }
+  claim before sockets.write(_, session, _) { Hub.has_turn(session) returned true }
 
   // Once a write or a read has shown that the node has gone, nothing more is delivered to it.
   claim before Hub.next_delivery {
-    write never failed
+    sockets.write never failed
       and listener.Connection.read_line never failed
       and listener.Connection.read_line_or never failed
   }
@@ -78,19 +72,19 @@ pub fn handle_connection(edit connection: listener.Connection) {
       Interrupted(write) =>
         see_off(edit connection, concat([write.unwritten, wire.refusal_line(:session_ended)]))
       Stalled(_) => fail listener.EndReason.aborted
-      listener.EndReason(:too_long) => wire.send_last(edit connection, wire.line_too_long)
+      listener.EndReason(:too_long) => sockets.write_last(edit connection, wire.line_too_long)
       listener.EndReason(reason) => fail reason
     }
   }
 
-  wire.send_last(edit connection, wire.bad_line)
+  sockets.write_last(edit connection, wire.bad_line)
 }
 
 // An ended node doesn't know it until it has read these, so it may go on writing. Once its system
 // has them all, that's the only sign that it's still reading.
 fn see_off(edit connection: listener.Connection, last_lines: [u8]) {
-  wire.send_last(edit connection, last_lines)
-  connection.idle_timeout = wire.write_timeout
+  sockets.write_last(edit connection, last_lines)
+  connection.idle_timeout = max_silence
   connection.evict_when_full = :any_idle
   loop {
     connection.skip(connection.buffered_size())
@@ -130,8 +124,8 @@ fn serve_node(edit connection: listener.Connection, session: Session) {
 
 fn answer_until_bad_line(edit connection: listener.Connection, session: Session) {
   if not wait_for_turn(session) { fail listener.EndReason.draining }
-  write(edit connection, session, "ok\n")
-  connection.read_timeout = wire.read_timeout
+  sockets.write(edit connection, session, "ok\n")
+  connection.read_timeout = sockets.read_timeout
   connection.idle_timeout = forever  // A node that is cut off may have nothing to say for long.
   loop {
     line = next_line(edit connection, session) else continue
@@ -139,13 +133,13 @@ fn answer_until_bad_line(edit connection: listener.Connection, session: Session)
       :send(content) => {
         reply = send(session, content)
         let_receiver_take_it()  // This comes first, so that a node which has read `sent` is ready.
-        write(edit connection, session, reply)
+        sockets.write(edit connection, session, reply)
       }
       :ping => {
         up_to = Hub.last_sequence()
         while Hub.has_news(session, up_to) { deliver_batch(edit connection, session, up_to) }
-        write(edit connection, session, "pong\n")
-        read_ahead(edit connection)  // so that the lines behind it go before later messages
+        sockets.write(edit connection, session, "pong\n")
+        sockets.read_ahead(edit connection)  // so that the lines behind it go before later messages
       }
     }
   }
@@ -197,7 +191,7 @@ fn outlast_writing(connection: listener.Connection, session: Session) -> List<u8
 
       // The wait is in short parts, because a shutdown doesn't interrupt one.
       tasks.cancel_on_wake(change_for(session.number), () => {
-        wire.wait_for_socket(
+        sockets.wait_for_socket(
           connection.socket,
           min(pause_left, 250ms),
           is_reading: true,
@@ -274,7 +268,7 @@ fn deliver_batch(edit connection: listener.Connection, session: Session, up_to: 
     lines.add("message {delivered.id} {delivered.content.kind_and_body()}\n")
   }
 
-  if not lines.is_empty() { write(edit connection, session, lines) }
+  if not lines.is_empty() { sockets.write(edit connection, session, lines) }
 
   // Other tasks need to run between batches, even if this one had nothing to write.
   if Hub.has_news(session, up_to: none) and not tasks.yield_now() {
@@ -293,58 +287,4 @@ fn send(session: Session, take content: Content) -> Text {
   }
 
   "sent {id}\n"
-}
-
-// Goes on reading while it waits, as `listener.Connection.send_while_reading` does. That one can't
-// be interrupted without resetting the connection, since it doesn't say how much it has written.
-fn write(edit connection: listener.Connection, session: Session, lines: [u8]) {
-  claim if succeeds { Net.write_some never returned :closed }
-
-  stop_if_ended(session, lines)
-  var unwritten = wire.write_some(connection.socket, lines)
-  if unwritten.is_empty() { return connection.mark_idle() }
-
-  Hub.set_ready(session, false)
-  connection.send("")  // A shutdown now gives the node time to read the rest.
-  var deadline = Clock.monotonic() + wire.write_timeout, has_more_input = true
-  while not unwritten.is_empty() {
-    if tasks.is_canceled() { fail listener.EndReason.aborted }
-    if Clock.monotonic() >= deadline { fail Stalled {} }
-    may_read = has_more_input and has_room_for_input(connection)
-    stop_if_ended(session, unwritten)
-    tasks.cancel_on_wake(change_for(session.number), () => {
-      wire.wait_for_socket(connection.socket, 1s, is_reading: may_read, is_writing: true)
-    })
-
-    if may_read and Net.peek(connection.socket) is :has_input {
-      // A node that has closed its sending side may still be reading.
-      connection.fill_buffer() catch :closed { has_more_input = false }
-    }
-
-    rest = wire.write_some(connection.socket, unwritten)
-    if rest.size < unwritten.size { deadline = Clock.monotonic() + wire.write_timeout }
-    unwritten = rest
-  }
-
-  connection.mark_idle()
-}
-
-fn stop_if_ended(session: Session, unwritten: [u8]) {
-  if not Hub.is_current(session) { fail Interrupted { unwritten: copy unwritten } }
-}
-
-// Buffers the input that has arrived, and doesn't wait for more.
-fn read_ahead(edit connection: listener.Connection) {
-  while has_room_for_input(connection) and Net.peek(connection.socket) is not :quiet {
-    connection.fill_buffer() catch :closed {
-      // A node that has closed its sending side may be waiting for its replies.
-      if connection.buffered().has('\n') { return }
-      fail listener.EndReason.closed
-    }
-  }
-}
-
-fn has_room_for_input(connection: listener.Connection) -> Bool {
-  size = connection.buffered_size()
-  size < max_unread_input and config.has_memory_for_growth(2 * size)  // The buffer may double.
 }

@@ -6,7 +6,7 @@ import server/listener
 import ./message { Content, Word, max_line_size, parse_content, parse_word }
 import ./relay { Hub, OpenSession, Refusal, wait_for_turn }
 import ./sessions { Session }
-import ./sockets { Interrupted, Stalled }
+import ./sockets { Interrupted, Poll, Stalled }
 import ./wakeups { change_for, news_for }
 import ./wire
 
@@ -15,9 +15,6 @@ const batch_count = 256
 
 // More than a system holds for one connection, so only a node that is still writing can reach it.
 const max_last_read = 64 << 20
-
-// How long a node that has stalled may stop writing, before its connection is reset.
-const max_pause = 2s
 
 // How long an ended node whose system has everything may be silent, before it's closed.
 const max_silence = 60s
@@ -173,13 +170,12 @@ fn read_arrived(socket: net.ConnId, edit input: List<u8>, max_size: Int) -> Bool
 // Reading comes before each line, because a node that closes discards what it has yet to transmit.
 fn outlast_writing(connection: listener.Connection, session: Session) -> List<u8> {
   var input = copy connection.buffered(), handled = 0
-  var max_size = input.size + max_last_read, deadline = Clock.monotonic() + max_pause
+  var max_size = input.size + max_last_read, poll = Poll(connection.socket, :more_input)
   loop {
     size = input.size
     if not read_arrived(connection.socket, edit input, max_size) { break }
-    if input.size > size { deadline = Clock.monotonic() + max_pause }
-    pause_left = deadline - Clock.monotonic()
-    if pause_left <= 0s or not Hub.is_current(session) or listener.is_draining() { break }
+    if input.size > size { poll.note_progress() }
+    if poll.has_timed_out() or not Hub.is_current(session) or listener.is_draining() { break }
 
     if split_line(input[handled..]) is some((line, rest)) {
       if not take_unanswered(line, session) { break }
@@ -189,14 +185,8 @@ fn outlast_writing(connection: listener.Connection, session: Session) -> List<u8
       max_size -= replace(edit handled, 0)
       if input.size > max_line_size + "\r".size { break }
 
-      // The wait is in short parts, because a shutdown doesn't interrupt one.
       tasks.cancel_on_wake(change_for(session.number), () => {
-        sockets.wait_for_socket(
-          connection.socket,
-          min(pause_left, 250ms),
-          is_reading: true,
-          is_writing: false,
-        )
+        poll.wait(is_reading: true, is_writing: false)
       })
     }
   }

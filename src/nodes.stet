@@ -1,10 +1,10 @@
 // A node's connection. Only its own task writes to it, so a slow node holds up nobody else.
 import net
 import tasks
-import server/config
 import server/listener
-import ./message { Content, Word, max_line_size, parse_content, parse_word }
+import ./message { max_line_size }
 import ./relay { Hub, OpenSession, Refusal, wait_for_turn }
+import ./requests
 import ./sessions { Session }
 import ./sockets { Interrupted, Poll, Stalled }
 import ./wakeups { change_for, news_for }
@@ -18,18 +18,6 @@ const max_last_read = 64 << 20
 
 // How long an ended node whose system has everything may be silent, before it's closed.
 const max_silence = 60s
-
-type Request = send(Content) | ping
-
-fn parse_greeting(line: [u8]) -> Word? { parse_word(try (try line.utf8()).strip_prefix("node ")) }
-
-fn parse_request(line: [u8]) -> Request? {
-  // The listener refuses a live node's line that's too long, and this refuses a departed node's.
-  claim if line.size > max_line_size or line.utf8() is none { result is none }
-
-  if line == "ping" { return :ping }
-  :send(try parse_content(try (try line.utf8()).strip_prefix("send ")))
-}
 
 pub fn handle_connection(edit connection: listener.Connection) {
   // A node can't do what a controller does, and acts only under the name that it gave.
@@ -45,7 +33,7 @@ pub fn handle_connection(edit connection: listener.Connection) {
     Hub.set_ready,
     Hub.memory_to_keep_free,
   ]
-  claim before Hub.join(name) { parse_greeting returned some(name) }
+  claim before Hub.join(name) { requests.parse_greeting returned some(name) }
   claim Hub.join.calls.size <= 1
   claim before Hub.send(session, _) { Hub.join returned session }
   claim before Hub.next_delivery(session) { Hub.join returned session }
@@ -61,7 +49,8 @@ pub fn handle_connection(edit connection: listener.Connection) {
   }
 
   connection.mark_idle()
-  name = parse_greeting(connection.read_line(256)) else return connection.send(wire.bad_line)
+  name =
+    requests.parse_greeting(connection.read_line(256)) else return connection.send(wire.bad_line)
   session = Hub.join(name) catch refusal { return connection.send(wire.refusal_line(refusal)) }
   serve_node(edit connection, session) catch e {
     return match e {
@@ -95,7 +84,7 @@ fn see_off(edit connection: listener.Connection, last_lines: [u8]) {
 fn serve_node(edit connection: listener.Connection, session: Session) {
   // However a connection ends, its last lines are handled, unless the next is too long.
   claim after answer_until_bad_line failed e {
-    e is listener.EndReason(:too_long) or send_unanswered called
+    e is listener.EndReason(:too_long) or record_last_lines called
   }
 
   _open = OpenSession(session)
@@ -111,7 +100,7 @@ fn serve_node(edit connection: listener.Connection, session: Session) {
       }
 
       tasks.uncanceled(forever, () => {
-        send_unanswered(input, session) catch Refusal(_) {}  // A reset discards the rest.
+        record_last_lines(input, session) catch Refusal(_) {}  // A reset discards the rest.
       })
     }
 
@@ -126,10 +115,12 @@ fn answer_until_bad_line(edit connection: listener.Connection, session: Session)
   connection.idle_timeout = forever  // A node that is cut off may have nothing to say for long.
   loop {
     line = next_line(edit connection, session) else continue
-    match take (parse_request(line) else return) {
+    match take (requests.parse(line) else return) {
       :send(content) => {
-        reply = send(session, content)
-        let_receiver_take_it()  // This comes first, so that a node which has read `sent` is ready.
+        reply = requests.record_message(session, content)
+
+        // This comes before the reply, so that a node which has read `sent` is ready.
+        requests.let_receiver_take_it()
         sockets.write(edit connection, session, reply)
       }
       :ping => {
@@ -141,9 +132,6 @@ fn answer_until_bad_line(edit connection: listener.Connection, session: Session)
     }
   }
 }
-
-// Comes between two sends, or a cut that the second triggers would catch the first too.
-fn let_receiver_take_it() { _ = tasks.sleep(0s) }
 
 // All that has arrived and hasn't been taken as a line. A connection that has failed refuses to
 // read, but its socket still has what came before the failure.
@@ -178,7 +166,7 @@ fn outlast_writing(connection: listener.Connection, session: Session) -> List<u8
     if poll.has_timed_out() or not Hub.is_current(session) or listener.is_draining() { break }
 
     if split_line(input[handled..]) is some((line, rest)) {
-      if not take_unanswered(line, session) { break }
+      if not requests.record_unanswered(line, session) { break }
       handled = input.size - rest.size
     } else {
       input.remove_range(0, handled)
@@ -198,25 +186,12 @@ fn outlast_writing(connection: listener.Connection, session: Session) -> List<u8
 }
 
 // Handles the whole lines, up to the first bad one, of a node that can't be answered.
-fn send_unanswered(input: [u8], session: Session) {
+fn record_last_lines(input: [u8], session: Session) {
   _ = wait_for_turn(session)  // A shutdown may have canceled the first wait.
   var unread = input
-  while split_line(unread) is some((line, rest)) and take_unanswered(line, session) {
+  while split_line(unread) is some((line, rest)) and requests.record_unanswered(line, session) {
     unread = rest
   }
-}
-
-// Returns false if it's a bad line, or the run has been reset.
-fn take_unanswered(line: [u8], session: Session) -> Bool {
-  match take (parse_request(line) else return false) {
-    :send(content) => {
-      let_receiver_take_it()
-      _ = send(session, content) catch Refusal(_) { return false }
-    }
-    :ping => _ = tasks.yield_now()
-  }
-
-  true
 }
 
 // Returns the first whole line without its ending, and what follows it.
@@ -264,17 +239,4 @@ fn deliver_batch(edit connection: listener.Connection, session: Session, up_to: 
   if Hub.has_news(session, up_to: none) and not tasks.yield_now() {
     fail listener.EndReason.draining
   }
-}
-
-fn send(session: Session, take content: Content) -> Text {
-  // The body has been read, so it's already counted as in use.
-  if not config.has_memory_for_growth(Hub.memory_to_keep_free()) {
-    return wire.refusal_line(:run_is_full)
-  }
-
-  id = Hub.send(session, Frozen.of(content)) catch :run_is_full {
-    return wire.refusal_line(:run_is_full)
-  }
-
-  "sent {id}\n"
 }

@@ -2,6 +2,7 @@
 import net
 import tasks
 import server/listener
+import ./last_input { LastInput }
 import ./message { max_line_size }
 import ./relay { Hub, OpenSession, Refusal, wait_for_turn }
 import ./requests
@@ -12,9 +13,6 @@ import ./wire
 
 const batch_size = 16 << 10
 const batch_count = 256
-
-// More than a system holds for one connection, so only a node that is still writing can reach it.
-const max_last_read = 64 << 20
 
 // How long an ended node whose system has everything may be silent, before it's closed.
 const max_silence = 60s
@@ -93,14 +91,10 @@ fn serve_node(edit connection: listener.Connection, session: Session) {
     // again or has been crashed, or a shutdown has run out of time and canceled this task.
     if e is not listener.EndReason(:too_long) {
       Hub.set_ready(session, false)
-      input = if e is Stalled(_) {
-        outlast_writing(connection, session)
-      } else {
-        unhandled_input(connection)
-      }
-
+      var input = LastInput(connection)
+      if e is Stalled(_) { outlast_writing(edit input, session) } else { _ = input.read_arrived() }
       tasks.uncanceled(forever, () => {
-        record_last_lines(input, session) catch Refusal(_) {}  // A reset discards the rest.
+        record_last_lines(edit input, session) catch Refusal(_) {}  // A reset discards the rest.
       })
     }
 
@@ -133,80 +127,37 @@ fn answer_until_bad_line(edit connection: listener.Connection, session: Session)
   }
 }
 
-// All that has arrived and hasn't been taken as a line. A connection that has failed refuses to
-// read, but its socket still has what came before the failure.
-fn unhandled_input(connection: listener.Connection) -> List<u8> {
-  var input = copy connection.buffered()
-  _ = read_arrived(connection.socket, edit input, input.size + max_last_read)
-  input
-}
-
-// Adds to the input until it has this size, or nothing more has arrived. Returns whether more may
-// follow.
-fn read_arrived(socket: net.ConnId, edit input: List<u8>, max_size: Int) -> Bool {
-  while input.size < max_size {
-    :ok(count) = Net.read_some(socket, edit input, max_size - input.size) else return false
-    if count == 0 { return true }
-  }
-
-  false
-}
-
 // Handles a stalled node's lines for as long as it goes on writing, and then resets its connection.
-// Returns the input that it hasn't handled by then.
+// It leaves the lines that it hasn't handled by then in the input.
 //
 // Reading comes before each line, because a node that closes discards what it has yet to transmit.
-fn outlast_writing(connection: listener.Connection, session: Session) -> List<u8> {
-  var input = copy connection.buffered(), handled = 0
-  var max_size = input.size + max_last_read, poll = Poll(connection.socket, :more_input)
+fn outlast_writing(edit input: LastInput, session: Session) {
+  var poll = Poll(input.socket, :more_input)
   loop {
-    size = input.size
-    if not read_arrived(connection.socket, edit input, max_size) { break }
-    if input.size > size { poll.note_progress() }
+    match input.read_arrived() {
+      :nothing => {}
+      :more => poll.note_progress()
+      :over => break
+    }
+
     if poll.has_timed_out() or not Hub.is_current(session) or listener.is_draining() { break }
-
-    if split_line(input[handled..]) is some((line, rest)) {
-      if not requests.record_unanswered(line, session) { break }
-      handled = input.size - rest.size
-    } else {
-      input.remove_range(0, handled)
-      max_size -= replace(edit handled, 0)
-      if input.size > max_line_size + "\r".size { break }
-
-      tasks.cancel_on_wake(change_for(session.number), () => {
+    match input.handle_line(line => requests.record_unanswered(line, session)) {
+      :handled => {}
+      :refused => break
+      :unfinished => tasks.cancel_on_wake(change_for(session.number), () => {
         poll.wait(is_reading: true, is_writing: false)
       })
     }
   }
 
   // This can't be left for later, or writes would succeed that nothing reads.
-  net.reset(connection.socket)
-  input.remove_range(0, handled)
-  input
+  net.reset(input.socket)
 }
 
 // Handles the whole lines, up to the first bad one, of a node that can't be answered.
-fn record_last_lines(input: [u8], session: Session) {
+fn record_last_lines(edit input: LastInput, session: Session) {
   _ = wait_for_turn(session)  // A shutdown may have canceled the first wait.
-  var unread = input
-  while split_line(unread) is some((line, rest)) and requests.record_unanswered(line, session) {
-    unread = rest
-  }
-}
-
-// Returns the first whole line without its ending, and what follows it.
-fn split_line(input: [u8]) -> ([u8], [u8])? {
-  claim (result is none) == not input.has('\n')
-
-  // It's the very line that `listener.Connection.read_line` would take from a live node.
-  claim if result is some((line, rest)) {
-    not line.has('\n')
-      and (input == line + "\r\n".bytes + rest
-        or (input == line + "\n".bytes + rest and line.last() != some('\r')))
-  }
-
-  (line, rest) = input.cut('\n')
-  (line.strip_suffix("\r") else line, try rest)
+  while input.handle_line(line => requests.record_unanswered(line, session)) is :handled {}
 }
 
 // Delivers messages until the node's next line arrives. A line that is already here goes first, or

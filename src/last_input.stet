@@ -8,7 +8,7 @@ import ./message { max_line_size }
 const max_last_read = 64 << 20
 
 pub type LastInput {
-  pub readonly socket: net.ConnId,
+  socket: net.ConnId,
   bytes: List<u8>,
   handled: Size = 0,               // how many of those, from the first, are done with
   allowance: Int = max_last_read,  // how many more may be read

@@ -1,21 +1,18 @@
-// A node's connection. Only its own task writes to it, so a slow node holds up nobody else.
-import net
+// A node's protocol. Only its own task writes to its connection, so a slow node holds up nobody
+// else.
 import tasks
 import server/listener
-import ./last_input { LastInput }
+import ./endings { Ending }
 import ./message { max_line_size }
 import ./relay { Hub, OpenSession, Refusal, wait_for_turn }
 import ./requests
 import ./sessions { Session }
-import ./sockets { Interrupted, Poll, Stalled }
-import ./wakeups { change_for, news_for }
+import ./sockets { Interrupted, Stalled }
+import ./wakeups { news_for }
 import ./wire
 
 const batch_size = 16 << 10
 const batch_count = 256
-
-// How long an ended node whose system has everything may be silent, before it's closed.
-const max_silence = 60s
 
 pub fn handle_connection(edit connection: listener.Connection) {
   // A node can't do what a controller does, and acts only under the name that it gave.
@@ -46,60 +43,32 @@ pub fn handle_connection(edit connection: listener.Connection) {
       and listener.Connection.read_line_or never failed
   }
 
-  connection.mark_idle()
-  name =
-    requests.parse_greeting(connection.read_line(256)) else return connection.send(wire.bad_line)
-  session = Hub.join(name) catch refusal { return connection.send(wire.refusal_line(refusal)) }
-  serve_node(edit connection, session) catch e {
-    return match e {
-      Refusal(refusal) => see_off(edit connection, wire.refusal_line(refusal))
-      Interrupted(write) =>
-        see_off(edit connection, concat([write.unwritten, wire.refusal_line(:session_ended)]))
-      Stalled(_) => fail listener.EndReason.aborted
-      listener.EndReason(:too_long) => sockets.write_last(edit connection, wire.line_too_long)
-      listener.EndReason(reason) => fail reason
-    }
-  }
-
-  sockets.write_last(edit connection, wire.bad_line)
-}
-
-// An ended node doesn't know it until it has read these, so it may go on writing. Once its system
-// has them all, that's the only sign that it's still reading.
-fn see_off(edit connection: listener.Connection, last_lines: [u8]) {
-  sockets.write_last(edit connection, last_lines)
-  connection.idle_timeout = max_silence
-  connection.evict_when_full = :any_idle
-  loop {
-    connection.skip(connection.buffered_size())
-    connection.mark_idle()
-    connection.fill_buffer() catch :closed | :idle { return }
-  }
-}
-
-// Returns at a bad line. It leaves the goodbye to its caller, since a node that has stopped reading
-// mustn't keep its next connection waiting.
-fn serve_node(edit connection: listener.Connection, session: Session) {
-  // However a connection ends, its last lines are handled, unless the next is too long.
+  // However a connection ends, its last lines are handled, unless the next is bad or too long.
   claim after answer_until_bad_line failed e {
-    e is listener.EndReason(:too_long) or record_last_lines called
+    e is listener.EndReason(:too_long) or endings.record_last_lines called
   }
 
-  _open = OpenSession(session)
+  connection.mark_idle()
+  greeting = connection.read_line(256)
+  name = requests.parse_greeting(greeting) else return connection.send(wire.bad_line)
+  session = Hub.join(name) catch refusal { return connection.send(wire.refusal_line(refusal)) }
+  open = OpenSession(session)
+  ending = answer_until_ending(edit connection, session)
+  endings.finish(edit connection, open, ending)
+}
+
+fn answer_until_ending(edit connection: listener.Connection, session: Session) -> Ending {
   answer_until_bad_line(edit connection, session) catch e {
-    // What the node wrote still counts, whether it has gone, has stopped reading, has dialed in
-    // again or has been crashed, or a shutdown has run out of time and canceled this task.
-    if e is not listener.EndReason(:too_long) {
-      Hub.set_ready(session, false)
-      var input = LastInput(connection)
-      if e is Stalled(_) { outlast_writing(edit input, session) } else { _ = input.read_arrived() }
-      tasks.uncanceled(forever, () => {
-        record_last_lines(edit input, session) catch Refusal(_) {}  // A reset discards the rest.
-      })
+    return match take e {
+      listener.EndReason(:too_long) => :line_too_long
+      listener.EndReason(reason) => :lost(reason)
+      Refusal(_) => :session_ended([])  // The only other refusal, of a full run, is just a reply.
+      Interrupted(write) => :session_ended(write.unwritten)
+      Stalled(_) => :stalled
     }
-
-    fail e
   }
+
+  :bad_line
 }
 
 fn answer_until_bad_line(edit connection: listener.Connection, session: Session) {
@@ -125,39 +94,6 @@ fn answer_until_bad_line(edit connection: listener.Connection, session: Session)
       }
     }
   }
-}
-
-// Handles a stalled node's lines for as long as it goes on writing, and then resets its connection.
-// It leaves the lines that it hasn't handled by then in the input.
-//
-// Reading comes before each line, because a node that closes discards what it has yet to transmit.
-fn outlast_writing(edit input: LastInput, session: Session) {
-  var poll = Poll(input.socket, :more_input)
-  loop {
-    match input.read_arrived() {
-      :nothing => {}
-      :more => poll.note_progress()
-      :over => break
-    }
-
-    if poll.has_timed_out() or not Hub.is_current(session) or listener.is_draining() { break }
-    match input.handle_line(line => requests.record_unanswered(line, session)) {
-      :handled => {}
-      :refused => break
-      :unfinished => tasks.cancel_on_wake(change_for(session.number), () => {
-        poll.wait(is_reading: true, is_writing: false)
-      })
-    }
-  }
-
-  // This can't be left for later, or writes would succeed that nothing reads.
-  net.reset(input.socket)
-}
-
-// Handles the whole lines, up to the first bad one, of a node that can't be answered.
-fn record_last_lines(edit input: LastInput, session: Session) {
-  _ = wait_for_turn(session)  // A shutdown may have canceled the first wait.
-  while input.handle_line(line => requests.record_unanswered(line, session)) is :handled {}
 }
 
 // Delivers messages until the node's next line arrives. A line that is already here goes first, or

@@ -2,9 +2,12 @@
 part of relay
 
 // However a session's task ends, even in a panic, the name's next session gets its turn.
-pub unique type OpenSession { session: Session } cleanup Hub.leave(session)
+pub unique type OpenSession { pub readonly session: Session } cleanup Hub.leave(session)
 
 pub fn OpenSession.new(session: Session) -> OpenSession { OpenSession { session } }
+
+// Dropping it is what closes the session.
+pub fn OpenSession.close(take self) {}
 
 pub fn wait_for_turn(session: Session) -> Bool {
   change_for(session.number).wait_until(forever, () => Hub.has_turn(session))

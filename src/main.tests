@@ -25,6 +25,55 @@ fn dial_in(names: [Str]) {
   for name in names { expect say(name, "node {name}\n") == "ok\n" }
 }
 
+// Has a node send these, one at a time.
+fn send_each(name: Str, contents: [Str]) {
+  for content in contents {
+    expect say(name, "send {content}\n").starts_with("sent {name}:")
+  }
+}
+
+// Call it before a long wait, since a controller has to speak within its first minute.
+fn keep_controller_alive() { expect command("held") == "ok 0\n" }
+
+// What a client does with its own connection, once it has written all that it's going to.
+type Departure = stays | closes_sending_side | closes
+
+// What others do that ends a node's session.
+type Takeover = newer_connection | reset | crash
+
+type Ending = departs(Departure) | taken_over(Takeover) | shutdown
+
+fn depart(socket: net.Conn, departure: Departure) {
+  match departure {
+    :stays => {}
+    :closes_sending_side => Net.shutdown(socket)
+    :closes => Net.close(socket)
+  }
+}
+
+// Returns the reply that the newer connection or the controller gets.
+fn take_over_a(takeover: Takeover) -> Text {
+  reply = match takeover {
+    :newer_connection => say("new", "node a\n")
+    :reset => command("reset")
+    :crash => command("crash a")
+  }
+
+  expect reply.contains("ok")  // within a second, however far behind the old connection is
+  reply
+}
+
+// Returns a takeover's reply, and otherwise nothing.
+fn end_connection_of_a(a: net.Conn, ending: Ending) -> Text {
+  match ending {
+    :departs(departure) => depart(a, departure)
+    :taken_over(takeover) => return take_over_a(takeover)
+    :shutdown => send_sigterm()
+  }
+
+  ""
+}
+
 test "a message reaches its receiver, and nobody else" with scenarios {
   with_relay(() => {
     dial_in(["a", "b", "c"])
@@ -163,7 +212,6 @@ test "a node's bad line closes its connection" with scenarios {
 }
 
 type LastLine = to_other | to_self | ping | nonsense
-type Exit = closes | stops_reading
 
 // Has a write these lines while the relay is stuck in delivering b:1 to it. b:2 is next in line.
 // It's a plain socket, since a named connection reads whenever it writes.
@@ -179,7 +227,7 @@ fn write_while_behind(lines: [u8]) -> net.Conn {
 
 test "whatever a node wrote before it went is handled, and it's delivered no more" (
   lines: List<LastLine>,
-  exit: Exit,
+  departure: Departure,
   has_crlf: Bool,
   has_unended_line: Bool,
 ) with scenarios {
@@ -208,13 +256,10 @@ test "whatever a node wrote before it went is handled, and it's delivered no mor
 
   if has_unended_line { written.add("send b unended") }
   with_relay(() => {
-    expect command("held") == "ok 0\n"  // A controller has to speak within its first minute.
+    keep_controller_alive()
     a = write_while_behind(written)
-    match exit {
-      :closes => Net.close(a)
-      :stops_reading => wait(2m)
-    }
-
+    depart(a, departure)
+    if departure is not :closes { wait(2m) }  // It has stopped reading, so the relay gives up.
     expect hear("b") == heard
     expect command("messages") == "{listing}ok {count + 2}\n"
   })
@@ -226,53 +271,35 @@ fn read_to_end(socket: net.Conn) -> Text {
   heard.utf8_lossy()
 }
 
-table Ending       | last_line: Str {
-  newer_connection | "error session_ended\n"
-  reset            | "error session_ended\n"
-  crash            | "error session_ended\n"
-  half_close       | ""
-  shutdown         | ""
-}
-
 test "a node that is behind reads all that it was handed, however its connection ends"
     with scenarios {
-  ending = each(Ending.all)
+  (ending, last_line) = each(
+    (Ending.taken_over(:newer_connection), "error session_ended\n"),
+    (Ending.taken_over(:reset), "error session_ended\n"),
+    (Ending.taken_over(:crash), "error session_ended\n"),
+    (Ending.departs(:closes_sending_side), ""),
+    (Ending.shutdown, ""),
+  )
   with_relay(() => {
     a = write_while_behind("")
-    (heard, _) = tasks.all(
+    (heard, reply) = tasks.all(
       () => {
         _ = tasks.sleep(2s)
         read_to_end(a)
       },
-      () => match ending {
-        :newer_connection => _ = say("new", "node a\n")
-        :reset => _ = command("reset")
-        :crash => expect command("crash a") == "ok 1\n"
-        :half_close => Net.shutdown(a)
-        :shutdown => send_sigterm()
-      },
+      () => end_connection_of_a(a, ending),
     )
 
-    expect heard == "ok\nmessage b:1 bulk {"x".repeat(70_000)}\n{ending.last_line}"
+    expect heard == "ok\nmessage b:1 bulk {"x".repeat(70_000)}\n{last_line}"
+    expect ending != :taken_over(:crash) or reply == "ok 1\n"
   })
 }
 
-type Takeover = newer_connection | reset | crash
 type LateWrite = nothing | message | ping | nonsense | unended_line | megabyte
 type Patience = Int where 0 <= it <= 55
 
 // What a node does between two reads.
 data Dawdle { seconds: Patience, write: LateWrite }
-
-fn end_session_of_a(takeover: Takeover) {
-  reply = match takeover {
-    :newer_connection => say("new", "node a\n")
-    :reset => command("reset")
-    :crash => command("crash a")
-  }
-
-  expect reply.contains("ok")  // within a second, however far behind the old connection is
-}
 
 // Fails if a write does, or if the connection is reset.
 fn dawdle_to_end(socket: net.Conn, dawdles: [Dawdle]) -> Text {
@@ -300,12 +327,12 @@ test "an ended node that keeps reading gets all that it was handed, whatever it 
 ) with scenarios {
   body = "x".repeat(each(10, 40_000, 300_000))
   with_relay(() => {
-    expect command("held") == "ok 0\n"
+    keep_controller_alive()
     a = net.connect("127.0.0.1", 8090)
     a.add("node a\n")
     dial_in(["b"])
     _ = say("b", "send a bulk {body}\n")
-    end_session_of_a(takeover)
+    _ = take_over_a(takeover)
     listing = command("messages")
     expect dawdle_to_end(a, dawdles) == "ok\nmessage b:1 bulk {body}\nerror session_ended\n"
     expect command("messages") == listing
@@ -317,7 +344,7 @@ test "an ended node is given up on once it has read nothing for 60 s, though it 
   takeover = each(Takeover.all)
   with_relay(() => {
     a = write_while_behind("")
-    end_session_of_a(takeover)
+    _ = take_over_a(takeover)
     for _ in 0..11 {
       wait(5s)
       a.add("ping\n")
@@ -334,7 +361,7 @@ test "an ended node whose system has everything is closed only after 60 s of sil
     a = net.connect("127.0.0.1", 8090)
     a.add("node a\n")
     wait(1s)
-    end_session_of_a(each(Takeover.all))
+    _ = take_over_a(each(Takeover.all))
     expect read_to_end(a) == "ok\nerror session_ended\n"  // The relay can't see this.
     for pause in [55s, 55s, 55s, 65s] {
       wait(pause)
@@ -348,7 +375,7 @@ test "an ended node whose system has everything is closed only after 60 s of sil
 test "a shutdown doesn't wait for an ended node that has been given everything" with scenarios {
   with_relay(() => {
     dial_in(["a"])
-    end_session_of_a(:crash)
+    _ = take_over_a(:crash)
     since = checkpoint()
     send_sigterm()
     expect since.exit_codes() == [0]
@@ -374,14 +401,13 @@ test "a node that is behind is disconnected only if it reads nothing for 60 s" w
 
 type Gap = Int where 0 <= it <= 1900
 type Portion = line | split_line | over_a_buffer
-type LastAct = closes | pauses | is_crashed | dials_in_again | sees_a_shutdown
 
 data Spurt { gap_ms: Gap, portion: Portion }
 
 // Returns a connection of a's that the relay has just given up writing to. It has kept on sending,
 // so that it hasn't paused, and has made three messages.
 fn stall() -> net.Conn {
-  expect command("held") == "ok 0\n"
+  keep_controller_alive()
   a = write_while_behind("")
   wait(57s)
   for _ in 0..3 {
@@ -394,7 +420,7 @@ fn stall() -> net.Conn {
 
 test "every line that a stalled node manages to write is handled as it comes" (
   spurts: [Spurt; 5],
-  last_act: LastAct,
+  ending: Ending,
 ) with scenarios {
   with_relay(() => {
     a = stall()
@@ -417,17 +443,15 @@ test "every line that a stalled node manages to write is handled as it comes" (
 
     // Only a pause is waited for.
     since = checkpoint()
-    match last_act {
-      :closes => Net.close(a)
-      :pauses => wait(2s)
-      :is_crashed => end_session_of_a(:crash)
-      :dials_in_again => end_session_of_a(:newer_connection)
-      :sees_a_shutdown => send_sigterm()
+    reply = end_connection_of_a(a, ending)
+    if ending is :departs(:stays) { wait(2s) } else { expect checkpoint().at - since.at < 1000 }
+    expect ending is :departs(:closes | :closes_sending_side) or Net.peek(a) is :broken
+    listing = match ending {
+      :shutdown => since.output()
+      :taken_over(:reset) => reply
+      :taken_over(:newer_connection | :crash) | :departs(_) => command("held")
     }
 
-    expect last_act is :pauses or checkpoint().at - since.at < 1000
-    expect last_act is :closes or Net.peek(a) is :broken
-    listing = if last_act is :sees_a_shutdown { since.output() } else { command("held") }
     expect listing.count("message a:") == count
   })
 }
@@ -436,7 +460,7 @@ test "a stalled node's write goes on, for up to another 64 MiB" with scenarios {
   (count, is_whole) = each((20, true), (80, false))
   line = "send c x ".pad_end((1 << 20) - 1, 'x') + "\n"
   with_relay(() => {
-    expect command("held") == "ok 0\n"
+    keep_controller_alive()
     a = write_while_behind("")
     wait(50s)
     outcome = Net.write(a, line.repeat(count))
@@ -551,15 +575,14 @@ test "a pong and the lines behind it follow just the messages that were ready fo
   })
 }
 
-type Presence = stays | goes
-
 // Has a write these bytes in a new run, and returns the messages that the relay made of them, with
 // their bodies. The lines of a node that goes are split by other code than those of one that stays.
-fn messages_made_of(written: [u8], presence: Presence) -> List<Text> {
+fn messages_made_of(written: [u8], departure: Departure) -> List<Text> {
   _ = command("reset")
-  match presence {
-    :stays => _ = write_bytes("a", concat(["node a\n", written]), 1s)
-    :goes => Net.close(write_while_behind(written))
+  if departure is :stays {
+    _ = write_bytes("a", concat(["node a\n", written]), 1s)
+  } else {
+    depart(write_while_behind(written), departure)
   }
 
   wait(1s)
@@ -599,7 +622,9 @@ test "a line at a limit is taken or refused alike, whether its node stays or goe
 
   with_relay(() => {
     written = concat(["send c first\n", line, "send c last\n"])
-    for presence in Presence.all { expect messages_made_of(written, presence) == expected }
+    for departure in [Departure.stays, :closes] {
+      expect messages_made_of(written, departure) == expected
+    }
   })
 }
 
@@ -624,7 +649,7 @@ test "any bytes make the same messages, whether their node stays or goes" (piece
   // Most pieces are a bad line by themselves, so they begin in a body.
   lines = concat(["send c first ", written])
   with_relay(() => {
-    expect messages_made_of(lines, :goes) == messages_made_of(lines, :stays)
+    expect messages_made_of(lines, :closes) == messages_made_of(lines, :stays)
   })
 }
 
@@ -651,7 +676,7 @@ test "a node's messages wait for its new connection while the old one's lines ar
 
 // One connection of a node that keeps restarting. It's behind if the relay is stuck in writing to
 // it.
-data Life { lines: List<LastLine>, is_behind: Bool, presence: Presence, has_unended_line: Bool }
+data Life { lines: List<LastLine>, is_behind: Bool, departure: Departure, has_unended_line: Bool }
 
 // Returns the lines to write, and the kinds of the messages that they should make.
 fn script_of(life: Life, label: Str) -> (Text, List<Text>) {
@@ -696,7 +721,8 @@ test "however a node restarts, it reads `ok` at once, with all its earlier lines
       a.add(written)
       expected.append(kinds)
       wait(1s)
-      if life.presence is :stays { sockets.push(a) } else { Net.close(a) }
+      depart(a, life.departure)
+      sockets.push(a)  // Dropping it would close it.
     }
 
     dial_in(["a"])
@@ -1234,13 +1260,6 @@ fn with_replay(options: Str, history: Str, scenario: fn()) {
   })
 }
 
-// Has a node send these, one at a time.
-fn send_each(name: Str, contents: [Str]) {
-  for content in contents {
-    expect say(name, "send {content}\n").starts_with("sent {name}:")
-  }
-}
-
 test "extra timed messages shift no others, and are kept back until `resume`" with scenarios {
   with_replay("timed beat", beat_and_write, () => {
     send_each("a", ["b beat 7", "b beat 8", "b beat 9", "b write x"])
@@ -1636,8 +1655,6 @@ table Leftover | text: Str {
   unended      | "isolate a"
 }
 
-type Departure = stays | closes_sending_side | closes
-
 test "nothing that's written behind a wait acts on the run after the reset that ends it" (
   kind: Wait,
   leftovers: List<Leftover>,
@@ -1651,12 +1668,7 @@ test "nothing that's written behind a wait acts on the run after the reset that 
     waiter.add(if is_written_later { "{kind.line}" } else { kind.line + rest })
     wait(1s)
     if is_written_later { waiter.add(rest) }
-    match departure {
-      :stays => {}
-      :closes_sending_side => Net.shutdown(waiter)
-      :closes => Net.close(waiter)
-    }
-
+    depart(waiter, departure)
     expect command("reset\ncut c d") == "ok 0\nok\n"
     dial_in(["a", "b"])
     send_each("a", ["b x"])

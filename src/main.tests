@@ -92,13 +92,18 @@ test "a body keeps the spaces at its ends" with scenarios {
   })
 }
 
+// b is a plain socket. A named connection's replies are searched for a web form whose action is
+// about:invalid, and a body that's drawn to look like one would get a "Not tested" note.
 test "any body reaches its receiver unchanged" (text: Text) with scenarios {
   edge = each("-", " ", "\t", "\0")
   body = "{edge}{text.replace("\r", "").replace("\n", "")}{edge}"
   with_relay(() => {
-    dial_in(["a", "b"])
+    dial_in(["a"])
+    b = net.connect("127.0.0.1", 8090)
+    b.add("node b\n")
     expect say("a", "send b Kind {body}\n") == "sent a:1\n"
-    expect hear("b") == "message a:1 Kind {body}\n"
+    Net.shutdown(b)
+    expect read_to_end(b) == "ok\nmessage a:1 Kind {body}\n"
   })
 }
 

@@ -1,10 +1,11 @@
-// These tests run the real main on a simulated network and clock, so a wait takes no time and a
-// race can be repeated. Each node's connection is named after it.
+// The helpers that the tests in scenes/ share. Those run the real main on a simulated network and
+// clock, so a wait takes no time and a race can be repeated. Each node's connection is named after
+// it.
 import net
 import tasks
 import server/scenarios { checkpoint, close, connect_to, send_sigterm, wait, write_bytes }
 
-fn with_relay(scenario: fn()) {
+pub fn with_relay(scenario: fn()) {
   settings: List<Text> = ["--listen", "127.0.0.1:8090", "--control", "127.0.0.1:9000"]
   scenarios.run(main, settings: settings, () => {
     connect_to("control", 9000)
@@ -13,37 +14,70 @@ fn with_relay(scenario: fn()) {
 }
 
 // Writes on the named connection, which stays open, and returns what arrives within a second.
-fn say(connection: Str, text: Str) -> Text {
+pub fn say(connection: Str, text: Str) -> Text {
   write_bytes(connection, text, 1s).bytes().utf8_lossy()
 }
 
-fn hear(connection: Str) -> Text { say(connection, "") }
+pub fn hear(connection: Str) -> Text { say(connection, "") }
 
-fn command(line: Str) -> Text { say("control", "{line}\n") }
+pub fn command(line: Str) -> Text { say("control", "{line}\n") }
 
-fn dial_in(names: [Str]) {
+pub fn dial_in(names: [Str]) {
   for name in names { expect say(name, "node {name}\n") == "ok\n" }
 }
 
 // Has a node send these, one at a time.
-fn send_each(name: Str, contents: [Str]) {
+pub fn send_each(name: Str, contents: [Str]) {
   for content in contents {
     expect say(name, "send {content}\n").starts_with("sent {name}:")
   }
 }
 
 // Call it before a long wait, since a controller has to speak within its first minute.
-fn keep_controller_alive() { expect command("held") == "ok 0\n" }
+pub fn keep_controller_alive() { expect command("held") == "ok 0\n" }
+
+// c hears b before a, and then answers.
+pub const recorded = """
+  sent a:1 c vote 1
+  sent b:1 c vote 2
+  delivered b:1
+  delivered a:1
+  sent c:1 a result 21
+  ok 5
+  """
+
+pub fn with_replay(options: Str, history: Str, scenario: fn()) {
+  with_relay(() => {
+    dial_in(["a", "b", "c"])
+    expect command("replay {options}\n{history}") == "ok\n"
+    scenario()
+  })
+}
+
+pub type LastLine = to_other | to_self | ping | nonsense
+
+// Has a write these lines while the relay is stuck in delivering b:1 to it. b:2 is next in line.
+// It's a plain socket, since a named connection reads whenever it writes.
+pub fn write_while_behind(lines: [u8]) -> net.Conn {
+  a = net.connect("127.0.0.1", 8090)
+  a.add("node a\n")
+  dial_in(["b"])
+  _ = say("b", "send a bulk {"x".repeat(70_000)}\nsend a next\n")
+  a.add(lines)
+  wait(1s)  // A simulated reset, unlike one on Linux, loses what the relay has yet to read.
+  a
+}
+
+pub fn read_to_end(socket: net.Conn) -> Text {
+  var heard = List<u8>()
+  while socket.next() is some(bytes) { heard.append(bytes) }
+  heard.utf8_lossy()
+}
 
 // What a client does with its own connection, once it has written all that it's going to.
-type Departure = stays | closes_sending_side | closes
+pub type Departure = stays | closes_sending_side | closes
 
-// What others do that ends a node's session.
-type Takeover = newer_connection | reset | crash
-
-type Ending = departs(Departure) | taken_over(Takeover) | shutdown
-
-fn depart(socket: net.Conn, departure: Departure) {
+pub fn depart(socket: net.Conn, departure: Departure) {
   match departure {
     :stays => {}
     :closes_sending_side => Net.shutdown(socket)
@@ -51,8 +85,11 @@ fn depart(socket: net.Conn, departure: Departure) {
   }
 }
 
+// What others do that ends a node's session.
+pub type Takeover = newer_connection | reset | crash
+
 // Returns the reply that the newer connection or the controller gets.
-fn take_over_a(takeover: Takeover) -> Text {
+pub fn take_over_a(takeover: Takeover) -> Text {
   reply = match takeover {
     :newer_connection => say("new", "node a\n")
     :reset => command("reset")
@@ -63,8 +100,10 @@ fn take_over_a(takeover: Takeover) -> Text {
   reply
 }
 
+pub type Ending = departs(Departure) | taken_over(Takeover) | shutdown
+
 // Returns a takeover's reply, and otherwise nothing.
-fn end_connection_of_a(a: net.Conn, ending: Ending) -> Text {
+pub fn end_connection_of_a(a: net.Conn, ending: Ending) -> Text {
   match ending {
     :departs(departure) => depart(a, departure)
     :taken_over(takeover) => return take_over_a(takeover)
@@ -72,52 +111,6 @@ fn end_connection_of_a(a: net.Conn, ending: Ending) -> Text {
   }
 
   ""
-}
-
-test "a message reaches its receiver, and nobody else" with scenarios {
-  with_relay(() => {
-    dial_in(["a", "b", "c"])
-    expect say("a", "send b vote term 2\nsend b beat\n") == "sent a:1\nsent a:2\n"
-    expect hear("b") == "message a:1 vote term 2\nmessage a:2 beat\n"
-    expect say("c", "ping\n") == "pong\n"
-    expect say("c", "send c timer\n") == "sent c:1\nmessage c:1 timer\n"
-  })
-}
-
-test "a body keeps the spaces at its ends" with scenarios {
-  with_relay(() => {
-    dial_in(["a", "b"])
-    _ = say("a", "send b x  two  \n")
-    expect hear("b") == "message a:1 x  two  \n"
-  })
-}
-
-// b is a plain socket. A named connection's replies are searched for a web form whose action is
-// about:invalid, and a body that's drawn to look like one would get a "Not tested" note.
-test "any body reaches its receiver unchanged" (text: Text) with scenarios {
-  edge = each("-", " ", "\t", "\0")
-  body = "{edge}{text.replace("\r", "").replace("\n", "")}{edge}"
-  with_relay(() => {
-    dial_in(["a"])
-    b = net.connect("127.0.0.1", 8090)
-    b.add("node b\n")
-    expect say("a", "send b Kind {body}\n") == "sent a:1\n"
-    Net.shutdown(b)
-    expect read_to_end(b) == "ok\nmessage a:1 Kind {body}\n"
-  })
-}
-
-test "messages wait for a node that isn't connected, and come before its pong" with scenarios {
-  with_relay(() => {
-    dial_in(["a"])
-    expect say("a", "send b one\n") == "sent a:1\n"
-    expect say("b", "node b\nping\n") == "ok\nmessage a:1 one\npong\n"
-
-    close("b")
-    wait(1s)
-    expect say("a", "send b two\n") == "sent a:2\n"
-    expect say("b", "node b\n") == "ok\nmessage a:2 two\n"
-  })
 }
 
 test "a node that dials in again takes over from its old connection" with scenarios {
@@ -137,97 +130,6 @@ test "an old connection is told at once, though the new one says nothing" with s
     expect say("new", "node a\n") == "ok\n"
     expect hear("a") == "error session_ended\n"
   })
-}
-
-test "a silent node stays connected" with scenarios {
-  with_relay(() => {
-    dial_in(["a"])
-    wait(2h)
-    expect say("a", "ping\n") == "pong\n"
-  })
-}
-
-test "a client has 60 s for its first line, and to go on with a later one" with scenarios {
-  with_relay(() => {
-    (name, first_line) = each(("a", "node a\n"), ("control", "held\n"))
-    if each(true, false) { expect say(name, first_line).starts_with("ok") }
-    _ = say(name, "unfini")
-    wait(55s)
-    expect not write_bytes(name, "", 1s).is_closed()
-    wait(5s)
-    expect write_bytes(name, "", 1s).is_closed()
-  })
-}
-
-test "a controller may pause between the lines of a history" with scenarios {
-  with_relay(() => {
-    expect command("replay\nsent a:1 b x") == ""
-    wait(65s)
-    expect command("ok 1") == "ok\n"
-  })
-}
-
-test "a pause after any whole line changes no reply" with scenarios {
-  (port_number, script, last_reply) = each(
-    (net.Port(8090), "node a\nsend b x\nping\nsend a y\nping", "pong\n"),
-    (
-      net.Port(9000),
-      "cut a b\nwait message a:1 10\nreplay\n{recorded}\nwait replay 10\nheld",
-      "ok 0\n",
-    ),
-  )
-  with_relay(() => {
-    var replies = List<Text>()
-    for pause in [0s, 10m] {
-      client = "pauses for {pause}"
-      connect_to(client, port_number)
-      var heard = ""
-      for line in script.lines() {
-        heard.add(say(client, "{line}\n"))
-        wait(pause)
-        expect not write_bytes(client, "", 1s).is_closed()
-      }
-
-      replies.push(heard)
-      _ = command("reset")
-    }
-
-    expect replies[0].ends_with(last_reply)
-    expect replies[1] == replies[0]
-  })
-}
-
-test "a command may be 16 KiB, and no longer" with scenarios {
-  with_relay(() => {
-    expect command("held".pad_end(16 << 10)) == "ok 0\n"
-    reply = write_bytes("control", "{"held".pad_end((16 << 10) + 1)}\nheld\n", 1s)
-    expect reply.bytes() == "error line_too_long\n" and reply.is_closed()
-  })
-}
-
-test "a node's bad line closes its connection" with scenarios {
-  with_relay(() => {
-    for lines in ["send b x\n", "node *\n", "node a\nsend b\nping\n", "node a\nnode b\n"] {
-      reply = write_bytes("a", lines, 1s)
-      expect reply.bytes().utf8_lossy().trim_prefix("ok\n") == "error bad_line\n"
-        and reply.is_closed()
-      close("a")
-    }
-  })
-}
-
-type LastLine = to_other | to_self | ping | nonsense
-
-// Has a write these lines while the relay is stuck in delivering b:1 to it. b:2 is next in line.
-// It's a plain socket, since a named connection reads whenever it writes.
-fn write_while_behind(lines: [u8]) -> net.Conn {
-  a = net.connect("127.0.0.1", 8090)
-  a.add("node a\n")
-  dial_in(["b"])
-  _ = say("b", "send a bulk {"x".repeat(70_000)}\nsend a next\n")
-  a.add(lines)
-  wait(1s)  // A simulated reset, unlike one on Linux, loses what the relay has yet to read.
-  a
 }
 
 test "whatever a node wrote before it went is handled, and it's delivered no more" (
@@ -268,12 +170,6 @@ test "whatever a node wrote before it went is handled, and it's delivered no mor
     expect hear("b") == heard
     expect command("messages") == "{listing}ok {count + 2}\n"
   })
-}
-
-fn read_to_end(socket: net.Conn) -> Text {
-  var heard = List<u8>()
-  while socket.next() is some(bytes) { heard.append(bytes) }
-  heard.utf8_lossy()
 }
 
 test "a node that is behind reads all that it was handed, however its connection ends"
@@ -500,86 +396,6 @@ test "a reset ends a stalled node, and none of its lines are in the new run" wit
   })
 }
 
-type Bulk = tiny | several_to_a_batch | over_a_buffer
-type Mode = plain | replayed | passing
-
-// A message that becomes ready after a ping. If it's released, it was sent before the ping.
-data Latecomer { bulk: Bulk, is_released: Bool }
-
-table body_size(bulk: Bulk) -> Size {
-  :tiny               => 1
-  :several_to_a_batch => 5_000
-  :over_a_buffer      => 200_000
-}
-
-// If it starts a replay, that delivers b's messages to a in this order.
-fn start_mode(mode: Mode, order: [Int]) {
-  var steps = List<Text>(), sent = 0
-  for number in order {
-    while sent < number {
-      sent += 1
-      steps.push("sent b:{sent} a x\n")
-    }
-
-    steps.push("delivered b:{number}\n")
-  }
-
-  expect "ok\n" == command(match mode {
-    :plain => return
-    :replayed => "replay ignoring bodies\n{steps.join("")}ok {steps.size}"
-    :passing => "replay passing x\nsent z:1 z y\nok 1"
-  })
-}
-
-test "a pong and the lines behind it follow just the messages that were ready for the ping" (
-  mode: Mode,
-  ready: [Bulk; 3],
-  latecomers: [Latecomer; 3],
-) with scenarios {
-  // b sends those that are held, then those that are ready, and then the others.
-  held = latecomers.filter(late => late.is_released)
-  bulks = List<Bulk>.filled(2, :over_a_buffer) + ready[..]
-  last_ready = held.size + bulks.size
-  var order = List.filled_by(bulks.size, at => held.size + at + 1), released = 0, sent = last_ready
-  for late in latecomers {
-    if late.is_released { released += 1 } else { sent += 1 }
-    order.push(if late.is_released { released } else { sent })
-  }
-
-  with_relay(() => {
-    start_mode(mode, order)
-    _ = command("on b a x containing held hold")
-    a = net.connect("127.0.0.1", 8090)
-    a.add("node a\n")
-    dial_in(["b"])
-    for late in held {
-      send_each("b", ["a x held{"x".repeat(body_size(late.bulk))}"])
-    }
-
-    for bulk in bulks { send_each("b", ["a x {"x".repeat(body_size(bulk))}"]) }
-
-    // The relay takes the ping once the first is written, and is then stuck in the second.
-    a.add("ping\nsend c beat\n")
-    wait(1s)  // The simulated network may delay the write.
-    var heard = List<u8>()
-    while heard.size < 200_000 { heard.append(a.next() else break) }
-    wait(1s)
-    for at, late in latecomers {
-      if late.is_released {
-        expect command("release b:{order[bulks.size + at]}") == "ok\n"
-      } else {
-        send_each("b", ["a x {"x".repeat(body_size(late.bulk))}"])
-      }
-    }
-
-    while heard.utf8_lossy().count("\n") < order.size + 3 { heard.append(a.next() else break) }
-    ids = order.map(number => "message b:{number}")
-    expect heard.utf8_lossy().lines().map(line => copy line.cut_text(" x ").0)
-      == ["ok"] + ids[..bulks.size] + ["pong", "sent a:1"] + ids[bulks.size..]
-    expect command("clock a:1") == "ok a:1 b:{last_ready}\n"
-  })
-}
-
 // Has a write these bytes in a new run, and returns the messages that the relay made of them, with
 // their bodies. The lines of a node that goes are split by other code than those of one that stays.
 fn messages_made_of(written: [u8], departure: Departure) -> List<Text> {
@@ -766,42 +582,6 @@ test "a trigger can cut a node's last broadcast short" with scenarios {
     Net.close(a)
     expect hear("b") == "message a:1 commit 1\n"
     expect command("wait message a:2 0") == "ok dropped cut\n"
-  })
-}
-
-test "nodes that send at once each have their messages delivered in order" with scenarios {
-  with_relay(() => {
-    senders = ["a", "b", "c"]
-    dial_in(["a", "b", "c", "z"])
-    _ = simulate(only: [], () => tasks.map(senders, name => say(name, "send z x\nsend z y\n")))
-    heard = hear("z").lines()
-    expect heard.size == 6
-    for name in senders {
-      from_sender = heard.filter(line => line.contains(" {name}:"))
-      expect from_sender == ["message {name}:1 x", "message {name}:2 y"]
-    }
-  })
-}
-
-test "messages are listed in the order they were sent, with what became of each" with scenarios {
-  with_relay(() => {
-    dial_in(["a", "b"])
-    _ = say("a", "send c vote 1\nsend b beat\n")
-    expect command("messages")
-      == "message a:1 c vote held queued\nmessage a:2 b beat delivered\nok 2\n"
-    expect command("held") == "message a:1 c vote held queued\nok 1\n"
-  })
-}
-
-test "a controller can wait for a message that hasn't been sent yet" with scenarios {
-  with_relay(() => {
-    dial_in(["a"])
-    expect command("wait message a:1 60000") == ""
-    _ = say("a", "send b vote\n")
-    expect hear("control") == ""
-    _ = say("b", "node b\n")
-    expect hear("control") == "ok delivered\n"
-    expect command("wait message a:2 500") == "error timed_out\n"
   })
 }
 
@@ -1124,16 +904,6 @@ test "lines that reach the relay before a delivery aren't influenced by it" with
   })
 }
 
-// c hears b before a, and then answers.
-const recorded = """
-  sent a:1 c vote 1
-  sent b:1 c vote 2
-  delivered b:1
-  delivered a:1
-  sent c:1 a result 21
-  ok 5
-  """
-
 test "a replay enforces a recorded order on nodes that race, and then freezes the run"
     with scenarios {
   with_relay(() => {
@@ -1256,14 +1026,6 @@ const beat_and_write = """
   sent b:1 a ack x
   ok 5
   """
-
-fn with_replay(options: Str, history: Str, scenario: fn()) {
-  with_relay(() => {
-    dial_in(["a", "b", "c"])
-    expect command("replay {options}\n{history}") == "ok\n"
-    scenario()
-  })
-}
 
 test "extra timed messages shift no others, and are kept back until `resume`" with scenarios {
   with_replay("timed beat", beat_and_write, () => {
@@ -1427,8 +1189,10 @@ test "a cut overtakes no passing or due message that was let go, however many th
   })
 }
 
+type Extras = Int where 1 <= it <= 6
+
 test "nodes that race send any number of timed and passing messages without shifting others" (
-  extras: [Few; 2],
+  extras: [Extras; 2],
 ) with scenarios {
   with_replay("timed beat passing gossip", recorded, () => {
     sends = [("a", 1), ("b", 2)]
@@ -1700,15 +1464,6 @@ test "a script goes on after a wait whose trigger is removed" with scenarios {
     expect say("waiter", "cuts\nwait trigger 1 1 60000\ncut a b\ncuts\n") == "ok 0\n"
     expect command("off 1") == "ok\n"
     expect hear("waiter") == "error no_such_trigger\nok\ncut a b\nok 1\n"
-  })
-}
-
-test "a node can't give commands, and a bad command ends a controller's script" with scenarios {
-  with_relay(() => {
-    expect say("a", "node a\nsend b vote\nreset\n") == "ok\nsent a:1\nerror bad_line\n"
-    reply = write_bytes("control", "hold everything\nreset\n", 1s)
-    expect reply.bytes() == "error bad_line\n" and reply.is_closed()
-    expect say("b", "node b\n") == "ok\nmessage a:1 vote\n"
   })
 }
 

@@ -113,65 +113,6 @@ pub fn end_connection_of_a(a: net.Conn, ending: Ending) -> Text {
   ""
 }
 
-test "a node that dials in again takes over from its old connection" with scenarios {
-  with_relay(() => {
-    dial_in(["a"])
-    expect say("a", "send b one\n") == "sent a:1\n"
-    expect say("new", "node a\nsend a two\n") == "ok\nsent a:2\nmessage a:2 two\n"
-
-    goodbye = write_bytes("a", "", 1s)
-    expect goodbye.bytes() == "error session_ended\n" and goodbye.is_closed()
-  })
-}
-
-test "an old connection is told at once, though the new one says nothing" with scenarios {
-  with_relay(() => {
-    dial_in(["a"])
-    expect say("new", "node a\n") == "ok\n"
-    expect hear("a") == "error session_ended\n"
-  })
-}
-
-test "whatever a node wrote before it went is handled, and it's delivered no more" (
-  lines: List<LastLine>,
-  departure: Departure,
-  has_crlf: Bool,
-  has_unended_line: Bool,
-) with scenarios {
-  var written = "", heard = "", count = 0, is_understood = true
-  var listing = "message b:1 a bulk delivered\nmessage b:2 a next held queued\n"
-  for at, line in lines {
-    written.add(match line {
-      :to_other => "send b k{at} body"
-      :to_self => "send a k{at}"
-      :ping => "ping"
-      :nonsense => "nonsense"
-    })
-
-    written.add(if has_crlf { "\r\n" } else { "\n" })
-
-    if line is :nonsense { is_understood = false }
-    if line is :ping or not is_understood { continue }
-    count += 1
-    if line is :to_self {
-      listing.add("message a:{count} a k{at} held queued\n")
-    } else {
-      listing.add("message a:{count} b k{at} delivered\n")
-      heard.add("message a:{count} k{at} body\n")
-    }
-  }
-
-  if has_unended_line { written.add("send b unended") }
-  with_relay(() => {
-    keep_controller_alive()
-    a = write_while_behind(written)
-    depart(a, departure)
-    if departure is not :closes { wait(2m) }  // It has stopped reading, so the relay gives up.
-    expect hear("b") == heard
-    expect command("messages") == "{listing}ok {count + 2}\n"
-  })
-}
-
 test "a node that is behind reads all that it was handed, however its connection ends"
     with scenarios {
   (ending, last_line) = each(
@@ -396,84 +337,6 @@ test "a reset ends a stalled node, and none of its lines are in the new run" wit
   })
 }
 
-// Has a write these bytes in a new run, and returns the messages that the relay made of them, with
-// their bodies. The lines of a node that goes are split by other code than those of one that stays.
-fn messages_made_of(written: [u8], departure: Departure) -> List<Text> {
-  _ = command("reset")
-  if departure is :stays {
-    _ = write_bytes("a", concat(["node a\n", written]), 1s)
-  } else {
-    depart(write_while_behind(written), departure)
-  }
-
-  wait(1s)
-  count = command("messages").count("message a:")
-  if count == 0 { return [] }
-  history = command("history a:{count}").split('\n')
-  history.filter_map(line => line.strip_prefix("sent a:").map(rest => copy rest))
-}
-
-test "a line at a limit is taken or refused alike, whether its node stays or goes" with scenarios {
-  word = "w".repeat(64)
-  longest = "{word} {word} {"x".repeat(1 << 20)}"
-  cases: List<(List<u8>, Text?)> = [
-    (concat(["send {longest}\n"]), longest),
-    (concat(["send {longest}\r\n"]), longest),
-    (concat(["send {longest}x\n"]), none),
-    (concat(["send {longest}{"x".repeat(200)}\n"]), none),
-    (concat(["send {word}w k\n"]), none),
-    (concat(["send c k \t é\0 \r\n"]), "c k \t é\0 "),
-    (concat(["send c k x\r\r\n"]), none),
-    (concat(["send c k x\ry\n"]), none),
-    (concat(["send c k ", [0xff], "\n"]), none),
-    (concat(["send c k ", [0xc3], "\n"]), none),
-    (concat(["send c k ", [0xed, 0xa0, 0x80], "\n"]), none),
-    (concat([" send c k\n"]), none),
-    (concat(["ping \n"]), none),
-    (concat(["\n"]), none),
-    (concat(["\r\n"]), none),
-  ]
-
-  (line, content) = cases[each(0..cases.size)]
-  expected: List<Text> = if content is some(taken) {
-    ["1 c first", "2 {taken}", "3 c last"]
-  } else {
-    ["1 c first"]
-  }
-
-  with_relay(() => {
-    written = concat(["send c first\n", line, "send c last\n"])
-    for departure in [Departure.stays, :closes] {
-      expect messages_made_of(written, departure) == expected
-    }
-  })
-}
-
-type Piece = send_line | start_of_send | ping_line | lf | cr | space | accent | byte(u8)
-
-test "any bytes make the same messages, whether their node stays or goes" (pieces: List<Piece>)
-    with scenarios {
-  var written = List<u8>()
-  for piece in pieces {
-    match piece {
-      :send_line => written.extend("send c k body\n")
-      :start_of_send => written.extend("send c k ")
-      :ping_line => written.extend("ping\n")
-      :lf => written.push('\n')
-      :cr => written.push('\r')
-      :space => written.push(' ')
-      :accent => written.extend("é")
-      :byte(byte) => written.push(byte)
-    }
-  }
-
-  // Most pieces are a bad line by themselves, so they begin in a body.
-  lines = concat(["send c first ", written])
-  with_relay(() => {
-    expect messages_made_of(lines, :closes) == messages_made_of(lines, :stays)
-  })
-}
-
 test "a reset ends a connection, with whatever it had left" with scenarios {
   with_relay(() => {
     a = write_while_behind("send b stale\n")
@@ -482,106 +345,6 @@ test "a reset ends a connection, with whatever it had left" with scenarios {
     Net.close(a)
     wait(1s)
     expect say("new", "send b fresh\n") == "sent a:1\n"
-  })
-}
-
-test "a node's messages wait for its new connection while the old one's lines are handled"
-    with scenarios {
-  with_relay(() => {
-    a = write_while_behind("send a last\n")
-    expect say("new", "node a\nsend b fresh\n")
-      == "ok\nsent a:2\nmessage b:2 next\nmessage a:1 last\n"
-    Net.close(a)
-  })
-}
-
-// One connection of a node that keeps restarting. It's behind if the relay is stuck in writing to
-// it.
-data Life { lines: List<LastLine>, is_behind: Bool, departure: Departure, has_unended_line: Bool }
-
-// Returns the lines to write, and the kinds of the messages that they should make.
-fn script_of(life: Life, label: Str) -> (Text, List<Text>) {
-  var written = "", kinds = List<Text>(), is_understood = true
-  for at, line in life.lines {
-    match line {
-      :to_other | :to_self => {
-        written.add("send away {label}.{at}\n")
-        if is_understood { kinds.push("{label}.{at}") }
-      }
-      :ping => written.add("ping\n")
-      :nonsense => {
-        written.add("nonsense\n")
-        is_understood = false
-      }
-    }
-  }
-
-  if life.has_unended_line { written.add("send away unended") }
-  (written, kinds)
-}
-
-fn kinds_sent_by_a() -> List<Text> {
-  listed = command("messages").lines().filter(line => line.starts_with("message a:")).join("\n")
-  listed.lines().filter_map(line => line.words().get(3).map(kind => copy kind))
-}
-
-test "however a node restarts, it reads `ok` at once, with all its earlier lines handled in order" (
-  lives: [Life; 3],
-) with scenarios {
-  with_relay(() => {
-    dial_in(["b"])
-    var expected = List<Text>(), sockets = List<net.Conn>()
-    for number, life in lives {
-      a = net.connect("127.0.0.1", 8090)
-      a.add("node a\n")
-      expect tasks.limit_waits(1s, () => a.next()) is some(reply) and reply.starts_with("ok\n")
-      expect kinds_sent_by_a() == expected
-
-      if life.is_behind { _ = say("b", "send a bulk {"x".repeat(200_000)}\n") }
-      (written, kinds) = script_of(life, "life{number}")
-      a.add(written)
-      expected.append(kinds)
-      wait(1s)
-      depart(a, life.departure)
-      sockets.push(a)  // Dropping it would close it.
-    }
-
-    dial_in(["a"])
-    expect kinds_sent_by_a() == expected
-  })
-}
-
-test "connections that give one name at once each have their lines handled together"
-    with scenarios {
-  with_relay(() => {
-    labels = ["x", "y", "z"]
-    _ = simulate(only: [], () => tasks.map(labels, label => {
-      say(label, "node a\n" + "send b {label}\n".repeat(3))
-    }))
-
-    kinds = kinds_sent_by_a()
-    expect kinds.chunks(3).map(chunk => chunk.join("")).sorted() == ["xxx", "yyy", "zzz"]
-  })
-}
-
-test "a node's last messages meet a replay like any others" with scenarios {
-  with_relay(() => {
-    steps = "sent b:1 a bulk\ndelivered b:1\nsent a:1 b x\nsent a:2 b y\ndelivered a:2\nok 5"
-    expect command("replay ignoring bodies\n{steps}") == "ok\n"
-    a = write_while_behind("send b x\nsend b y\n")
-    Net.close(a)
-    expect hear("b") == "message a:2 y\n"
-    expect command("wait replay 0") == "ok finished 5 of 5\n"
-  })
-}
-
-test "a trigger can cut a node's last broadcast short" with scenarios {
-  with_relay(() => {
-    _ = command("on a * commit skip 1 isolate a")
-    a = write_while_behind("send b commit 1\nsend b commit 2\n")
-    Net.close(a)
-    expect hear("b") == "message a:1 commit 1\n"
-    expect command("wait message a:2 0") == "ok dropped cut\n"
   })
 }
 

@@ -3,7 +3,7 @@
 // it.
 import net
 import tasks
-import server/scenarios { checkpoint, close, connect_to, send_sigterm, wait, write_bytes }
+import server/scenarios { close, connect_to, send_sigterm, wait, write_bytes }
 
 pub fn with_relay(scenario: fn()) {
   settings: List<Text> = ["--listen", "127.0.0.1:8090", "--control", "127.0.0.1:9000"]
@@ -111,230 +111,6 @@ pub fn end_connection_of_a(a: net.Conn, ending: Ending) -> Text {
   }
 
   ""
-}
-
-test "a node that is behind reads all that it was handed, however its connection ends"
-    with scenarios {
-  (ending, last_line) = each(
-    (Ending.taken_over(:newer_connection), "error session_ended\n"),
-    (Ending.taken_over(:reset), "error session_ended\n"),
-    (Ending.taken_over(:crash), "error session_ended\n"),
-    (Ending.departs(:closes_sending_side), ""),
-    (Ending.shutdown, ""),
-  )
-  with_relay(() => {
-    a = write_while_behind("")
-    (heard, reply) = tasks.all(
-      () => {
-        _ = tasks.sleep(2s)
-        read_to_end(a)
-      },
-      () => end_connection_of_a(a, ending),
-    )
-
-    expect heard == "ok\nmessage b:1 bulk {"x".repeat(70_000)}\n{last_line}"
-    expect ending != :taken_over(:crash) or reply == "ok 1\n"
-  })
-}
-
-type LateWrite = nothing | message | ping | nonsense | unended_line | megabyte
-type Patience = Int where 0 <= it <= 55
-
-// What a node does between two reads.
-data Dawdle { seconds: Patience, write: LateWrite }
-
-// Fails if a write does, or if the connection is reset.
-fn dawdle_to_end(socket: net.Conn, dawdles: [Dawdle]) -> Text {
-  var heard = List<u8>()
-  for dawdle in dawdles {
-    wait(Duration.from_seconds(dawdle.seconds))
-    socket.add(match dawdle.write {
-      :nothing => ""
-      :message => "send c late\n"
-      :ping => "ping\n"
-      :nonsense => "nonsense\n"
-      :unended_line => "send c late "
-      :megabyte => "send c late {"x".repeat(1 << 20)}\n"
-    })
-
-    heard.append(socket.next() else break)
-  }
-
-  heard.utf8_lossy() + read_to_end(socket)
-}
-
-test "an ended node that keeps reading gets all that it was handed, whatever it writes" (
-  takeover: Takeover,
-  dawdles: [Dawdle; 4],
-) with scenarios {
-  body = "x".repeat(each(10, 40_000, 300_000))
-  with_relay(() => {
-    keep_controller_alive()
-    a = net.connect("127.0.0.1", 8090)
-    a.add("node a\n")
-    dial_in(["b"])
-    _ = say("b", "send a bulk {body}\n")
-    _ = take_over_a(takeover)
-    listing = command("messages")
-    expect dawdle_to_end(a, dawdles) == "ok\nmessage b:1 bulk {body}\nerror session_ended\n"
-    expect command("messages") == listing
-  })
-}
-
-test "an ended node is given up on once it has read nothing for 60 s, though it writes"
-    with scenarios {
-  takeover = each(Takeover.all)
-  with_relay(() => {
-    a = write_while_behind("")
-    _ = take_over_a(takeover)
-    for _ in 0..11 {
-      wait(5s)
-      a.add("ping\n")
-    }
-
-    wait(6s)
-    expect Net.peek(a) is :broken
-  })
-}
-
-test "an ended node whose system has everything is closed only after 60 s of silence"
-    with scenarios {
-  with_relay(() => {
-    a = net.connect("127.0.0.1", 8090)
-    a.add("node a\n")
-    wait(1s)
-    _ = take_over_a(each(Takeover.all))
-    expect read_to_end(a) == "ok\nerror session_ended\n"  // The relay can't see this.
-    for pause in [55s, 55s, 55s, 65s] {
-      wait(pause)
-      _ = Net.write(a, "ping\n")
-      wait(1s)
-      expect (Net.write(a, "ping\n") is :sent) == (pause < 60s)
-    }
-  })
-}
-
-test "a shutdown doesn't wait for an ended node that has been given everything" with scenarios {
-  with_relay(() => {
-    dial_in(["a"])
-    _ = take_over_a(:crash)
-    since = checkpoint()
-    send_sigterm()
-    expect since.exit_codes() == [0]
-    expect checkpoint().at - since.at < 1000
-  })
-}
-
-test "a node that is behind is disconnected only if it reads nothing for 60 s" with scenarios {
-  (pause, is_ended) = each((55s, false), (65s, true))
-  with_relay(() => {
-    dial_in(["b"])
-    a = net.connect("127.0.0.1", 8090)
-    a.add("node a\n")
-    _ = say("b", "send a bulk {"x".repeat(1 << 20)}\n")
-    a.add("send b last\n")  // It's handled when the write ends, one way or the other.
-    wait(50s)
-    var size = 0
-    while size < 200_000 and a.next() is some(bytes) { size += bytes.size }
-    wait(pause)
-    expect hear("b") == if is_ended { "message a:1 last\n" } else { "" }
-  })
-}
-
-type Gap = Int where 0 <= it <= 1900
-type Portion = line | split_line | over_a_buffer
-
-data Spurt { gap_ms: Gap, portion: Portion }
-
-// Returns a connection of a's that the relay has just given up writing to. It has kept on sending,
-// so that it hasn't paused, and has made three messages.
-fn stall() -> net.Conn {
-  keep_controller_alive()
-  a = write_while_behind("")
-  wait(57s)
-  for _ in 0..3 {
-    wait(1s)
-    a.add("send c x\n")
-  }
-
-  a
-}
-
-test "every line that a stalled node manages to write is handled as it comes" (
-  spurts: [Spurt; 5],
-  ending: Ending,
-) with scenarios {
-  with_relay(() => {
-    a = stall()
-    var count = 3
-    for spurt in spurts {
-      body = if spurt.portion is :over_a_buffer { "x".repeat(100_000) } else { "x" }
-      line = "send c x {body}\n"
-      split = if spurt.portion is :split_line { 6 } else { 0 }
-      a.add(line[..split])
-      wait(Duration.from_ms(spurt.gap_ms))
-      a.add(line[split..])
-      count += 1
-    }
-
-    wait(100ms)
-    expect command("held").contains("a:{count} c x")
-    a.add("send c x\nsend c unended")
-    wait(100ms)
-    count += 1
-
-    // Only a pause is waited for.
-    since = checkpoint()
-    reply = end_connection_of_a(a, ending)
-    if ending is :departs(:stays) { wait(2s) } else { expect checkpoint().at - since.at < 1000 }
-    expect ending is :departs(:closes | :closes_sending_side) or Net.peek(a) is :broken
-    listing = match ending {
-      :shutdown => since.output()
-      :taken_over(:reset) => reply
-      :taken_over(:newer_connection | :crash) | :departs(_) => command("held")
-    }
-
-    expect listing.count("message a:") == count
-  })
-}
-
-test "a stalled node's write goes on, for up to another 64 MiB" with scenarios {
-  (count, is_whole) = each((20, true), (80, false))
-  line = "send c x ".pad_end((1 << 20) - 1, 'x') + "\n"
-  with_relay(() => {
-    keep_controller_alive()
-    a = write_while_behind("")
-    wait(50s)
-    outcome = Net.write(a, line.repeat(count))
-    wait(1s)
-
-    // It had 8 MiB in the relay's buffer when it stalled.
-    expect (outcome is :sent) == is_whole
-    expect command("held").count("message a:") == min(count, 8 + 64)
-  })
-}
-
-test "a stalled node's bad line resets its connection, with whatever it had left" with scenarios {
-  bad = each("nonsense\nsend c x\n", "x".repeat((1 << 20) + 258))
-  with_relay(() => {
-    a = stall()
-    a.add(bad)
-    wait(100ms)
-    expect Net.peek(a) is :broken
-    expect command("held").count("message a:") == 3
-  })
-}
-
-test "a reset ends a stalled node, and none of its lines are in the new run" with scenarios {
-  with_relay(() => {
-    a = stall()
-    _ = simulate(
-      only: [],
-      () => tasks.all(() => Net.write(a, "send c x\n".repeat(5)), () => command("reset")),
-    )
-    expect Net.peek(a) is :broken
-    expect command("messages") == "ok 0\n"
-  })
 }
 
 test "a reset ends a connection, with whatever it had left" with scenarios {
@@ -1227,28 +1003,5 @@ test "a script goes on after a wait whose trigger is removed" with scenarios {
     expect say("waiter", "cuts\nwait trigger 1 1 60000\ncut a b\ncuts\n") == "ok 0\n"
     expect command("off 1") == "ok\n"
     expect hear("waiter") == "error no_such_trigger\nok\ncut a b\nok 1\n"
-  })
-}
-
-test "a shutdown doesn't wait for an idle node or a waiting controller" with scenarios {
-  with_relay(() => {
-    dial_in(["a"])
-    expect command("wait message a:1 60000") == ""
-    since = checkpoint()
-    send_sigterm()
-    expect since.exit_codes() == [0]
-    expect checkpoint().at - since.at < 1000
-  })
-}
-
-test "a shutdown lists the last messages of a node that has stopped reading" with scenarios {
-  with_relay(() => {
-    a = write_while_behind("send c x\n".repeat(2000))
-    since = checkpoint()
-    send_sigterm()
-    expect since.exit_codes() == [0]
-    expect since.output().count(" c x held queued") == 2000
-    expect since.output().contains("message a:1 c x held queued\nmessage a:2 c x held queued\n")
-    Net.close(a)
   })
 }

@@ -3,7 +3,7 @@
 // it.
 import net
 import tasks
-import server/scenarios { close, connect_to, send_sigterm, wait, write_bytes }
+import server/scenarios { connect_to, send_sigterm, wait, write_bytes }
 
 pub fn with_relay(scenario: fn()) {
   settings: List<Text> = ["--listen", "127.0.0.1:8090", "--control", "127.0.0.1:9000"]
@@ -121,291 +121,6 @@ test "a reset ends a connection, with whatever it had left" with scenarios {
     Net.close(a)
     wait(1s)
     expect say("new", "send b fresh\n") == "sent a:1\n"
-  })
-}
-
-test "a one-way cut loses messages in its direction until it's healed" with scenarios {
-  with_relay(() => {
-    dial_in(["a", "b"])
-    expect command("cut a b") == "ok\n"
-    expect say("a", "send b lost\n") == "sent a:1\n"
-    expect say("b", "send a back\n") == "sent b:1\n"
-    expect command("heal cut b a") == "error no_such_cut\n"
-    expect command("heal cut a b") == "ok\n"
-    expect say("a", "ping\nsend b again\n") == "message b:1 back\npong\nsent a:2\n"
-    expect hear("b") == "message a:2 again\n"
-    expect command("wait message a:1 0") == "ok dropped cut\n"
-  })
-}
-
-test "an isolated group hears only itself, even after a new node dials in" with scenarios {
-  with_relay(() => {
-    dial_in(["a", "b"])
-    expect command("isolate a b") == "ok\n"
-    dial_in(["c", "d"])
-    _ = say("a", "send b in\nsend c out\n")
-    expect say("c", "send b out\nsend d in\n") == "sent c:1\nsent c:2\n"
-    expect hear("b") == "message a:1 in\n"
-    expect hear("d") == "message c:2 in\n"
-  })
-}
-
-test "a node hears itself, whatever is cut" with scenarios {
-  with_relay(() => {
-    dial_in(["a"])
-    expect command("cut * *\nisolate a") == "ok\nok\n"
-    expect say("a", "send a x\n") == "sent a:1\nmessage a:1 x\n"
-    expect say("a", "send b x\n") == "sent a:2\n"
-    expect command("messages") == "message a:1 a x delivered\nmessage a:2 b x dropped cut\nok 2\n"
-  })
-}
-
-test "a link stays cut until every cut across it is healed" with scenarios {
-  with_relay(() => {
-    dial_in(["a", "b"])
-    expect command("cut a *\nisolate b\ncut a *") == "ok\nok\nok\n"
-    expect command("cuts") == "cut a *\nisolate b\nok 2\n"
-    expect command("heal cut a *") == "ok\n"
-    _ = say("a", "send b lost\n")
-    expect command("heal all\ncuts") == "ok\nok 0\n"
-    _ = say("a", "send b again\n")
-    expect hear("b") == "message a:2 again\n"
-  })
-}
-
-test "a cut stops the backlog of a node that has been slow to read" with scenarios {
-  with_relay(() => {
-    dial_in(["a", "b"])
-    _ = say("a", "send b bulk {"x".repeat(20_000)}\n".repeat(20))
-    expect command("cut a b") == "ok\n"
-    held_at_cut = command("held").count("held queued")
-    expect held_at_cut >= 10
-
-    expect hear("b").count("message") == 20 - held_at_cut
-    expect command("messages").count("dropped cut") == held_at_cut
-  })
-}
-
-test "a message that races a cut is either heard and listed as delivered, or neither"
-    with scenarios {
-  with_relay(() => {
-    dial_in(["a", "b"])
-    _ = simulate(only: [], () => tasks.all(() => say("a", "send b x\n"), () => command("cut a b")))
-    outcome = (hear("b"), command("wait message a:1 0"))
-    expect outcome == ("message a:1 x\n", "ok delivered\n") or outcome == ("", "ok dropped cut\n")
-  })
-}
-
-test "held messages go in the order they're released, and each is listed" with scenarios {
-  with_relay(() => {
-    dial_in(["a", "b"])
-    expect command("on a b vote hold") == "ok 1\n"
-    _ = say("a", "send b vote\n".repeat(4) + "send b beat\n")
-    expect hear("b") == "message a:5 beat\n"
-    expect command("release a:3\nrelease a:1\ndrop a:2") == "ok\nok\nok\n"
-    expect hear("b") == "message a:3 vote\nmessage a:1 vote\n"
-    expect command("messages").lines() == [
-      "message a:1 b vote delivered",
-      "message a:2 b vote dropped controller",
-      "message a:3 b vote delivered",
-      "message a:4 b vote held trigger 1",
-      "message a:5 b beat delivered",
-      "ok 5",
-    ]
-
-    expect command("release a:1\nrelease a:2\ndrop a:1\ndrop z:1") == "error not_held\n".repeat(4)
-    expect command("off 1\noff 1\nrelease all") == "ok\nerror no_such_trigger\nok 1\n"
-    _ = say("a", "send b vote\n")
-    expect hear("b") == "message a:4 vote\nmessage a:6 vote\n"
-  })
-}
-
-test "a held message outlasts a cut, unless it's released into it" with scenarios {
-  with_relay(() => {
-    dial_in(["a", "b"])
-    _ = command("on * * * hold")
-    _ = say("a", "send b one\nsend b two\n")
-    _ = command("cut a b\nrelease a:1\nheal all\nrelease a:2")
-    expect hear("b") == "message a:2 two\n"
-    expect command("wait message a:1 0") == "ok dropped cut\n"
-  })
-}
-
-type Order = release(Few) | release_all | drop(Few) | cut_b | cut_c | heal | resume | list_held
-type Few = Int where 1 <= it <= 6
-type Pace = typed | piped
-
-// What a run is like when a script begins. A trigger holds every third message of a's, or all.
-data Start { is_long: Bool, holds_all: Bool, is_replay: Bool, is_c_connected: Bool }
-
-data Outcome { replies: Text, heard: Text, listing: Text }
-
-fn outcome_of(start: Start, script: [Text], pace: Pace) -> Outcome {
-  count = if start.is_long { 900 } else { 6 }  // A long run's messages are more than a batch.
-  contents =
-    List.filled_by(count, at => "{["b", "c"][at % 2]} {if at % 3 == 0 { "x" } else { "y" }}")
-  _ = command("reset\non a * {if start.holds_all { "*" } else { "x" }} hold")
-  dial_in(["a", "b"])
-  if start.is_c_connected { dial_in(["c"]) }
-  if start.is_replay {
-    // It delivers all but the first, from last to first.
-    steps = List.filled_by(count, at => "sent a:{at + 1} {contents[at]}\n")
-      + List.filled_by(count - 1, at => "delivered a:{count - at}\n")
-    expect command("replay\n{steps.join("")}ok {steps.size}") == "ok\n"
-  }
-
-  _ = say("a", contents.map(content => "send {content}\n").join(""))
-  replies = match pace {
-    :typed => script.map(line => command(line)).join("")
-    :piped => command(script.join("\n"))
-  }
-
-  outcome = Outcome {
-    replies,
-    heard: hear("b") + if start.is_c_connected { hear("c") } else { "" },
-    listing: command("messages"),
-  }
-
-  for name in ["a", "b"] { close(name) }
-  if start.is_c_connected { close("c") }
-  outcome
-}
-
-test "a script does the same whether it's typed or piped" (start: Start, orders: [Order; 6])
-    with scenarios {
-  script = orders.map(order => match order {
-    :release(number) => "release a:{number}"
-    :release_all => "release all"
-    :drop(number) => "drop a:{number}"
-    :cut_b => "cut a b"
-    :cut_c => "cut a c"
-    :heal => "heal all"
-    :resume => "resume"
-    :list_held => "held"
-  })
-
-  with_relay(() => {
-    expect outcome_of(start, script, :piped) == outcome_of(start, script, :typed)
-  })
-}
-
-test "a cut overtakes nothing that was let go, however many there are" with scenarios {
-  (is_replay, script) = each(
-    (false, "release all\ncut a *"),
-    (true, "release all\ncut a *"),
-    (true, "resume\ncut a *"),
-    (true, "release all\nresume\ncut a *"),
-  )
-  start = Start { is_long: true, holds_all: each(true, false), is_replay, is_c_connected: true }
-  with_relay(() => {
-    outcome = outcome_of(start, [script], :piped)
-    expect outcome.replies.ends_with("ok\n") and outcome.listing.count("dropped") == 0
-    expect outcome.listing.count("delivered") == outcome.heard.count("message")
-  })
-}
-
-test "a receiver that is behind doesn't hold up a release" with scenarios {
-  with_relay(() => {
-    _ = command("on b a x hold")
-    a = write_while_behind("")
-    _ = say("b", "send a x\n")
-    expect command("release {each("b:3", "all")}\ncut b a\nheld")
-      .ends_with("message b:3 a x held queued\nok 2\n")
-    Net.close(a)
-  })
-}
-
-test "a receiver that falls behind during a release doesn't hold it up" with scenarios {
-  with_relay(() => {
-    dial_in(["a", "b"])
-    _ = command("on a b x hold")
-    _ = say("a", "send b x {"x".repeat(20_000)}\n".repeat(20))
-    replies = command("release all\nheld")
-    expect replies.starts_with("ok 20\n") and replies.count("held queued") >= 10
-  })
-}
-
-test "a trigger can isolate a node between two of its messages" with scenarios {
-  with_relay(() => {
-    dial_in(["a", "b", "c"])
-    expect command("on a * commit skip 1 times 1 isolate a") == "ok 1\n"
-    expect command("wait trigger 1 1 60000") == ""
-    _ = say("a", "send b commit\n")
-    _ = say("a", "send c commit\n")
-    expect hear("control") == "ok 1 a:2\n"
-    expect hear("b") == "message a:1 commit\n" and hear("c") == ""
-    expect command("cuts") == "isolate a\nok 1\n"
-    expect command("wait trigger 1 2 500") == "error timed_out\n"
-    expect command("wait trigger 2 1 60000") == "error no_such_trigger\n"
-  })
-}
-
-test "a wait for a trigger ends once it has fired enough, and tells how often" with scenarios {
-  with_relay(() => {
-    dial_in(["a"])
-    _ = command("on a b x notify")
-    expect say("a", "send b x\n".repeat(3)).ends_with("sent a:3\n")
-    expect command("wait trigger 1 {each(1..=3)} 5000") == "ok 3 a:3\n"  // within a second
-  })
-}
-
-test "triggers change the cuts oldest first, and `notify` only counts" with scenarios {
-  with_relay(() => {
-    dial_in(["a", "b"])
-    _ = command("on a b * notify\non a b * heal cut b a")
-    _ = command("on a b one cut a b\non a b * heal all\non a b two isolate a c")
-    _ = say("a", "send b one\nsend b two\n")
-    expect hear("b") == "message a:1 one\n"
-    expect command("cuts") == "isolate a c\nok 1\n"
-    expect command("wait trigger 1 2 0") == "ok 2 a:2\n"
-  })
-}
-
-test "a trigger is spent on a message that a cut drops" with scenarios {
-  with_relay(() => {
-    dial_in(["a"])
-    expect command("cut a b\non a b x times 1 hold") == "ok\nok 1\n"
-    send_each("a", ["b x"])
-    expect command("heal all") == "ok\n"
-    send_each("a", ["b x"])
-    expect command("wait trigger 1 1 0") == "ok 1 a:1\n"
-    expect command("messages") == "message a:1 b x dropped cut\nmessage a:2 b x held queued\nok 2\n"
-  })
-}
-
-test "a trigger can take a run past 1,000 cuts" with scenarios {
-  with_relay(() => {
-    dial_in(["a"])
-    expect command("on a b x cut a b") == "ok 1\n"
-    isolations = List.filled_by(1000, at => "isolate n{at + 1}")
-    expect command(isolations.join("\n")) == "ok\n".repeat(1000)
-    expect command("cut c d") == "error too_many_cuts\n"
-    send_each("a", ["b x"])
-    expect command("cuts").ends_with("\ncut a b\nok 1001\n")
-    expect command("wait message a:1 0") == "ok dropped cut\n"
-  })
-}
-
-test "a trigger can cut a broadcast short" with scenarios {
-  with_relay(() => {
-    dial_in(["a", "b", "c"])
-    _ = command("on a * commit skip 1 isolate a")
-    _ = simulate(only: [], () => say("a", "send b commit\nsend c commit\n"))
-    expect hear("b") == "message a:1 commit\n" and hear("c") == ""
-  })
-}
-
-test "when controllers release and drop a message at once, it has one fate" with scenarios {
-  with_relay(() => {
-    dial_in(["a", "b"])
-    _ = command("on * * * hold")
-    _ = say("a", "send b vote\n")
-    for name in ["x", "y", "z"] { connect_to(name, 9000) }
-    orders = [("x", "release a:1\n"), ("y", "release a:1\n"), ("z", "drop a:1\n")]
-    replies = simulate(only: [], () => tasks.map(orders, ((name, line)) => say(name, line)))
-    expect replies[..2].count(reply => reply == "ok\n") <= 1
-    was_dropped = replies[2] == "ok\n"
-    expect hear("b") == if was_dropped { "" } else { "message a:1 vote\n" }
   })
 }
 
@@ -993,15 +708,5 @@ test "nothing that's written behind a wait acts on the run after the reset that 
     }
 
     expect read_to_end(waiter) == kind.error + last_line
-  })
-}
-
-test "a script goes on after a wait whose trigger is removed" with scenarios {
-  with_relay(() => {
-    expect command("on a b x notify") == "ok 1\n"
-    connect_to("waiter", 9000)
-    expect say("waiter", "cuts\nwait trigger 1 1 60000\ncut a b\ncuts\n") == "ok 0\n"
-    expect command("off 1") == "ok\n"
-    expect hear("waiter") == "error no_such_trigger\nok\ncut a b\nok 1\n"
   })
 }

@@ -99,11 +99,11 @@ pub fn take_over_a(takeover: Takeover) -> Text {
   reply
 }
 
-pub type Ending = departs(Departure) | taken_over(Takeover) | shutdown
+pub type EndCause = departs(Departure) | taken_over(Takeover) | shutdown
 
 // Returns a takeover's reply, and otherwise nothing.
-pub fn end_connection_of_a(a: net.Conn, ending: Ending) -> Text {
-  match ending {
+pub fn end_connection_of_a(a: net.Conn, cause: EndCause) -> Text {
+  match cause {
     :departs(departure) => depart(a, departure)
     :taken_over(takeover) => return take_over_a(takeover)
     :shutdown => send_sigterm()

@@ -3,18 +3,18 @@ import net
 import tasks
 import server/scenarios { wait }
 import ../main {
-  Ending, Takeover, command, dial_in, end_connection_of_a, keep_controller_alive, read_to_end, say,
-  take_over_a, with_relay, write_while_behind,
+  EndCause, Takeover, command, dial_in, end_connection_of_a, keep_controller_alive, read_to_end,
+  say, take_over_a, with_relay, write_while_behind,
 }
 
 test "a node that is behind reads all that it was handed, however its connection ends"
     with scenarios {
-  (ending, last_line) = each(
-    (Ending.taken_over(:newer_connection), "error session_ended\n"),
-    (Ending.taken_over(:reset), "error session_ended\n"),
-    (Ending.taken_over(:crash), "error session_ended\n"),
-    (Ending.departs(:closes_sending_side), ""),
-    (Ending.shutdown, ""),
+  (cause, last_line) = each(
+    (EndCause.taken_over(:newer_connection), "error session_ended\n"),
+    (EndCause.taken_over(:reset), "error session_ended\n"),
+    (EndCause.taken_over(:crash), "error session_ended\n"),
+    (EndCause.departs(:closes_sending_side), ""),
+    (EndCause.shutdown, ""),
   )
   with_relay(() => {
     a = write_while_behind("")
@@ -23,11 +23,11 @@ test "a node that is behind reads all that it was handed, however its connection
         _ = tasks.sleep(2s)
         read_to_end(a)
       },
-      () => end_connection_of_a(a, ending),
+      () => end_connection_of_a(a, cause),
     )
 
     expect heard == "ok\nmessage b:1 bulk {"x".repeat(70_000)}\n{last_line}"
-    expect ending != :taken_over(:crash) or reply == "ok 1\n"
+    expect cause != :taken_over(:crash) or reply == "ok 1\n"
   })
 }
 

@@ -3,7 +3,7 @@ import net
 import tasks
 import server/scenarios { checkpoint, wait }
 import ../main {
-  Ending, command, dial_in, end_connection_of_a, hear, keep_controller_alive, say, with_relay,
+  EndCause, command, dial_in, end_connection_of_a, hear, keep_controller_alive, say, with_relay,
   write_while_behind,
 }
 
@@ -44,7 +44,7 @@ data Spurt { gap_ms: Gap, portion: Portion }
 
 test "every line that a stalled node manages to write is handled as it comes" (
   spurts: [Spurt; 5],
-  ending: Ending,
+  cause: EndCause,
 ) with scenarios {
   with_relay(() => {
     a = stall()
@@ -67,10 +67,10 @@ test "every line that a stalled node manages to write is handled as it comes" (
 
     // Only a pause is waited for.
     since = checkpoint()
-    reply = end_connection_of_a(a, ending)
-    if ending is :departs(:stays) { wait(2s) } else { expect checkpoint().at - since.at < 1000 }
-    expect ending is :departs(:closes | :closes_sending_side) or Net.peek(a) is :broken
-    listing = match ending {
+    reply = end_connection_of_a(a, cause)
+    if cause is :departs(:stays) { wait(2s) } else { expect checkpoint().at - since.at < 1000 }
+    expect cause is :departs(:closes | :closes_sending_side) or Net.peek(a) is :broken
+    listing = match cause {
       :shutdown => since.output()
       :taken_over(:reset) => reply
       :taken_over(:newer_connection | :crash) | :departs(_) => command("held")

@@ -9,13 +9,7 @@ import sys
 import time
 
 sys.path.insert(0, str(pathlib.Path(__file__).parent.parent / "test"))
-from harness import node, run
-
-
-def hold_messages_and_terminate(relay, thousands):
-    node("a").flood("send b x\n" * 1000, thousands)
-    relay.terminate()
-    return [f"message a:{number + 1} b x held queued\n" for number in range(1000 * thousands)]
+from harness import hold_messages_and_terminate, run
 
 
 def each_read_gives_the_reader_another_minute(relay):

@@ -1,9 +1,19 @@
 #!/usr/bin/env python3
 """Crashes nodes on real sockets, while they are behind, still writing or dialing in again."""
-import contextlib
 import time
 
-from harness import CONTROL_PORT, NODE_PORT, Client, background, node, run, within
+from harness import (
+    CONTROL_PORT,
+    NODE_PORT,
+    Client,
+    fill_memory,
+    node,
+    run,
+    send_bulk,
+    slow_down,
+    within,
+    writing_until_closed,
+)
 
 
 def a_name_that_is_only_crashed_takes_no_place(control):
@@ -44,20 +54,14 @@ def lines_that_had_arrived_are_listed_by_the_reply(control):
 
 
 def a_node_that_never_stops_writing_is_silent_after_the_reply(control):
-    def write_until_closed():
-        with contextlib.suppress(OSError):
-            while not is_over:
-                b.write("send b x\n" + "ping\n" * 1000)
-
-    b, is_over = node("b"), False
+    b = node("b")
     control.ask("on b b x notify")
-    with background(write_until_closed), background(b.read_to_end):
+    with writing_until_closed(b, "send b x\n"):
         assert control.ask("wait trigger 1 10 20000")[0].startswith("ok ")
         [reply] = control.ask("crash b")
         listing = control.ask("messages")
         time.sleep(0.2)
         assert control.ask("messages") == listing
-        is_over = True
     assert reply == f"ok {sum(line.endswith('dropped controller') for line in listing)}"
     assert control.ask("held") == ["ok 0"]
 
@@ -67,10 +71,10 @@ COUNT = 300_000
 
 def begin_a_long_crash(control):
     """Returns the controller that is waiting for its reply, and the connection that it ends."""
-    control.flood("".join(f"isolate spare{index}\n" for index in range(200)), 1)  # to slow it down
+    slow_down(control, 200)
     control.ask("on b c x notify")
     crasher, b = Client(CONTROL_PORT), node("b")
-    node("a").flood(f"send b bulk {'x' * (1 << 20)}\n", 50)  # The relay is stuck until b reads.
+    send_bulk(node("a"), "b")
     b.write("send c x\n" * COUNT + "send b timer\n")
     b.wait_until_transmitted()
     crasher.write("crash b\n")
@@ -125,11 +129,7 @@ def a_shutdown_during_a_crash_lists_every_connections_lines(relay):
 
 def a_run_that_fills_the_memory_can_still_be_crashed(control):
     a, name = node("a" * 64), "b" * 64
-    while (reply := a.flood(f"send {name} x\n" * 1000, 1)).startswith("sent"):
-        pass
-    assert reply == "error run_is_full"
-    count = len(control.ask("held")) - 1
-    assert 10_000 < count < 1_000_000
+    count = fill_memory(control, a, f"send {name} x\n")
     assert control.ask(f"crash {name}") == [f"ok {count}"]
 
 

@@ -10,6 +10,7 @@ import time
 
 NODE_PORT = int(os.environ["PORT"])
 CONTROL_PORT = NODE_PORT + 1
+LARGEST_BODY = "x" * (1 << 20)
 
 
 class Client:
@@ -67,10 +68,16 @@ def background(work):
     thread.join()
 
 
-def within(seconds, work):
+def timed(work):
+    """Returns how many seconds the work took, and its result."""
     started = time.monotonic()
     result = work()
-    assert time.monotonic() - started < seconds
+    return time.monotonic() - started, result
+
+
+def within(limit, work):
+    seconds, result = timed(work)
+    assert seconds < limit, seconds
     return result
 
 
@@ -78,6 +85,49 @@ def node(name):
     client = Client(NODE_PORT)
     assert client.ask(f"node {name}") == ["ok"]
     return client
+
+
+def send_bulk(sender, receiver_name):
+    """Sends 50 messages that are more than a socket holds, so the relay is stuck until they're read."""
+    sender.flood(f"send {receiver_name} bulk {LARGEST_BODY}\n", 50)
+
+
+def slow_down(control, cut_count):
+    """Makes cuts that stop nothing, but that each message has to be checked against."""
+    control.flood("".join(f"isolate spare{index}\n" for index in range(cut_count)), 1)
+
+
+@contextlib.contextmanager
+def writing_until_closed(client, line):
+    """Has a node write a line over and over, among many pings, and read all that it's sent."""
+    is_over = threading.Event()
+
+    def write():
+        with contextlib.suppress(OSError):
+            while not is_over.is_set():
+                client.write(line + "ping\n" * 1000)
+
+    with background(write), background(client.read_to_end):
+        yield
+        is_over.set()
+
+
+def fill_memory(control, sender, line):
+    """Sends a message that stays held until the run is full, and returns how many were taken."""
+    while (reply := sender.flood(line * 1000, 1)).startswith("sent"):
+        pass
+    assert reply == "error run_is_full"
+    count = len(control.ask("held")) - 1
+    assert 10_000 < count < 1_000_000
+    return count
+
+
+def hold_messages_and_terminate(relay, thousands):
+    """Returns the lines that the relay should print."""
+    count = 1000 * thousands
+    assert node("a").flood("send b x\n" * 1000, thousands) == f"sent a:{count}"
+    relay.terminate()
+    return [f"message a:{number} b x held queued\n" for number in range(1, count + 1)]
 
 
 def a_shutdown_prints_what_is_held(relay):
@@ -97,10 +147,9 @@ def run(checks, shut_down=a_shutdown_prints_what_is_held, exit_code=0, stderr=No
             assert relay.stdout.readline().startswith("listening")
         control = Client(CONTROL_PORT)
         for check in checks:
-            started = time.monotonic()
-            check(control)
+            seconds, _ = timed(lambda: check(control))
             control.ask("reset")
-            print(f"{check.__name__}: {time.monotonic() - started:.1f} s", flush=True)
+            print(f"{check.__name__}: {seconds:.1f} s", flush=True)
 
         shut_down(relay)
         assert relay.returncode == exit_code

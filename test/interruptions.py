@@ -2,7 +2,7 @@
 """Interrupts the built relay's long jobs, which take no time in a simulation."""
 import itertools
 
-from harness import CONTROL_PORT, NODE_PORT, Client, background, node, run
+from harness import CONTROL_PORT, NODE_PORT, Client, background, node, run, send_bulk, slow_down
 
 
 def a_release_goes_on_past_a_message_that_another_controller_drops(control):
@@ -35,8 +35,7 @@ def a_release_that_a_reset_overtakes_frees_nothing_in_the_new_run(control):
 
 def a_controller_is_answered_while_a_cut_drops_a_backlog(control):
     node("a").flood("send b x\n" * 1000, 100)
-    for index in range(999):  # Each message is checked against all of these.
-        control.ask(f"isolate spare{index}")
+    slow_down(control, 999)
     control.ask("cut a b")
     control.write("wait message a:1 60000\nwait message a:100000 0\n")
     _b = node("b")
@@ -51,7 +50,7 @@ def a_controller_is_answered_during_a_backlog_whatever_becomes_of_it(control):
         ends.ask("send b first", "sent")
         a.flood("send b x\n" * count, 1)
         ends.ask("send b last", "sent")
-        control.flood("".join(f"isolate spare{index}\n" for index in range(998)), 1)
+        slow_down(control, 998)
         control.ask("cut ends b")
         if fate == "cut":
             control.ask("cut a b")
@@ -72,7 +71,7 @@ def a_controller_is_answered_during_a_backlog_whatever_becomes_of_it(control):
 
 def a_shutdown_handles_more_lines_than_it_has_time_to_answer(relay):
     a, b, count = node("a"), node("b"), 900_000
-    b.flood(f"send a bulk {'x' * (1 << 20)}\n", 50)  # The relay is stuck until a reads.
+    send_bulk(b, "a")
     a.write("send c x\n" * count)
     a.wait_until_transmitted()
     with background(a.read_to_end):

@@ -3,7 +3,7 @@
 import random
 import time
 
-from harness import node, run
+from harness import node, run, send_bulk, slow_down, within
 
 
 def pipe(control, commands, reply_count):
@@ -86,7 +86,7 @@ def a_receiver_that_has_caught_up_is_idle_again(control):
     a, b = node("a"), node("b")
     control.ask("on a b x hold")
     a.ask("send b x", "sent")
-    a.flood(f"send b bulk {'x' * (1 << 20)}\n", 50)
+    send_bulk(a, "b")
     for _ in range(50):  # It reads slowly, so that even the last write has to wait.
         time.sleep(0.01)
         assert b.read().endswith("x")
@@ -96,12 +96,10 @@ def a_receiver_that_has_caught_up_is_idle_again(control):
 
 def a_release_does_not_wait_for_a_receiver_that_stops_reading(control):
     _b = node("b")
-    control.ask("on a b x hold")
-    node("a").flood(f"send b x {'x' * (1 << 20)}\n", 50)
-    started = time.monotonic()
-    assert pipe(control, ["release all", "cut a b"], 2) == ["ok 50", "ok"]
-    assert time.monotonic() - started < 10
-    assert control.ask("held")[-2] == "message a:50 b x held queued"
+    control.ask("on a b bulk hold")
+    send_bulk(node("a"), "b")
+    assert within(10, lambda: pipe(control, ["release all", "cut a b"], 2)) == ["ok 50", "ok"]
+    assert control.ask("held")[-2] == "message a:50 b bulk held queued"
 
 
 def a_release_does_not_wait_behind_a_backlog(control):
@@ -109,7 +107,7 @@ def a_release_does_not_wait_behind_a_backlog(control):
     a.flood("send b x\n" * 1000, 100)
     control.ask("on other b x hold")
     other.ask("send b x", "sent")
-    control.flood("".join(f"isolate spare{index}\n" for index in range(999)), 1)  # to slow it down
+    slow_down(control, 999)
     control.ask("cut a b")
     control.write("wait message a:1000 60000\nrelease other:1\nwait message a:100000 0\n")
     _b = node("b")

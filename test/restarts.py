@@ -1,9 +1,20 @@
 #!/usr/bin/env python3
 """Restarts nodes on real sockets, while the built relay is still busy with their last lines."""
-import contextlib
 import time
 
-from harness import CONTROL_PORT, NODE_PORT, Client, background, node, run
+from harness import (
+    CONTROL_PORT,
+    LARGEST_BODY,
+    NODE_PORT,
+    Client,
+    node,
+    run,
+    send_bulk,
+    slow_down,
+    timed,
+    within,
+    writing_until_closed,
+)
 
 
 def sends(first, last):
@@ -56,7 +67,7 @@ def an_older_connection_that_is_still_open_is_ended(_control):
 def behind_with(count):
     """Returns a connection of a's that has stopped reading, and has this many lines unhandled."""
     a = node("a")
-    node("bulk").flood(f"send a bulk {'x' * (1 << 20)}\n", 50)
+    send_bulk(node("bulk"), "a")
     a.write("send c x\n" * count)
     a.wait_until_transmitted()
     return a
@@ -64,7 +75,7 @@ def behind_with(count):
 
 def dial_in_during_a_long_handover(control, count):
     """Returns the older connection and the waiting one, which has written a line of its own."""
-    control.flood("".join(f"isolate spare{index}\n" for index in range(200)), 1)  # to slow it down
+    slow_down(control, 200)
     control.ask("on a c x notify")
     older, waiting = behind_with(count), Client(NODE_PORT)
     waiting.write("node a\nsend c waiting\n")
@@ -74,32 +85,23 @@ def dial_in_during_a_long_handover(control, count):
 
 def one_that_has_stopped_reading_delays_nobody_and_is_told_in_the_end(control):
     older = behind_with(1000)
-    started = time.monotonic()
-    a = node("a")
-    assert time.monotonic() - started < 10
+    a = within(10, lambda: node("a"))
     assert control.ask("clock a:1000")[0].startswith("ok a:1000 ")
 
     *heard, goodbye = older.file.read().splitlines()
     assert goodbye == "error session_ended"
-    body = "x" * (1 << 20)
-    assert heard + a.ping() == [f"message bulk:{number} bulk {body}" for number in range(1, 51)]
+    assert heard + a.ping() == [f"message bulk:{n} bulk {LARGEST_BODY}" for n in range(1, 51)]
 
 
 def one_that_never_stops_writing_is_ended_too(control):
-    def write_until_closed():
-        with contextlib.suppress(OSError):
-            while not is_over:
-                older.write("send c x\n" + "ping\n" * 1000)
-
-    older, is_over = node("a"), False
+    older = node("a")
     control.ask("on a c x notify")
-    with background(write_until_closed), background(older.read_to_end):
+    with writing_until_closed(older, "send c x\n"):
         assert control.ask("wait trigger 1 10 20000")[0].startswith("ok ")
         a = node("a")
         count = int(control.ask("wait trigger 1 1 0")[0].split()[1])
         time.sleep(0.2)
         assert a.ask("send c y", "sent") == [f"sent a:{count + 1}"]
-        is_over = True
 
 
 def others_are_served_during_a_handover_and_a_reset_ends_it(control):
@@ -119,9 +121,7 @@ def another_node_dials_in_at_once_while_many_connections_wait(control):
         _older = behind_with(900_000)
         for _ in range(50):
             Client(NODE_PORT).leave("node a\nsend c waiting\n")
-        started = time.monotonic()
-        node("d")
-        return time.monotonic() - started
+        return timed(lambda: node("d"))[0]
 
     times = sorted(time_to_dial_in() for _ in range(5))
     assert times[2] < 0.1, times  # It takes a few ms, but a busy machine may stall a try.

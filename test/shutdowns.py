@@ -3,37 +3,29 @@
 import subprocess
 import time
 
-from harness import node, run
-
-COUNT = 20_000
-HELD = [f"message a:{number} b x held queued\n" for number in range(1, COUNT + 1)]
-
-
-def hold_messages_and_terminate(relay):
-    assert node("a").flood("send b x\n", COUNT) == f"sent a:{COUNT}"
-    relay.terminate()
+from harness import hold_messages_and_terminate, run
 
 
 def output_that_is_read_late_has_every_message(relay):
-    hold_messages_and_terminate(relay)
+    held = hold_messages_and_terminate(relay, 20)
     time.sleep(7)
-    assert relay.stdout.readlines() == HELD
+    assert relay.stdout.readlines() == held
     relay.wait(timeout=10)
 
 
 def so_does_output_that_is_read_at_a_thousand_lines_a_second(relay):
-    hold_messages_and_terminate(relay)
+    held = hold_messages_and_terminate(relay, 20)
     printed = []
     for line in relay.stdout:
         printed.append(line)
         time.sleep(0.001)
-    assert printed == HELD
+    assert printed == held
     relay.wait(timeout=10)
 
 
 def output_that_is_closed_is_reported(relay):
-    hold_messages_and_terminate(relay)
-    assert relay.stdout.readline() == HELD[0]
+    held = hold_messages_and_terminate(relay, 20)
+    assert relay.stdout.readline() == held[0]
     relay.stdout.close()
     relay.wait(timeout=10)
     assert "gave up printing the held messages" in relay.stderr.read()

@@ -6,7 +6,18 @@ import socket
 import struct
 import time
 
-from harness import CONTROL_PORT, NODE_PORT, Client, background, node, run
+from harness import (
+    CONTROL_PORT,
+    LARGEST_BODY,
+    NODE_PORT,
+    Client,
+    background,
+    fill_memory,
+    node,
+    run,
+    send_bulk,
+    within,
+)
 
 
 def a_trigger_cuts_a_broadcast_short(control):
@@ -36,7 +47,7 @@ def nothing_new_arrives_during_a_cut(control):
 
 
 def the_largest_messages_fill_the_run(control):
-    name, body = "n" * 64, "x" * (1 << 20)
+    name, body = "n" * 64, LARGEST_BODY
     a = node(name)
     line = f"send {name} {name} {body}\n"
     a.write(line * 4)  # without reading, while the relay is writing these back
@@ -106,9 +117,7 @@ def a_body_keeps_its_spaces(_control):
 def a_wait_for_a_trigger_that_has_fired_more_often_ends_at_once(control):
     control.ask("on a b x notify")
     assert node("a").flood("send b x\n", 3) == "sent a:3"
-    started = time.monotonic()
-    assert control.ask("wait trigger 1 2 5000") == ["ok 3 a:3"]
-    assert time.monotonic() - started < 4
+    assert within(4, lambda: control.ask("wait trigger 1 2 5000")) == ["ok 3 a:3"]
 
 
 BROADCAST = "send b commit 7\nsend c commit 7\nsend d commit 7\n"
@@ -210,10 +219,10 @@ def however_nodes_leave_their_messages_are_listed(control):
 
 
 def a_node_that_is_behind_leaves_the_largest_messages(control):
-    body = "x" * (1 << 20)
+    body = LARGEST_BODY
     a, b = node("a"), node("b")
     control.ask("on a away beat notify")
-    b.flood(f"send a bulk {body}\n", 50)  # a reads none of it, so the relay gets stuck in writing.
+    send_bulk(b, "a")
     a.write(f"send b bulk {body}\n" * 7 + "send away beat\n" * 70_000)  # just over 8 MiB
     a.wait_until_transmitted()
     a.leave("")
@@ -224,11 +233,7 @@ def a_node_that_is_behind_leaves_the_largest_messages(control):
 def a_run_that_fills_the_memory_can_still_be_delivered_and_listed(control):
     a, b = node("a"), node("b")
     control.ask("on a b * hold")
-    while (reply := a.flood("send b beat\n" * 1000, 1)).startswith("sent"):
-        pass
-    assert reply == "error run_is_full"
-    count = len(control.ask("held")) - 1
-    assert 10_000 < count < 1_000_000
+    count = fill_memory(control, a, "send b beat\n")
     assert control.ask("release all") == [f"ok {count}"]
     assert len(b.ping()) == count
     assert control.ask(f"history a:{count}")[-1] == f"ok {count}"

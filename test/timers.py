@@ -4,7 +4,7 @@ import random
 import select
 import time
 
-from harness import node, run
+from harness import node, run, timed
 
 HISTORY = """\
 sent a:1 b beat 1
@@ -108,19 +108,20 @@ def a_million_messages_kept_back_slow_nothing(control):
     for number in range(1, rounds + 1):
         steps += [f"sent a:{number} b write", f"delivered a:{number}"]
 
-    def time_with(kept_back):
-        control.ask("reset")
-        a, b = node("a"), node("b")
-        replay(control, "timed beat passing gossip", numbered(steps))
-        a.flood("send b beat\n" * 1000, kept_back // 1000)
-        started = time.monotonic()
+    def exchange_messages(a, b):
         for _ in range(rounds):
             for kind in ("gossip", "write"):
                 message_id = a.ask(f"send b {kind}", "sent")[0].split()[1]
                 assert b.read() == f"message {message_id} {kind}"
             assert control.ask(f"counterpart a:{rounds + 1}") == ["error no_such_message"]
         assert control.ask("wait replay 0") == [f"ok finished {2 * rounds} of {2 * rounds}"]
-        return time.monotonic() - started
+
+    def time_with(kept_back):
+        control.ask("reset")
+        a, b = node("a"), node("b")
+        replay(control, "timed beat passing gossip", numbered(steps))
+        a.flood("send b beat\n" * 1000, kept_back // 1000)
+        return timed(lambda: exchange_messages(a, b))[0]
 
     # A search through them for each message would take several times the limit.
     without, behind = time_with(1000), time_with(1_000_000 - 2 * rounds)

@@ -26,7 +26,7 @@ def a_burst_of_small_messages_is_listed(control):
     assert control.ask("messages")[-1] == "ok 990000"
 
 
-def a_burst_of_large_ones_is_too(control):
+def a_burst_of_large_messages_is_listed(control):
     control.ask("on a b x notify")
     a = node("a")
     node("c").flood(f"send a x {BODY}\n", 2)
@@ -35,7 +35,7 @@ def a_burst_of_large_ones_is_too(control):
     assert control.ask("messages")[-1] == "ok 22"
 
 
-def a_write_fails_once_it_passes_the_limit(control):
+def a_stalled_nodes_write_fails_once_it_passes_the_limit(control):
     control.ask("held")  # A controller has to speak within its first minute.
     a = node("a")
     node("c").flood(f"send a x {BODY}\n", 10)
@@ -49,6 +49,6 @@ def a_write_fails_once_it_passes_the_limit(control):
 
 run([
     a_burst_of_small_messages_is_listed,
-    a_burst_of_large_ones_is_too,
-    a_write_fails_once_it_passes_the_limit,
+    a_burst_of_large_messages_is_listed,
+    a_stalled_nodes_write_fails_once_it_passes_the_limit,
 ])

@@ -25,7 +25,7 @@ def a_name_that_is_only_crashed_takes_no_place(control):
     assert [each.ping() for each in nodes[1:]] == [[]] * 127
 
 
-def a_node_that_has_stopped_reading_gets_just_what_was_delivered(control):
+def a_crashed_node_that_has_stopped_reading_gets_just_what_was_delivered(control):
     a, b, body = node("a"), node("b"), "x" * 1_000_000
     a.flood(f"send b x {body}\n", 100)
     [reply] = within(2, lambda: control.ask("crash b"))
@@ -41,7 +41,7 @@ def a_node_that_has_stopped_reading_gets_just_what_was_delivered(control):
     ]
 
 
-def lines_that_had_arrived_are_listed_by_the_reply(control):
+def lines_that_had_arrived_are_listed_once_a_crash_replies(control):
     for turn in range(100):
         control.ask("reset")
         b = node("b")
@@ -53,7 +53,7 @@ def lines_that_had_arrived_are_listed_by_the_reply(control):
         assert control.ask("messages")[-1] == "ok 200"
 
 
-def a_node_that_never_stops_writing_is_silent_after_the_reply(control):
+def a_node_that_never_stops_writing_is_silent_once_a_crash_replies(control):
     b = node("b")
     control.ask("on b b x notify")
     with writing_until_closed(b, "send b x\n"):
@@ -135,9 +135,9 @@ def a_run_that_fills_the_memory_can_still_be_crashed(control):
 
 run([
     a_name_that_is_only_crashed_takes_no_place,
-    a_node_that_has_stopped_reading_gets_just_what_was_delivered,
-    lines_that_had_arrived_are_listed_by_the_reply,
-    a_node_that_never_stops_writing_is_silent_after_the_reply,
+    a_crashed_node_that_has_stopped_reading_gets_just_what_was_delivered,
+    lines_that_had_arrived_are_listed_once_a_crash_replies,
+    a_node_that_never_stops_writing_is_silent_once_a_crash_replies,
     a_node_that_dials_in_during_a_crash_stays_and_gets_nothing_old,
     a_second_crash_waits_for_the_same_lines,
     a_crash_that_a_reset_overtakes_leaves_the_new_run_alone,

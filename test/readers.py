@@ -44,11 +44,11 @@ def a_crashed_node_that_writes_reads_all_that_it_was_handed(control):
     crash_b_and_hear_what_was_delivered(control, "x" * 100)
 
 
-def so_does_one_that_had_messages_queued(control):
+def a_crashed_node_with_messages_queued_reads_all_that_it_was_handed(control):
     crash_b_and_hear_what_was_delivered(control, "x" * 1000)
 
 
-def so_does_one_that_a_newer_connection_ends(control):
+def a_node_that_a_newer_connection_ends_reads_all_that_it_was_handed(control):
     body = "x" * 100
     _a, b = behind_by(2000, body)
     newer = within(2, lambda: node("b"))
@@ -57,7 +57,7 @@ def so_does_one_that_a_newer_connection_ends(control):
     assert control.ask("messages")[-1] == "ok 2000"
 
 
-def so_does_one_that_a_reset_ends(control):
+def a_node_that_a_reset_ends_reads_all_that_it_was_handed(control):
     body = "x" * 100
     _a, b = behind_by(2000, body)
     dropped = len(within(2, lambda: control.ask("reset"))) - 1
@@ -65,7 +65,7 @@ def so_does_one_that_a_reset_ends(control):
     assert control.ask("messages") == ["ok 0"]
 
 
-def so_does_one_that_reads_steadily_and_answers_each(control):
+def a_crashed_node_that_answers_each_message_reads_all_that_it_was_handed(control):
     body, heard = "x" * 100, []
     _a, b = behind_by(2000, body)
     [reply] = control.ask("crash b")
@@ -78,7 +78,7 @@ def so_does_one_that_reads_steadily_and_answers_each(control):
     assert control.ask("messages")[-1] == "ok 2000"
 
 
-def so_does_one_that_closes_its_sending_side(control):
+def a_crashed_node_that_closes_its_sending_side_reads_all_that_it_was_handed(control):
     body = "x" * 100
     _a, b = behind_by(2000, body)
     [reply] = control.ask("crash b")
@@ -88,7 +88,7 @@ def so_does_one_that_closes_its_sending_side(control):
     assert b.file.read().splitlines() == [*messages(1, delivered, body), GOODBYE]
 
 
-def so_does_one_that_its_own_line_ends(control):
+def a_node_that_its_own_line_ends_reads_all_that_it_was_handed(control):
     body = "x" * 100
     for line, error in [("nonsense", "error bad_line"), ("x" * (2 << 20), "error line_too_long")]:
         control.ask("reset")
@@ -138,12 +138,12 @@ def later_messages_overtake_no_line_behind_a_ping(control):
 resource.setrlimit(resource.RLIMIT_NOFILE, (1024, 1024))
 run([
     a_crashed_node_that_writes_reads_all_that_it_was_handed,
-    so_does_one_that_had_messages_queued,
-    so_does_one_that_a_newer_connection_ends,
-    so_does_one_that_a_reset_ends,
-    so_does_one_that_reads_steadily_and_answers_each,
-    so_does_one_that_closes_its_sending_side,
-    so_does_one_that_its_own_line_ends,
+    a_crashed_node_with_messages_queued_reads_all_that_it_was_handed,
+    a_node_that_a_newer_connection_ends_reads_all_that_it_was_handed,
+    a_node_that_a_reset_ends_reads_all_that_it_was_handed,
+    a_crashed_node_that_answers_each_message_reads_all_that_it_was_handed,
+    a_crashed_node_that_closes_its_sending_side_reads_all_that_it_was_handed,
+    a_node_that_its_own_line_ends_reads_all_that_it_was_handed,
     ended_connections_that_stay_open_leave_room_for_the_next_run,
     a_ping_waits_only_for_the_messages_that_were_ready,
     later_messages_overtake_no_line_behind_a_ping,

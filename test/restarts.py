@@ -83,7 +83,7 @@ def dial_in_during_a_long_handover(control, count):
     return older, waiting
 
 
-def one_that_has_stopped_reading_delays_nobody_and_is_told_in_the_end(control):
+def an_older_connection_that_has_stopped_reading_delays_nobody_and_is_told_in_the_end(control):
     older = behind_with(1000)
     a = within(10, lambda: node("a"))
     assert control.ask("clock a:1000")[0].startswith("ok a:1000 ")
@@ -93,7 +93,7 @@ def one_that_has_stopped_reading_delays_nobody_and_is_told_in_the_end(control):
     assert heard + a.ping() == [f"message bulk:{n} bulk {LARGEST_BODY}" for n in range(1, 51)]
 
 
-def one_that_never_stops_writing_is_ended_too(control):
+def an_older_connection_that_never_stops_writing_is_ended(control):
     older = node("a")
     control.ask("on a c x notify")
     with writing_until_closed(older, "send c x\n"):
@@ -143,8 +143,8 @@ run([
     a_node_restarts_fifty_times,
     a_node_restarts_fifty_times_without_reading_its_ok,
     an_older_connection_that_is_still_open_is_ended,
-    one_that_has_stopped_reading_delays_nobody_and_is_told_in_the_end,
-    one_that_never_stops_writing_is_ended_too,
+    an_older_connection_that_has_stopped_reading_delays_nobody_and_is_told_in_the_end,
+    an_older_connection_that_never_stops_writing_is_ended,
     others_are_served_during_a_handover_and_a_reset_ends_it,
     another_node_dials_in_at_once_while_many_connections_wait,
 ], a_shutdown_during_a_handover_lists_both_connections_lines)

@@ -13,7 +13,7 @@ def output_that_is_read_late_has_every_message(relay):
     relay.wait(timeout=10)
 
 
-def so_does_output_that_is_read_at_a_thousand_lines_a_second(relay):
+def output_that_is_read_at_a_thousand_lines_a_second_has_every_message(relay):
     held = hold_messages_and_terminate(relay, 20)
     printed = []
     for line in relay.stdout:
@@ -32,5 +32,5 @@ def output_that_is_closed_is_reported(relay):
 
 
 run([], output_that_is_read_late_has_every_message)
-run([], so_does_output_that_is_read_at_a_thousand_lines_a_second)
+run([], output_that_is_read_at_a_thousand_lines_a_second_has_every_message)
 run([], output_that_is_closed_is_reported, exit_code=1, stderr=subprocess.PIPE)

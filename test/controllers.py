@@ -1,8 +1,9 @@
 #!/usr/bin/env python3
-"""Controllers whose waits another test's reset ends, on real sockets."""
+"""Controllers' waits on real sockets, and the scripts behind those that a reset ends."""
+import socket
 import time
 
-from harness import CONTROL_PORT, Client, node, run
+from harness import CONTROL_PORT, Client, node, run, within
 
 SCRIPT = "on a b x notify\nwait trigger 1 1 60000\nisolate a\ncut c d"
 
@@ -39,8 +40,26 @@ def a_script_goes_on_after_its_own_reset(control):
     assert [control.read() for _ in range(5)] == ["error timed_out", "ok 0", "ok", "cut a b", "ok 1"]
 
 
+def a_controller_that_stops_writing_still_gets_its_answer(_control):
+    control = Client(CONTROL_PORT)
+    control.write("wait message a:1 5000\n")
+    control.socket.shutdown(socket.SHUT_WR)
+    time.sleep(0.3)
+    a = node("a")
+    a.ask("send a self", "message")
+    assert control.read() == "ok delivered"
+
+
+def a_wait_for_a_trigger_that_has_fired_more_often_ends_at_once(control):
+    control.ask("on a b x notify")
+    assert node("a").flood("send b x\n", 3) == "sent a:3"
+    assert within(4, lambda: control.ask("wait trigger 1 2 5000")) == ["ok 3 a:3"]
+
+
 run([
     a_killed_tests_script_leaves_the_next_test_alone,
     only_a_controller_that_had_written_more_is_closed,
     a_script_goes_on_after_its_own_reset,
+    a_controller_that_stops_writing_still_gets_its_answer,
+    a_wait_for_a_trigger_that_has_fired_more_often_ends_at_once,
 ])

@@ -210,6 +210,10 @@ pub fn Replay.is_behind(self, ledger: Ledger, entry: Entry, count: Size) -> Bool
 
 // A passing message doesn't overtake one that is due, so a flood of them can't hold up the replay.
 pub fn Replay.take_next(edit self, ledger: Ledger, receiver: Word) -> MessageId? {
+  claim every name: Word {
+    every id in @passing.line(name) { (old @passing).line(name).has(id) }
+  }
+
   if @due_entry(ledger) is some(entry)
       and entry.content.receiver == receiver
       and not @is_behind(ledger, entry, 0) {

@@ -56,7 +56,11 @@ pub fn Relay.leave(edit self, session: Session) {
 }
 
 // Whether no newer connection or crash has given the name, and the run hasn't been reset.
-pub fn Relay.is_current(self, session: Session) -> Bool { @sessions.is_current(session) }
+pub fn Relay.is_current(self, session: Session) -> Bool {
+  claim result == @sessions.is_current(session)
+
+  @sessions.is_current(session)
+}
 
 // Fails if its turn will never come.
 pub fn Relay.has_turn(self, session: Session) -> Bool fails Refusal {
